@@ -1,0 +1,41 @@
+const rule = Rule { min: 10, max: 20, drift_samples: 6 }
+
+fn reading(value: Value, measured: Duration, received: Duration) -> Reading {
+  start = Moment.epoch()
+  Reading { value, measured_at: start + measured, received_at: start + received, file: "a" }
+}
+
+// Returns the value that counts, which has to be the same in both orders.
+fn counted(first: Reading, second: Reading) -> Value {
+  forward = [first, second]
+  backward = [second, first]
+  value = forward[find_counted(forward, rule)].value
+  expect backward[find_counted(backward, rule)].value == value
+  value
+}
+
+test "the later measurement counts, even if its file came first" {
+  expect counted(reading(25, 1h, 4h), reading(15, 2h, 3h)) == 15
+  expect counted(reading(15, 1h, 4h), reading(25, 2h, 3h)) == 25
+}
+
+test "of two readings with the same time, the worse one counts" {
+  expect counted(reading(9, 1h, 1h), reading(20, 1h, 2h)) == 9
+  expect counted(reading(11, 1h, 1h), reading(16, 1h, 2h)) == 11
+  expect counted(reading(11, 1h, 1h), reading(19, 1h, 2h)) == 19
+}
+
+test "a pass that is dated in the future hides no failure" {
+  expect counted(reading(15, 9000h, 2h), reading(25, 1h, 1h)) == 25
+  expect counted(reading(15, 9000h, 2h), reading(25, 3h, 3h)) == 25
+}
+
+test "a failure that is dated in the future is cleared by a pass taken after it arrived" {
+  expect counted(reading(25, 9000h, 2h), reading(15, 3h, 3h)) == 15
+  expect counted(reading(25, 9000h, 2h), reading(15, 1h, 3h)) == 25
+}
+
+test "a clock may be five minutes fast" {
+  expect counted(reading(25, 1h, 1h), reading(15, 2h + 5m, 2h)) == 15
+  expect counted(reading(25, 1h, 1h), reading(15, 2h + 5m + 1s, 2h)) == 25
+}
