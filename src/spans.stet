@@ -1,0 +1,139 @@
+// Ranges of serial numbers, and which of them a line's samples put in doubt.
+import ./measurement { Serial }
+
+// The parts from `first` to `last`, with both ends. With no `last` the span is open, and takes in
+// every part that's still to be made.
+pub data Span { first: Serial, last: Serial? } where first <= (last else first)
+
+pub fn Span.covers(self, serial: Int) -> Bool {
+  @first <= serial and (if @last is some(last) { serial <= last } else { true })
+}
+
+pub fn Span.overlaps(self, other: Span) -> Bool { @covers(other.first) or other.covers(@first) }
+
+pub spec fn is_covered(spans: [Span], serial: Int) -> Bool {
+  any span in spans { span.covers(serial) }
+}
+
+pub data Verdict { serial: Serial, is_good: Bool }
+
+fn is_in_production_order(verdicts: [Verdict]) -> Bool {
+  every i in 1..verdicts.size { verdicts[i - 1].serial < verdicts[i].serial }
+}
+
+spec fn is_good_sample(verdicts: [Verdict], serial: Int) -> Bool {
+  any verdict in verdicts { verdict.is_good and verdict.serial == serial }
+}
+
+// The span has a bad sample and no good one, and on each side only a good sample ends it.
+spec fn lies_between_good_samples(span: Span, verdicts: [Verdict]) -> Bool {
+  (any verdict in verdicts { not verdict.is_good and span.covers(verdict.serial) })
+    and (every verdict in verdicts { not (verdict.is_good and span.covers(verdict.serial)) })
+    and (span.first == 0 or is_good_sample(verdicts, span.first - 1))
+    and (if span.last is some(last) { is_good_sample(verdicts, last + 1) } else { true })
+}
+
+// Returns a span for each unbroken stretch of bad samples, in production order.
+pub fn suspect_spans(verdicts: [Verdict]) -> List<Span> {
+  require is_in_production_order(verdicts)
+
+  claim every span in result { lies_between_good_samples(span, verdicts) }
+  claim every verdict in verdicts { verdict.is_good or is_covered(result, verdict.serial) }
+
+  var spans = List<Span>(), start = 0
+  for at, verdict in verdicts {
+    invariant 0 <= start <= at and (start == 0 or verdicts[start - 1].is_good)
+    invariant every i in start..at { not verdicts[i].is_good }
+    invariant every span in spans { lies_between_good_samples(span, verdicts) }
+    invariant every i in 0..start { verdicts[i].is_good or is_covered(spans, verdicts[i].serial) }
+
+    if verdict.is_good {
+      if start < at { spans.push(span_around(verdicts, start, at)) }
+      start = at + 1
+    }
+  }
+
+  if start < verdicts.size { spans.push(span_around(verdicts, start, verdicts.size)) }
+
+  spans
+}
+
+// Returns all that's between the neighbors of the bad samples in start..end.
+fn span_around(verdicts: [Verdict], start: Int, end: Int) -> Span {
+  proved require 0 <= start < end <= verdicts.size, is_in_production_order(verdicts)
+
+  claim every i in 0..verdicts.size { result.covers(verdicts[i].serial) == (start <= i < end) }
+
+  Span {
+    first: if start == 0 { 0 } else { verdicts[start - 1].serial + 1 },
+    last: if end == verdicts.size { none } else { verdicts[end].serial - 1 },
+  }
+}
+
+// No good sample is at either of the two serial numbers, or between them.
+spec fn has_no_good_sample_between(verdicts: [Verdict], one: Int, other: Int) -> Bool {
+  every verdict in verdicts {
+    not (verdict.is_good and min(one, other) <= verdict.serial <= max(one, other))
+  }
+}
+
+// This takes in any part that's made after a bad sample, until a good one follows.
+pub proof fn no_suspect_part_escapes(verdicts: [Verdict], bad: Verdict, part: Serial) {
+  require is_in_production_order(verdicts), verdicts.has(bad), not bad.is_good
+  require has_no_good_sample_between(verdicts, bad.serial, part)
+
+  claim is_covered(suspect_spans(verdicts), part)
+}
+
+pub proof fn no_part_is_held_without_cause(verdicts: [Verdict], part: Serial) {
+  require is_in_production_order(verdicts)
+
+  claim if is_covered(suspect_spans(verdicts), part) {
+    any bad in verdicts {
+      not bad.is_good and has_no_good_sample_between(verdicts, bad.serial, part)
+    }
+  }
+}
+
+// Returns the parts of this span that none of the others covers.
+pub fn Span.without(self, others: [Span]) -> List<Span> {
+  claim every serial: Serial {
+    is_covered(result, serial) == (@covers(serial) and not is_covered(others, serial))
+  }
+
+  var pieces: List<Span> = [self]
+  for at, other in others {
+    invariant every serial: Serial {
+      is_covered(pieces, serial) == (@covers(serial) and not is_covered(others[..at], serial))
+    }
+
+    if @overlaps(other) { pieces = cut_out(pieces, other) }
+  }
+
+  pieces
+}
+
+fn cut_out(pieces: [Span], hole: Span) -> List<Span> {
+  claim every serial: Serial {
+    is_covered(result, serial) == (is_covered(pieces, serial) and not hole.covers(serial))
+  }
+
+  var rest = List<Span>()
+  for at, piece in pieces {
+    invariant every serial: Serial {
+      is_covered(rest, serial) == (is_covered(pieces[..at], serial) and not hole.covers(serial))
+    }
+
+    if not piece.overlaps(hole) {
+      rest.push(piece)
+      continue
+    }
+
+    if piece.first < hole.first { rest.push(Span { first: piece.first, last: hole.first - 1 }) }
+    if hole.last is some(last) and Serial.of(last + 1) is some(next) and piece.covers(next) {
+      rest.push(Span { first: next, last: piece.last })
+    }
+  }
+
+  rest
+}

@@ -1,0 +1,27 @@
+fn span(first: Serial, last: Serial?) -> Span { Span { first, last } }
+
+// The samples are parts 10, 20, 30 and so on, and each x is a bad one.
+fn spans_for(samples: Str) -> List<Span> {
+  suspect_spans(List.filled_by(samples.size, i => {
+    Verdict { serial: (i + 1) * 10, is_good: samples[i] != 'x' }
+  }))
+}
+
+test "a span runs between the good samples on either side" {
+  expect spans_for(".x.") == [span(11, 29)]
+  expect spans_for("..xx.x..") == [span(21, 49), span(51, 69)]
+  expect spans_for("...").is_empty() and spans_for("").is_empty()
+}
+
+test "with no good sample on one side, a span has no end there" {
+  expect spans_for(".xx") == [span(11, none)]
+  expect spans_for("x.") == [span(0, 19)]
+  expect spans_for("x") == [span(0, none)]
+}
+
+test "taking other spans away leaves the gaps between them" {
+  expect span(10, none).without([span(30, 39), span(0, 14)]) == [span(15, 29), span(40, none)]
+  expect span(10, 20).without([span(21, none)]) == [span(10, 20)]
+  expect span(10, 20).without([span(10, 20)]).is_empty()
+  expect span(10, none).without([span(0, 999_999_999_999_999_999)]).is_empty()
+}
