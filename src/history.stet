@@ -1,0 +1,65 @@
+// Every reading that has ever arrived. It can only grow, whatever becomes of the files.
+import ./measurement { Serial, Value }
+import ./readings { Reading }
+import ./rules { Rule, Subject }
+
+type PartReadings = List<Reading> where not it.is_empty()
+
+pub type History { subjects: Map<Subject, Map<Serial, PartReadings>> }
+  claim every method {
+    every subject: Subject {
+      every serial: Serial {
+        every reading in (old self).of_part(subject, serial) {
+          @of_part(subject, serial).has(reading)
+        }
+      }
+    }
+  }
+
+pub fn History.new() -> History { History { subjects: Map() } }
+
+pub fn History.measured_subjects(self) -> List<Subject> { @subjects.keys() }
+
+// Returns a part's readings in the order that they arrived.
+pub fn History.of_part(self, subject: Subject, serial: Serial) -> [Reading] {
+  parts = @subjects.get(subject) else return []
+  parts.get(serial) else return []
+}
+
+// Returns false if the same value and time are on record already, as when a file is sent twice.
+pub fn History.add(edit self, subject: Subject, serial: Serial, reading: Reading) -> Bool {
+  claim @of_part(subject, serial).any(kept => is_repeat(kept, reading))
+
+  earlier = @of_part(subject, serial)
+  if earlier.any(kept => is_repeat(kept, reading)) { return false }
+  all = earlier + [reading]
+  edit parts = @subjects.get_or_insert(subject, Map())
+  parts[serial] = all
+  true
+}
+
+fn is_repeat(one: Reading, other: Reading) -> Bool {
+  one.value == other.value and one.measured_at == other.measured_at
+}
+
+// A measured part, and the one value that counts for it.
+pub data Sample { serial: Serial, value: Value }
+
+// Returns each measured part once, in production order.
+pub fn History.samples(self, subject: Subject, rule: Rule) -> List<Sample> {
+  claim every i in 1..result.size { result[i - 1].serial < result[i].serial }
+  claim every serial: Serial {
+    @of_part(subject, serial).is_empty() != result.any(sample => sample.serial == serial)
+  }
+
+  claim every sample in result {
+    sample.value == counted_value(@of_part(subject, sample.serial), rule)
+  }
+
+  parts = @subjects.get(subject) else return []
+  parts.keys().sorted().map(serial => Sample { serial, value: counted_value(parts[serial], rule) })
+}
+
+fn counted_value(all: [Reading], rule: Rule) -> Value {
+  all[readings.find_counted(all, rule)].value
+}
