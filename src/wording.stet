@@ -1,0 +1,99 @@
+// The text that people read. Times are in the plant's own time zone.
+import zone { Zone }
+import ./assessment { Fault, Finding }
+import ./history { Sample }
+import ./holds { Hold, Notice }
+import ./ledger { Issued }
+import ./measurement { Value }
+import ./spans { Span }
+
+// The names sort in the order that the notices were issued.
+pub fn notice_file_name(issued: Issued) -> Text {
+  Notice { hold, action, .. } = issued.notice
+  "{issued.sequence.zero_pad(8)}-hold-{hold.number}-{action_word(action)}.txt"
+}
+
+table action_word(action: holds.Action) -> Str {
+  :issued    => "issued"
+  :revised   => "revised"
+  :merged(_) => "merged"
+  :withdrawn => "withdrawn"
+}
+
+pub fn headline(notice: Notice) -> Text {
+  Hold { number, subject, span, .. } = notice.hold
+  start = "Hold {number} (line {subject.line}, {subject.feature}) {action_word(notice.action)}"
+  match notice.action {
+    :issued | :revised => "{start}: {span_text(span)}"
+    :merged(into) => "{start} into hold {into}"
+    :withdrawn => start
+  }
+}
+
+pub fn notice_text(issued: Issued, local: Zone) -> Text {
+  notice = issued.notice
+  hold = notice.hold
+  var text = "{headline(notice)}\n\n"
+  text += field("Notice", "{issued.sequence}, revision {hold.revision} of this hold")
+  text += field("Date", time_text(issued.at, local))
+  if issued.follows_new_rules { text += field("Note", "the plant's rules have just changed") }
+
+  var accounted_for = copy notice.released
+  if notice.action is :issued | :revised {
+    text += hold_fields(hold)
+    accounted_for.push(hold.span)
+  }
+
+  previous = notice.previous_span else return text
+  text += field("Was", span_text(previous))
+  text += spans_field("Added", hold.span.without([previous]))
+  text += spans_field("Keep for other holds", previous.without(accounted_for))
+  released = if notice.released.is_empty() { "nothing" } else { spans_text(notice.released) }
+  text + field("Release", released)
+}
+
+fn hold_fields(hold: Hold) -> Text {
+  Span { first, last } = hold.span
+  var text = field("Hold", span_text(hold.span))
+  text += field("Good sample before", if first == 0 { "none" } else { "{first - 1}" })
+  text += field("Good sample after", last.map(serial => "{serial + 1}") else "none yet")
+  for finding in hold.findings { text += field("Reason", finding_text(finding)) }
+
+  text
+}
+
+table fault_text(fault: Fault) -> Str {
+  :below_limit => "below the lower limit"
+  :above_limit => "above the upper limit"
+  :rising      => "rising steadily"
+  :falling     => "falling steadily"
+}
+
+fn finding_text(finding: Finding) -> Text {
+  Finding { fault, count, first, last } = finding
+  if count == 1 { return "sample {sample_text(first)} is {fault_text(fault)}" }
+  "{count} samples from {sample_text(first)} to {sample_text(last)} are {fault_text(fault)}"
+}
+
+fn sample_text(sample: Sample) -> Text { "{sample.serial} ({value_text(sample.value)})" }
+
+fn span_text(span: Span) -> Text {
+  last = span.last else {
+    return if span.first == 0 { "every part" } else { "{span.first} and every later part" }
+  }
+
+  if span.first == last { return "{last}" }
+  if span.first == 0 { "every part up to {last}" } else { "{span.first} to {last}" }
+}
+
+fn spans_text(parts: [Span]) -> Text { parts.map(span_text).join(", ") }
+
+fn spans_field(label: Str, parts: [Span]) -> Text {
+  if parts.is_empty() { "" } else { field(label, spans_text(parts)) }
+}
+
+fn field(label: Str, value: Str) -> Text { "{label}:".pad_end(22) + "{value}\n" }
+
+fn value_text(value: Value) -> Text { value.text().without_trailing_zeros() }
+
+fn time_text(at: Moment, local: Zone) -> Text { local.format("%Y-%m-%d %H:%M:%S %Z", at) }

@@ -1,0 +1,69 @@
+import ./rules { Subject }
+
+fn span(first: Int, last: measurement.Serial?) -> Span { Span { first, last } }
+
+fn hold_on(parts: Span) -> Hold {
+  first = Sample { serial: 20, value: 25 }
+  last = Sample { serial: 30, value: 25.06 }
+  Hold {
+    number: 3,
+    revision: 2,
+    subject: Subject { line: "A", feature: "内径" },
+    span: parts,
+    findings: [
+      Finding { fault: :rising, count: 6, first, last },
+      Finding { fault: :above_limit, count: 1, first: last, last },
+    ],
+  }
+}
+
+fn text_in_japan(notice: Notice, follows_new_rules: Bool) -> Text {
+  japan = zone.parse_posix("JST-9") else panic("that's a zone")
+  notice_text(Issued { sequence: 7, at: Moment.epoch(), follows_new_rules, notice }, japan)
+}
+
+test "a revision says what to hold, why, and what has changed" {
+  notice = Notice {
+    hold: hold_on(span(16, none)),
+    action: :revised,
+    previous_span: span(11, 39),
+    released: [span(11, 15)],
+  }
+
+  expect text_in_japan(notice, false) == """
+    Hold 3 (line A, 内径) revised: 16 and every later part
+
+    Notice:               7, revision 2 of this hold
+    Date:                 1970-01-01 09:00:00 JST
+    Hold:                 16 and every later part
+    Good sample before:   15
+    Good sample after:    none yet
+    Reason:               6 samples from 20 (25) to 30 (25.06) are rising steadily
+    Reason:               sample 30 (25.06) is above the upper limit
+    Was:                  11 to 39
+    Added:                40 and every later part
+    Release:              11 to 15
+
+    """
+}
+
+test "a withdrawal names the parts that other holds still cover" {
+  notice = Notice {
+    hold: hold_on(span(0, 39)),
+    action: :withdrawn,
+    previous_span: span(0, 39),
+    released: [span(0, 20), span(39, 39)],
+  }
+
+  expect text_in_japan(notice, true) == """
+    Hold 3 (line A, 内径) withdrawn
+
+    Notice:               7, revision 2 of this hold
+    Date:                 1970-01-01 09:00:00 JST
+    Note:                 the plant's rules have just changed
+    Was:                  every part up to 39
+    Keep for other holds: 21 to 38
+    Release:              every part up to 20, 39
+
+    """
+}
