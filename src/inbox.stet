@@ -1,0 +1,140 @@
+// The folder that the machines save into. We only ever read it, and follow no link in it.
+import file_details
+import io
+import json
+import printf
+import system { FileTime }
+import unix
+import ./ledger { Arrival }
+import ./measurement { Measurement }
+import ./readings
+import ./rules { Rules, Subject }
+
+// Far more than any measurement needs. A stray video mustn't stop the watcher by filling its
+// memory.
+const max_file_bytes = 16 << 20
+
+// The kernel sets `changed` at each write, even if the writer then puts `modified` back.
+data Stamp { inode: Int, size: Int, modified: FileTime, changed: FileTime }
+
+// Names are relative to the inbox. None of this is saved, since reading a file again is harmless.
+pub type Inbox {
+  path: Path,
+  stamps: Map<Text, Stamp> = Map(),  // of each file as it was when it was last read
+  problems: Map<Text, Text> = Map(),
+}
+
+pub fn Inbox.new(path: Path) -> Inbox { Inbox { path } }
+
+// Programs often give a file or a folder such a name until it's complete.
+fn is_temporary(name: Str) -> Bool {
+  name.split('/').any(part => {
+    part.starts_with(".") or ["~", ".tmp", ".part"].any(suffix => part.ends_with(suffix))
+  })
+}
+
+// Reads every file that's new or has changed.
+pub fn Inbox.sweep(edit self, current: Rules) -> List<Arrival> {
+  var names: List<Text> = [""]
+  arrivals = @visit_all(edit names, current)
+  present = Set.of(names)
+  @stamps.retain((name, _) => present.has(name))
+  @problems.retain((name, _) => present.has(name))
+  arrivals
+}
+
+// Reads these files even if they look the same, as two writes in one tick of the clock would.
+pub fn Inbox.read_again(edit self, take names: List<Text>, current: Rules) -> List<Arrival> {
+  for name in names { @stamps.swap_remove(name) }
+
+  @visit_all(edit names, current)
+}
+
+// Returns a line for each file that a person should look at.
+pub fn Inbox.problem_lines(self) -> List<Text> {
+  @problems.map((name, problem) => printf.replace_control_chars("inbox/{name}: {problem}")).sorted()
+}
+
+// Visits the names and all that's below them, which it adds to `names`. Whatever goes wrong is a
+// problem of just one name, so that no file can hold up another.
+fn Inbox.visit_all(edit self, edit names: List<Text>, current: Rules) -> List<Arrival> {
+  // The inbox is opened by its path each time, in case it has been replaced or mounted over.
+  top = io.Folder.open_to_read(@path) catch e {
+    @problems[""] = "can't be read: {e.reason}"
+    return []
+  }
+
+  var arrivals = List<Arrival>(), visited = 0
+  while names.get(visited) is some(name) {
+    visited += 1
+    if is_temporary(name) { continue }
+    found = @visit(top, name) catch e {
+      match e {
+        io.Error(failure) => @note_unreadable(name, failure)
+        json.Error(failure) => @problems[name] = "isn't a measurement: {failure}"
+        StillOpen(_) => @problems[name] = "is still open for writing"
+      }
+
+      continue
+    }
+
+    match found {
+      :nothing_new => {}
+      :folder(children) => names.append(children)
+      :file(measured) => {
+        if doubt_about(measured, current, Clock.now()) is some(doubt) { @problems[name] = doubt }
+        arrivals.push(Arrival { file: name, measurement: measured })
+      }
+    }
+  }
+
+  arrivals
+}
+
+// With no stamp, the file is tried again even if it doesn't change.
+fn Inbox.note_unreadable(edit self, name: Str, failure: io.Error) {
+  @stamps.swap_remove(name)
+  if failure.reason is not :missing { @problems[name] = "can't be read: {failure.reason}" }
+}
+
+type Found = nothing_new | folder(children: List<Text>) | file(Measurement)
+type StillOpen {}
+
+fn Inbox.visit(edit self, top: io.Folder, name: Str) -> Found {
+  details = if name == "" {
+    file_details.metadata_of(top)
+  } else {
+    file_details.metadata_in(top, name)
+  }
+
+  if details is some(now) and stamp_of(now) == @stamps.get(name) { return :nothing_new }
+  @problems.swap_remove(name)
+  @stamps.swap_remove(name)
+  before_reading = details else return :nothing_new
+  if before_reading.kind is :folder {
+    return :folder(top.list_names(name)
+      .map(child => if name == "" { child } else { "{name}/{child}" }))
+  }
+
+  // A file that's being overwritten in place could have the new time beside the old values.
+  if top.is_open_for_writing(name) == true { fail StillOpen {} }
+  contents = top.read(name, max_file_bytes)
+  @stamps[name] = stamp_of(before_reading)
+  :file(measurement.parse(contents))
+}
+
+fn stamp_of(file: unix.Metadata) -> Stamp {
+  Stamp { inode: file.inode, size: file.size, modified: file.modified, changed: file.changed }
+}
+
+// A doubtful measurement goes on record all the same.
+fn doubt_about(found: Measurement, current: Rules, now: Moment) -> Text? {
+  line = found.line
+  unruled = found.values.keys().filter(feature => current.get(Subject { line, feature }) is none)
+  if not unruled.is_empty() { return "line {line} has no rule for {unruled.join(", ")}" }
+  if readings.is_misdated(found.measured_at, now) {
+    return "is dated in the future, so check its machine's clock"
+  }
+
+  none
+}

@@ -1,0 +1,59 @@
+import system { FakeDisk }
+import ./fixtures { bore_file, rules_file }
+
+with Fs, Disk, FileInfo, FileControl = FakeDisk.new()
+
+fn put(name: Str, contents: Str) { Fs.files["inbox/{name}"] = contents.bytes }
+
+fn Inbox.swept(edit self) -> Text {
+  @sweep(rules.parse(rules_file)).map(arrival => arrival.file).join(" ")
+}
+
+test "a sweep reads each finished file once, until it changes" {
+  for name in ["a", "cmm2/b", "c.tmp", ".d", ".staging/e"] { put(name, bore_file(1, 15)) }
+  var inbox = Inbox.new("inbox")
+  expect inbox.swept() == "a cmm2/b"
+  expect inbox.swept() == ""
+  io.save("inbox/a", bore_file(1, 16))
+  expect inbox.swept() == "a"
+  expect inbox.read_again(["a", "gone", "cmm2"], rules.parse(rules_file)).size == 1
+  expect inbox.problem_lines().is_empty()
+}
+
+test "a bad file is a problem until it's mended or removed, and holds up no other" {
+  put("cut", bore_file(1, 15).first_bytes(30))
+  put("locked", bore_file(2, 15))
+  put("sound", bore_file(3, 15))
+  Fs.denied = ["inbox/locked"]
+  var inbox = Inbox.new("inbox")
+  expect inbox.swept() == "sound"
+  expect inbox.swept() == ""
+  [cut, locked] = inbox.problem_lines() else panic("expected two problems")
+  expect cut.starts_with("inbox/cut: isn't a measurement: ")
+  expect locked == "inbox/locked: can't be read: access is denied"
+
+  Fs.denied = []
+  io.remove("inbox/cut")
+  expect inbox.swept() == "locked"
+  expect inbox.problem_lines().is_empty()
+}
+
+test "a measurement with no rule, or from the future, is read and reported" {
+  put("future", bore_file(1, 15).replace("1970", "2999"))
+  put("typo", bore_file(1, 15).replace(`"A"`, `"Ａ"`))
+  var inbox = Inbox.new("inbox")
+  expect inbox.swept() == "future typo"
+  expect inbox.problem_lines() == [
+    "inbox/future: is dated in the future, so check its machine's clock",
+    "inbox/typo: line Ａ has no rule for bore",
+  ]
+}
+
+test "a missing inbox is a problem until it's back" {
+  var inbox = Inbox.new("inbox")
+  expect inbox.swept() == ""
+  expect inbox.problem_lines() == ["inbox/: can't be read: no such file or folder"]
+  put("a", bore_file(1, 15))
+  expect inbox.swept() == "a"
+  expect inbox.problem_lines().is_empty()
+}
