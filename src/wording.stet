@@ -13,6 +13,8 @@ pub fn notice_file_name(issued: Issued) -> Text {
   "{issued.sequence.zero_pad(8)}-hold-{hold.number}-{action_word(action)}.txt"
 }
 
+pub fn is_notice_file_name(name: Str) -> Bool { name.contains("-hold-") }
+
 table action_word(action: holds.Action) -> Str {
   :issued    => "issued"
   :revised   => "revised"

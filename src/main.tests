@@ -1,0 +1,76 @@
+// These tests run the real main on a simulated machine, whose plant is the folder p.
+import server/scenarios {
+  CommandResult, check_all_or_nothing, read_file, remove_file, run_command, write_file,
+}
+import ./fixtures { bore_file, rules_file }
+
+const first_notice = "p/notices/00000001-hold-1-issued.txt"
+
+// Part 10 has passed and part 20 has failed, but neither file has been read yet.
+fn with_plant(scene: fn()) {
+  scenarios.run(main, autostart: false, files: [("p/rules.json", rules_file)], () => {
+    write_file("p/inbox/10", bore_file(10, 15))
+    write_file("p/inbox/20", bore_file(20, 25))
+    scene()
+  })
+}
+
+fn expect_scan(log: Str) {
+  expect run_command("scan p") == CommandResult { stderr: log }
+}
+
+test "a hold is issued, closed and withdrawn as files arrive" with scenarios {
+  with_plant(() => {
+    expect_scan("""
+      journal: ledger wasn't in p/record, so a new empty one was created there
+      Hold 1 (line A, bore) issued: 11 and every later part
+
+      """)
+    expect read_file(first_notice) is some(text)
+      and text.contains("sample 20 (25) is above the upper limit")
+    write_file("p/inbox/30", bore_file(30, 15))
+    expect_scan("Hold 1 (line A, bore) revised: 11 to 29\n")
+    write_file("p/inbox/20", bore_file(20, 15, minute: 9))
+    expect_scan("Hold 1 (line A, bore) withdrawn\n")
+    expect read_file("p/notices/00000003-hold-1-withdrawn.txt") is some(text)
+      and text.ends_with("Release:              11 to 29\n")
+  })
+}
+
+test "a notice that has been taken away isn't issued again" with scenarios {
+  with_plant(() => {
+    _ = run_command("scan p")
+    remove_file(first_notice)
+    expect_scan("")
+    expect read_file(first_notice) is none
+  })
+}
+
+test "problems.txt lists a bad file for as long as it's there" with scenarios {
+  with_plant(() => {
+    write_file("p/inbox/typo", bore_file(30, 15).replace("bore", "boar"))
+    expect run_command("scan p").exit_code == 1
+    expect read_file("p/status/problems.txt") == "inbox/typo: line A has no rule for boar\n"
+    remove_file("p/inbox/typo")
+    expect_scan("")
+    expect read_file("p/status/problems.txt") is none
+  })
+}
+
+test "it won't start without sound rules" with scenarios {
+  with_plant(() => {
+    expect run_command("scan elsewhere").exit_code == 2
+    write_file("p/rules.json", rules_file.replace("10", "30"))
+    result = run_command("scan p")
+    expect result.exit_code == 2 and result.stderr.contains("min is above max")
+  })
+}
+
+test "it won't start afresh when the record has been lost" with scenarios {
+  with_plant(() => {
+    write_file(first_notice, "Hold 1")
+    result = run_command("scan p")
+    expect result.exit_code == 2 and result.stderr.contains("restore record/")
+    expect read_file(first_notice) == "Hold 1"
+  })
+}

@@ -1,0 +1,91 @@
+// Takes measurements from the inbox to the record, and from there to the notices. Any failure to
+// save ends the program, and the next start carries on from the record.
+import bytes
+import error
+import io
+import system
+import zone { Zone }
+import server/wal
+import ./inbox { Inbox }
+import ./ledger { Arrival, Entry, Ledger }
+import ./plant { Plant }
+import ./rules { Rules }
+import ./wording
+
+pub type Watcher {
+  site: Plant,
+  local: Zone,
+  rules: Rules,
+  ledger: Ledger,
+  record: wal.BlockingLog,
+  inbox: Inbox,
+  reported: List<Text>? = none,  // the problems as we last saved them
+}
+
+// Loads the record, and writes out any notices that an earlier run didn't get to.
+pub fn Watcher.open(site: Plant) -> Watcher {
+  local = zone.local(system.time_zone())
+  current = site.read_rules()
+  var known = Ledger.new()
+  record = site.open_record(edit known)
+
+  // Starting afresh would silently drop each hold whose file has been deleted.
+  io.make_folders(site.notices())
+  if known.notice_count == 0 and io.list_names(site.notices()).any(wording.is_notice_file_name) {
+    fail error.other("there are notices but no record of them, so restore record/ from a backup")
+  }
+
+  var watcher = Watcher {
+    site,
+    local,
+    rules: current,
+    ledger: known,
+    record,
+    inbox: Inbox.new(site.inbox()),
+  }
+
+  watcher.publish()
+  watcher
+}
+
+pub fn Watcher.sweep(edit self) {
+  arrivals = @inbox.sweep(@rules)
+  @take_in(arrivals)
+}
+
+pub fn Watcher.has_problems(self) -> Bool { not @inbox.problem_lines().is_empty() }
+
+fn Watcher.take_in(edit self, arrivals: [Arrival]) {
+  if @ledger.take_in(@rules, arrivals, Clock.now()) is some(batch) {
+    @record.append(bytes.encode(Entry.batch(batch)))
+    @publish()  // This has to come second, or a crash could leave a notice that we know nothing of.
+  }
+
+  @report_problems()
+}
+
+// After a crash, a notice may be written again, with the same name and text.
+fn Watcher.publish(edit self) {
+  if @ledger.unpublished.is_empty() { return }
+  io.make_folders(@site.notices())
+  for issued in @ledger.unpublished {
+    name = wording.notice_file_name(issued)
+    io.save("{@site.notices()}/{name}", wording.notice_text(issued, @local))
+    Log.line(system.unquoted_line(wording.headline(issued.notice)))
+  }
+
+  @record.append(bytes.encode(Entry.published))
+  @ledger.apply(:published)
+}
+
+fn Watcher.report_problems(edit self) {
+  lines = @inbox.problem_lines()
+  if @reported == lines { return }
+  logged = Set.of(@reported else [])
+  for line in lines {
+    if not logged.has(line) { Log.line(system.unquoted_line(line)) }
+  }
+
+  @site.save_problems(lines)
+  @reported = lines
+}
