@@ -5,12 +5,17 @@ import cli
 import error
 import io
 import system
+import zone
+import ./measurement { Serial }
 import ./plant { Plant }
+import ./queries
 import ./watcher { Watcher }
 
 // Says which parts to hold, from the measurements of samples.
 type Command =
-  | scan(plant: cli.File)  // read what's in the inbox now, issue notices and exit
+  | scan(plant: cli.File)                               // read the inbox once, and issue notices
+  | holds(plant: cli.File)                              // list the holds in force
+  | check(plant: cli.File, line: Text, serial: Serial)  // say whether a part is held, and why
 
 Command is cli.Cli
 
@@ -23,9 +28,28 @@ fn scan(site: Plant) -> u8 {
   if state.has_problems() { needs_attention } else { 0 }
 }
 
+fn list_holds(site: Plant) -> u8 {
+  io.write_stdout(queries.list_holds(site.read_record()))
+  site.warn_of_problems()
+  0
+}
+
+fn check_part(site: Plant, line: Str, serial: Serial) -> u8 {
+  known = site.read_record()
+
+  // A mistyped line has no holds, but its parts mustn't look free to ship.
+  if not queries.is_known_line(known, line) { fail error.other("there is no line named {line}") }
+  report = queries.report_part(known, line, serial, zone.local(system.time_zone()))
+  io.write_stdout(report.text)
+  site.warn_of_problems()
+  if report.is_held { needs_attention } else { 0 }
+}
+
 fn run(command: Command) -> u8 {
   match command {
     :scan(folder) => scan(Plant { top: folder.path() })
+    :holds(folder) => list_holds(Plant { top: folder.path() })
+    :check(folder, line, serial) => check_part(Plant { top: folder.path() }, line, serial)
   }
 }
 

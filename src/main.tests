@@ -74,3 +74,49 @@ test "it won't start afresh when the record has been lost" with scenarios {
     expect read_file(first_notice) == "Hold 1"
   })
 }
+
+test "deleting or damaging a failing file releases nothing" with scenarios {
+  with_plant(() => {
+    _ = run_command("scan p")
+    if each(true, false) { remove_file("p/inbox/20") } else { write_file("p/inbox/20", "") }
+    _ = run_command("scan p")
+    expect run_command("check p A 999999").exit_code == 1
+    expect run_command("holds p").stdout == """
+      Hold 1 (line A, bore), revision 1
+      Hold:                 11 and every later part
+      Good sample before:   10
+      Good sample after:    none yet
+      Reason:               sample 20 (25) is above the upper limit
+
+      """
+  })
+}
+
+test "check shows a remeasured part's earlier reading" with scenarios {
+  with_plant(() => {
+    _ = run_command("scan p")
+    write_file("p/inbox/20", bore_file(20, 16, minute: 9))
+    _ = run_command("scan p")
+    expect run_command("holds p") == CommandResult { stdout: "No holds are in force.\n" }
+    expected = """
+      Part 20 of line A is not held.
+
+      Readings of bore, as they arrived:
+        25 (superseded), measured 1969-12-31 15:00:00 UTC, from 20
+        16 (counts), measured 1969-12-31 15:09:00 UTC, from 20
+
+      """
+    expect run_command("check p A 20") == CommandResult { stdout: expected }
+  })
+}
+
+test "check clears no part that it knows nothing about, and warns of unread files" with scenarios {
+  with_plant(() => {
+    expect run_command("check p A 20").exit_code == 2
+    write_file("p/inbox/5", "?")
+    _ = run_command("scan p")
+    expect run_command("check p a 20")
+      == CommandResult { exit_code: 2, stderr: "holdwatch: there is no line named a\n" }
+    expect run_command("check p A 5").stderr.contains("a hold may be missing")
+  })
+}

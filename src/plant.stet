@@ -7,6 +7,7 @@ import ./ledger { Entry, Ledger }
 import ./rules { Rules }
 
 const log_name = "ledger"
+const max_read_attempts = 10
 
 pub data Plant { top: Path }
 
@@ -27,6 +28,22 @@ pub fn Plant.open_record(self, edit into: Ledger) -> wal.BlockingLog {
   wal.open_blocking(@record(), log_name, saved => replay(edit into, saved))
 }
 
+// Reads the record without a lock, so it works beside a watcher.
+pub fn Plant.read_record(self) -> Ledger {
+  var attempts = 0
+  loop {
+    attempts += 1
+    var known = Ledger.new()
+    wal.read(@record(), log_name, saved => replay(edit known, saved)) catch e {
+      // :busy means that a watcher changed what we were reading.
+      if e.cause is :busy and attempts < max_read_attempts { continue }
+      fail e
+    }
+
+    return known
+  }
+}
+
 fn replay(edit into: Ledger, saved: [u8]) -> Bool {
   into.apply(bytes.try_decode<Entry>(saved) else return false)
   true
@@ -36,4 +53,12 @@ pub fn Plant.save_problems(self, lines: [Text]) {
   io.make_folders(@status())
   if lines.is_empty() { return io.remove(@problems()) }
   io.save(@problems(), lines.join("\n") + "\n")
+}
+
+pub fn Plant.warn_of_problems(self) {
+  if io.exists(@problems()) {
+    Log.line(
+      "warning: a hold may be missing, since some files need attention: {@problems().display()}"
+    )
+  }
 }

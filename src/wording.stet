@@ -22,11 +22,14 @@ table action_word(action: holds.Action) -> Str {
   :withdrawn => "withdrawn"
 }
 
+fn title(hold: Hold) -> Text {
+  "Hold {hold.number} (line {hold.subject.line}, {hold.subject.feature})"
+}
+
 pub fn headline(notice: Notice) -> Text {
-  Hold { number, subject, span, .. } = notice.hold
-  start = "Hold {number} (line {subject.line}, {subject.feature}) {action_word(notice.action)}"
+  start = "{title(notice.hold)} {action_word(notice.action)}"
   match notice.action {
-    :issued | :revised => "{start}: {span_text(span)}"
+    :issued | :revised => "{start}: {span_text(notice.hold.span)}"
     :merged(into) => "{start} into hold {into}"
     :withdrawn => start
   }
@@ -52,6 +55,10 @@ pub fn notice_text(issued: Issued, local: Zone) -> Text {
   text += spans_field("Keep for other holds", previous.without(accounted_for))
   released = if notice.released.is_empty() { "nothing" } else { spans_text(notice.released) }
   text + field("Release", released)
+}
+
+pub fn hold_text(hold: Hold) -> Text {
+  "{title(hold)}, revision {hold.revision}\n{hold_fields(hold)}"
 }
 
 fn hold_fields(hold: Hold) -> Text {
@@ -96,6 +103,6 @@ fn spans_field(label: Str, parts: [Span]) -> Text {
 
 fn field(label: Str, value: Str) -> Text { "{label}:".pad_end(22) + "{value}\n" }
 
-fn value_text(value: Value) -> Text { value.text().without_trailing_zeros() }
+pub fn value_text(value: Value) -> Text { value.text().without_trailing_zeros() }
 
-fn time_text(at: Moment, local: Zone) -> Text { local.format("%Y-%m-%d %H:%M:%S %Z", at) }
+pub fn time_text(at: Moment, local: Zone) -> Text { local.format("%Y-%m-%d %H:%M:%S %Z", at) }

@@ -1,0 +1,58 @@
+// Answers questions about the record.
+import printf
+import zone { Zone }
+import ./ledger { Ledger }
+import ./measurement { Serial }
+import ./readings
+import ./rules { Subject }
+import ./wording
+
+pub fn list_holds(known: Ledger) -> Text {
+  in_force = known.holds.list()
+  if in_force.is_empty() { return "No holds are in force.\n" }
+  in_force.map(wording.hold_text).join("\n")
+}
+
+pub fn is_known_line(known: Ledger, line: Str) -> Bool {
+  known.rules.lines.any((name, _) => name == line)
+    or known.history.measured_subjects().any(subject => subject.line == line)
+}
+
+pub data PartReport { is_held: Bool, text: Text }
+
+// Gives the holds that cover a part, and every reading that it has had.
+pub fn report_part(known: Ledger, line: Str, serial: Serial, local: Zone) -> PartReport {
+  covering = known.holds.covering(line, serial)
+  is_held = not covering.is_empty()
+  var text = "Part {serial} of line {line} is {if is_held { "HELD" } else { "not held" }}.\n"
+  for hold in covering { text += "\n{wording.hold_text(hold)}" }
+  for subject in known.history.measured_subjects() {
+    if subject.line == line { text += readings_text(known, subject, serial, local) }
+  }
+
+  PartReport { is_held, text }
+}
+
+fn readings_text(known: Ledger, subject: Subject, serial: Serial, local: Zone) -> Text {
+  all = known.history.of_part(subject, serial)
+  if all.is_empty() { return "" }
+  counted = known.rules.get(subject).map(rule => readings.find_counted(all, rule))
+
+  var text = "\nReadings of {subject.feature}, as they arrived:\n"
+  for at, reading in all {
+    standing = if counted is none {
+      "no rule"
+    } else if counted == at {
+      "counts"
+    } else {
+      "superseded"
+    }
+
+    doubt = if reading.is_misdated() { " by a wrong clock" } else { "" }
+    text += "  {wording.value_text(reading.value)} ({standing}), "
+    text += "measured {wording.time_text(reading.measured_at, local)}{doubt}, "
+    text += "from {printf.replace_control_chars(reading.file)}\n"
+  }
+
+  text
+}
