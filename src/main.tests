@@ -1,6 +1,7 @@
 // These tests run the real main on a simulated machine, whose plant is the folder p.
 import server/scenarios {
-  CommandResult, check_all_or_nothing, read_file, remove_file, run_command, write_file,
+  CommandResult, check_all_or_nothing, check_concurrent, power_loss, read_file, remove_file,
+  run_command, write_file,
 }
 import ./fixtures { bore_file, rules_file }
 
@@ -118,5 +119,56 @@ test "check clears no part that it knows nothing about, and warns of unread file
     expect run_command("check p a 20")
       == CommandResult { exit_code: 2, stderr: "holdwatch: there is no line named a\n" }
     expect run_command("check p A 5").stderr.contains("a hold may be missing")
+  })
+}
+
+test "whatever fails in a scan, a notice has its hold, and the next scan finishes" with scenarios {
+  with_plant(() => {
+    simulate(() => { _ = run_command("scan p") })
+
+    // Once anyone has seen the notice, the hold can't depend on the file.
+    if read_file(first_notice) is not none { remove_file("p/inbox/20") }
+    expect run_command("scan p").exit_code == 0
+    power_loss()
+    expect run_command("check p A 20").exit_code == 1
+    notice = read_file(first_notice) else panic("the notice was lost")
+    expect notice.ends_with("above the upper limit\n")
+
+    // If the good sample couldn't be read at first, the hold began wider and was then revised.
+    revision = if notice.contains("issued: every part\n") { 2 } else { 1 }
+    expect run_command("holds p").stdout.starts_with("""
+      Hold 1 (line A, bore), revision {revision}
+      Hold:                 11 and every later part
+      """)
+  })
+}
+
+test "a remeasurement and its revision are recorded together or not at all" with scenarios {
+  with_plant(() => {
+    _ = run_command("scan p")
+    write_file("p/inbox/20", bore_file(20, 5, minute: 9))
+
+    // These files have the time of the run in them, and so differ when it's repeated.
+    check_all_or_nothing("scan p", reads: ["holds p", "check p A 20"], ignored_files: [
+      "p/record/ledger.0", "p/record/ledger.1", "p/notices/00000002-hold-1-revised.txt",
+    ])
+  })
+}
+
+table Concurrent | arguments: Str {
+  scan           | "scan p"
+  holds          | "holds p"
+}
+
+test "two commands at once act as if one ran after the other" (
+  first: Concurrent,
+  second: Concurrent,
+) with scenarios {
+  with_plant(() => {
+    _ = run_command("scan p")
+    write_file("p/inbox/30", bore_file(30, 15))
+    check_concurrent(first.arguments, second.arguments, reads: ["holds p"], busy: [
+      "another process",
+    ])
   })
 }
