@@ -50,6 +50,9 @@ pub fn Inbox.read_again(edit self, take names: List<Text>, current: Rules) -> Li
   @visit_all(edit names, current)
 }
 
+// Returns the names that couldn't be read, and may yet be with no further event.
+pub fn Inbox.unread(self) -> List<Text> { @problems.keys().filter(name => not @stamps.has(name)) }
+
 // Returns a line for each file that a person should look at.
 pub fn Inbox.problem_lines(self) -> List<Text> {
   @problems.map((name, problem) => printf.replace_control_chars("inbox/{name}: {problem}")).sorted()

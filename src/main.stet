@@ -4,8 +4,10 @@
 import cli
 import error
 import io
+import sockets
 import system
 import zone
+import ./event_loop
 import ./measurement { Serial }
 import ./plant { Plant }
 import ./queries
@@ -13,14 +15,30 @@ import ./watcher { Watcher }
 
 // Says which parts to hold, from the measurements of samples.
 type Command =
+  | watch(plant: cli.File, WatchOptions)                // issue notices as files arrive
   | scan(plant: cli.File)                               // read the inbox once, and issue notices
   | holds(plant: cli.File)                              // list the holds in force
   | check(plant: cli.File, line: Text, serial: Serial)  // say whether a part is held, and why
 
+data WatchOptions {
+  sweep: SweepInterval = 10s,  // how often to look for files that the kernel didn't report
+}
+
+type SweepInterval = Duration where it >= 1s
+
 Command is cli.Cli
+WatchOptions is cli.Cli { sweep as "--sweep DURATION" }
 
 const needs_attention: u8 = 1
 const failed: u8 = 2
+
+fn watch(site: Plant, options: WatchOptions) -> u8 {
+  sockets.receive_signals(
+    [:hup, :int, :term],
+    signals => event_loop.run(site, options.sweep, signals),
+  )
+  0
+}
 
 fn scan(site: Plant) -> u8 {
   var state = Watcher.open(site)
@@ -47,6 +65,7 @@ fn check_part(site: Plant, line: Str, serial: Serial) -> u8 {
 
 fn run(command: Command) -> u8 {
   match command {
+    :watch(folder, options) => watch(Plant { top: folder.path() }, options)
     :scan(folder) => scan(Plant { top: folder.path() })
     :holds(folder) => list_holds(Plant { top: folder.path() })
     :check(folder, line, serial) => check_part(Plant { top: folder.path() }, line, serial)

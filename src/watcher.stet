@@ -53,6 +53,25 @@ pub fn Watcher.sweep(edit self) {
   @take_in(arrivals)
 }
 
+// Reads these files, and those that couldn't be read before.
+pub fn Watcher.read_changed(edit self, take names: Set<Text>) {
+  names.extend(@inbox.unread())
+  if names.is_empty() { return }
+  arrivals = @inbox.read_again(names.keys(), @rules)
+  @take_in(arrivals)
+}
+
+pub fn Watcher.reload_rules(edit self) {
+  @rules = @site.read_rules() catch e {
+    Log.line("keeping the old rules: {e}")
+    return
+  }
+
+  Log.line("reloaded the rules")
+  @inbox = Inbox.new(@site.inbox())  // Which files are problems depends on the rules.
+  @sweep()
+}
+
 pub fn Watcher.has_problems(self) -> Bool { not @inbox.problem_lines().is_empty() }
 
 fn Watcher.take_in(edit self, arrivals: [Arrival]) {

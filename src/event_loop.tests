@@ -1,0 +1,95 @@
+// These tests run `watch` on a simulated machine. test/watch.py tries it on a real kernel.
+import tasks
+import server/scenarios {
+  HostProcess, power_loss, remove_file, run_command, set_disk_fault, start_command, wait,
+  write_file,
+}
+import ./fixtures { bore_file, rules_file }
+import ./main
+
+// Sweeps are an hour apart, so whatever is noticed sooner came from an event.
+fn with_watcher(scene: fn(HostProcess)) {
+  scenarios.run(main.main, autostart: false, files: [("p/rules.json", rules_file)], () => {
+    write_file("p/inbox/10", bore_file(10, 15))
+    process = start_command("watch p --sweep 1h")
+    wait(1s)
+    scene(process)
+  })
+}
+
+fn deliver(serial: Int, value: Int) {
+  write_file("p/inbox/{serial}", bore_file(serial, value))
+  wait(500ms)
+}
+
+fn last_line(process: HostProcess) -> Text { process.stderr().lines().last() else "" }
+
+test "a late file completes a trend, and another breaks it" with scenarios {
+  with_watcher(process => {
+    deliver(40, 19)
+    deliver(20, 16)
+    expect not process.stderr().contains("Hold")
+    deliver(30, 17)
+    expect last_line(process) == "Hold 1 (line A, bore) issued: every part"
+    deliver(25, 14)
+    expect last_line(process) == "Hold 1 (line A, bore) withdrawn"
+    process.signal(:term)
+    expect process.wait_for_exit(1s) == 0
+  })
+}
+
+test "a hold outlasts its file and a power cut" with scenarios {
+  with_watcher(_ => {
+    deliver(20, 25)
+    remove_file("p/inbox/20")
+    wait(1s)
+    power_loss()
+    _ = run_command("scan p")
+    expect run_command("check p A 5000").exit_code == 1
+  })
+}
+
+test "several machines can save at the same time" with scenarios {
+  with_watcher(_ => {
+    simulate(only: [], () => {
+      _ = tasks.all(() => deliver(20, 25), () => deliver(30, 25), () => deliver(40, 15))
+    })
+
+    wait(1m)
+    for (serial, code) in [(10, 0), (11, 1), (39, 1), (40, 0)] {
+      expect run_command("check p A {serial}").exit_code == code
+    }
+  })
+}
+
+test "SIGHUP applies new rules, and keeps the old ones if those are unsound" with scenarios {
+  with_watcher(process => {
+    write_file("p/rules.json", "oops")
+    process.signal(:hup)
+    wait(1s)
+    expect last_line(process).starts_with("keeping the old rules: ")
+    deliver(20, 25)
+    expect last_line(process) == "Hold 1 (line A, bore) issued: 11 and every later part"
+    write_file("p/rules.json", rules_file.replace("20", "25"))
+    process.signal(:hup)
+    wait(1s)
+    expect last_line(process) == "Hold 1 (line A, bore) withdrawn"
+  })
+}
+
+test "a second watcher refuses to start" with scenarios {
+  with_watcher(process => {
+    expect run_command("watch p").exit_code == 2
+    expect process.exit_code() is none
+  })
+}
+
+test "a full disk stops the watcher, and the next run catches up" with scenarios {
+  with_watcher(process => {
+    write_file("p/inbox/20", bore_file(20, 25))
+    set_disk_fault(:full)
+    expect process.wait_for_exit(5s) == 2
+    set_disk_fault(:ok)
+    expect run_command("scan p").stderr.contains("issued: 11 and every later part")
+  })
+}
