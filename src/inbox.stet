@@ -14,6 +14,10 @@ import ./rules { Rules, Subject }
 // memory.
 const max_file_bytes = 16 << 20
 
+// Two writes within one tick of a disk's clock can leave the same stamp, so we only trust the stamp
+// of a file that was older than this when we read it.
+const coarsest_tick = 2s
+
 // The kernel sets `changed` at each write, even if the writer then puts `modified` back.
 data Stamp { inode: Int, size: Int, modified: FileTime, changed: FileTime }
 
@@ -43,7 +47,7 @@ pub fn Inbox.sweep(edit self, current: Rules) -> List<Arrival> {
   arrivals
 }
 
-// Reads these files even if they look the same, as two writes in one tick of the clock would.
+// Reads these files even if they look the same.
 pub fn Inbox.read_again(edit self, take names: List<Text>, current: Rules) -> List<Arrival> {
   for name in names { @stamps.swap_remove(name) }
 
@@ -121,8 +125,9 @@ fn Inbox.visit(edit self, top: io.Folder, name: Str) -> Found {
 
   // A file that's being overwritten in place could have the new time beside the old values.
   if top.is_open_for_writing(name) == true { fail StillOpen {} }
+  is_settled = Clock.now() - before_reading.changed.moment() > coarsest_tick
   contents = top.read(name, max_file_bytes)
-  @stamps[name] = stamp_of(before_reading)
+  if is_settled { @stamps[name] = stamp_of(before_reading) }
   :file(measurement.parse(contents))
 }
 

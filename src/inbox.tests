@@ -1,11 +1,13 @@
 import system { FakeDisk }
+import tasks
 import ./fixtures { bore_file, rules_file }
 
 with Fs, Disk, FileInfo, FileControl = FakeDisk.new()
 
 fn put(name: Str, contents: Str) { Fs.files["inbox/{name}"] = contents.bytes }
 
-fn Inbox.swept(edit self) -> Text {
+fn Inbox.swept(edit self, delay: Duration = 10s) -> Text {
+  _ = tasks.sleep(delay)
   @sweep(rules.parse(rules_file)).map(arrival => arrival.file).join(" ")
 }
 
@@ -56,4 +58,13 @@ test "a missing inbox is a problem until it's back" {
   put("a", bore_file(1, 15))
   expect inbox.swept() == "a"
   expect inbox.problem_lines().is_empty()
+}
+
+test "a file that had only just changed is read once more" {
+  io.make_folders("inbox")
+  io.save("inbox/a", bore_file(1, 15))
+  var inbox = Inbox.new("inbox")
+  expect inbox.swept(delay: 0s) == "a"
+  expect inbox.swept() == "a"
+  expect inbox.swept() == ""
 }
