@@ -1,8 +1,8 @@
 // These tests run `watch` on a simulated machine. test/watch.py tries it on a real kernel.
 import tasks
 import server/scenarios {
-  HostProcess, power_loss, remove_file, run_command, set_disk_fault, start_command, wait,
-  write_file,
+  CommandResult, HostProcess, power_loss, remove_file, run_command, set_disk_fault, start_command,
+  wait, write_file,
 }
 import ./fixtures { bore_file, rules_file }
 import ./main
@@ -79,7 +79,8 @@ test "SIGHUP applies new rules, and keeps the old ones if those are unsound" wit
 
 test "a second watcher refuses to start" with scenarios {
   with_watcher(process => {
-    expect run_command("watch p").exit_code == 2
+    expect run_command("watch p")
+      == CommandResult { exit_code: 2, stderr: "holdwatch: another process is watching p\n" }
     expect process.exit_code() is none
   })
 }

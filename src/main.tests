@@ -113,7 +113,11 @@ test "check shows a remeasured part's earlier reading" with scenarios {
 
 test "check clears no part that it knows nothing about, and warns of unread files" with scenarios {
   with_plant(() => {
-    expect run_command("check p A 20").exit_code == 2
+    expect run_command("check p A 20") == CommandResult {
+      exit_code: 2,
+      stderr: "holdwatch: there is no record in p yet, so run watch or scan first\n",
+    }
+
     write_file("p/inbox/5", "?")
     _ = run_command("scan p")
     expect run_command("check p a 20")

@@ -25,7 +25,13 @@ pub fn Plant.read_rules(self) -> Rules {
 
 // Replays the record into `into`, and locks it against other watchers until the process ends.
 pub fn Plant.open_record(self, edit into: Ledger) -> wal.BlockingLog {
-  wal.open_blocking(@record(), log_name, saved => replay(edit into, saved))
+  wal.open_blocking(@record(), log_name, saved => replay(edit into, saved)) catch e {
+    if e.cause is :busy {
+      fail error.other("another process is watching {@top.display()}")
+    }
+
+    fail e
+  }
 }
 
 // Reads the record without a lock, so it works beside a watcher.
@@ -37,6 +43,10 @@ pub fn Plant.read_record(self) -> Ledger {
     wal.read(@record(), log_name, saved => replay(edit known, saved)) catch e {
       // :busy means that a watcher changed what we were reading.
       if e.cause is :busy and attempts < max_read_attempts { continue }
+      if e.cause is :missing {
+        fail error.other("there is no record in {@top.display()} yet, so run watch or scan first")
+      }
+
       fail e
     }
 
