@@ -23,3 +23,29 @@ SPEC.md leaves these open. Each says what the program does until you decide.
 5. Deleting or damaging a file never releases a hold.
 6. No notice tells us to release a part that any hold still covers.
 7. A crash or a power cut loses no reading that was recorded, and no notice.
+
+## Other rules that a user would notice
+- Each feature has its own holds, and a sample says nothing about a feature that it didn't measure.
+- A value on a limit is in range. The good samples at a hold's two ends aren't in it.
+- A hold with no earlier good sample reaches back to the line's first part.
+- A part that's made after the latest sample isn't held if that sample is good.
+- A file's line and serial number say which part it's about, and its name doesn't. So correcting a
+  mistyped serial number leaves the first reading on the other part until that one is measured.
+- `measured_at` says which reading is latest. If two tie, the one further from mid-range counts.
+- The same value with the same time is one reading, however many files bring it.
+- A time more than five minutes after its file was read isn't believed. Such a pass counts only if
+  the part has no failing or believable reading. Such a failure is dated when it was read. That's
+  the one way that the time of arrival matters.
+- A reading with no rule goes on record, and is judged once it has one. Deleting a rule leaves its
+  holds as they are.
+- A hold is revised when its span or its reasons change. When it splits, the earliest piece keeps its
+  number. When holds merge, the oldest keeps its number.
+- After a crash, a notice that has been taken away may be written again, with the same name and text.
+- The watcher won't start if the record is damaged, or if there are notices and no record of any.
+- Names of lines and features have to match exactly, so a full-width Ａ isn't A.
+- A serial number has up to 18 digits. A value has up to nine decimal places and is within a billion
+  of zero, and a file has up to 16 MiB. Anything else is reported, and nothing is rounded.
+- Inbox names that start with `.`, or end in `~`, `.tmp` or `.part`, are ignored. Symbolic links in
+  the inbox are reported and not followed.
+- A file that's open for writing waits until it's closed, if Linux can tell. It can for a local
+  file that belongs to the watcher's user.
