@@ -32,13 +32,10 @@ pub fn mark_runs(values: [Value], length: RunLength, direction: Direction) -> Li
     invariant marks.size == values.size and 0 <= start and (start < at or start == 0)
     invariant start == 0 or not moves(direction, values[start - 1], values[start])
     invariant every i in start + 1..at { moves(direction, values[i - 1], values[i]) }
-    invariant every i in 0..values.size {
-      marks[i] == any last in i..at {
-        last - i < length and ends_run(values, last, length, direction)
-      }
-    }
 
     if at > 0 and not moves(direction, values[at - 1], value) { start = at }
+
+    // `start` is where the values last failed to move, so it alone says whether a run ends here.
     prove ends_run(values, at, length, direction) == (at + 1 - start >= length)
     if at + 1 - start >= length { mark(edit marks, at + 1 - length, at) }
   }

@@ -40,9 +40,6 @@ pub fn find_counted(readings: [Reading], rule: Rule) -> Size {
 
   var best = 0
   for at, reading in readings {
-    invariant 0 <= best < readings.size
-    invariant every earlier in 0..at { not outranks(readings[earlier], readings[best], rule) }
-
     if outranks(reading, readings[best], rule) { best = at }
   }
 

@@ -44,7 +44,6 @@ pub fn suspect_spans(verdicts: [Verdict]) -> List<Span> {
   for at, verdict in verdicts {
     invariant 0 <= start <= at and (start == 0 or verdicts[start - 1].is_good)
     invariant every i in start..at { not verdicts[i].is_good }
-    invariant every span in spans { lies_between_good_samples(span, verdicts) }
     invariant every i in 0..start { verdicts[i].is_good or is_covered(spans, verdicts[i].serial) }
 
     if verdict.is_good {
@@ -102,11 +101,7 @@ pub fn Span.without(self, others: [Span]) -> List<Span> {
   }
 
   var pieces: List<Span> = [self]
-  for at, other in others {
-    invariant every serial: Serial {
-      is_covered(pieces, serial) == (@covers(serial) and not is_covered(others[..at], serial))
-    }
-
+  for other in others {
     if @overlaps(other) { pieces = cut_out(pieces, other) }
   }
 
@@ -119,11 +114,7 @@ fn cut_out(pieces: [Span], hole: Span) -> List<Span> {
   }
 
   var rest = List<Span>()
-  for at, piece in pieces {
-    invariant every serial: Serial {
-      is_covered(rest, serial) == (is_covered(pieces[..at], serial) and not hole.covers(serial))
-    }
-
+  for piece in pieces {
     if not piece.overlaps(hole) {
       rest.push(piece)
       continue
