@@ -1,146 +1,159 @@
-import ./measurement { NinePlaces, Serial, Value }
+import ./measurement { Name, NinePlaces, Value }
+import ./model { Digit, Feature, Limits, Line, Model, Shot, Step, busy_steps, parts_to_check }
 import ./rules { Rule }
 
-const now = Moment.from_seconds(1000)
+fn value_of(digit: Digit) -> Value { NinePlaces.units(digit * 1_000_000_000) }
 
-fn rules_up_to(limit: Value) -> Rules {
-  rule = Rule { min: 1, max: limit, drift_samples: 3 }
+fn time_of(minute: Int) -> Moment { Moment.from_seconds(minute * 60) }
+
+fn arrival_of(shot: Shot) -> Arrival {
+  var values = Map<Name, Value>()
+  for feature, digit in shot.values { values[feature.name] = value_of(digit) }
+  measured_at = time_of(shot.minute)
+  Arrival {
+    file: "f",
+    measurement: Measurement { line: shot.line.name, serial: shot.part, measured_at, values },
+  }
+}
+
+fn rules_of(expected: Model) -> Rules {
   var all = Rules { lines: Map() }
-  for line in ["A", "B"] {
-    edit features = all.lines.get_or_insert(line, Map())
-    for feature in ["bore", "length"] { features[feature] = rule }
+  for (line, feature), limits in expected.limits {
+    edit features = all.lines.get_or_insert(line.name, Map())
+    features[feature.name] = Rule {
+      min: value_of(limits.low),
+      max: value_of(limits.high),
+      drift_samples: limits.run,
+    }
   }
 
   all
 }
 
-// Few choices, so that parts are often remeasured and times often tie.
-type Digit = Int where 0 <= it <= 7
+// The ledger and the model, which take each step together.
+data Pair { ledger: Ledger = Ledger.new(), expected: Model = Model.new() }
 
-table Place | line: Str | feature: Str {
-  a_bore    | "A"       | "bore"
-  a_length  | "A"       | "length"
-  b_bore    | "B"       | "bore"
+fn Pair.take_step(edit self, step: Step) -> Batch? {
+  @expected.take_step(step)
+  @ledger.take_in(rules_of(@expected), step.shots.map(arrival_of), time_of(step.minute))
 }
 
-// Sample n is the part with serial number 2n.
-data Shot { sample: Digit, value: Digit, time: Digit = 0, place: Place = :a_bore }
-
-fn Shot.arrival(self) -> Arrival {
-  var values = Map<measurement.Name, Value>()
-  values[@place.feature] = NinePlaces.units(@value * 1_000_000_000)
-  measured_at = Moment.from_seconds(@time)
-  Arrival {
-    file: "f",
-    measurement: Measurement { line: @place.line, serial: @sample * 2, measured_at, values },
-  }
-}
-
-// A slow model of one feature's holds, from the words of SPEC.md, for limits of 1 and 6.
-fn model_holds(shots: [Shot], serial: Serial) -> Bool {
-  var counted = List<Shot>()
-  for sample in 0..8 {
-    ranked = shots
-      .filter(shot => shot.sample == sample)
-      .sorted_by(shot => (shot.time, (2 * shot.value - 7).abs(), shot.value))
-    if ranked.last() is some(latest) { counted.push(latest) }
-  }
-
-  var bad = Set.of(counted.filter(shot => shot.value is 0 | 7).map(shot => shot.sample))
-  for i in 2..counted.size {
-    (a, b, c) = (counted[i - 2], counted[i - 1], counted[i])
-    if a.value < b.value < c.value or a.value > b.value > c.value {
-      bad.extend([a.sample, b.sample, c.sample])
-    }
-  }
-
-  (counted.last_where(shot => shot.sample * 2 <= serial) is some(before) and bad.has(before.sample))
-    or (counted.first_where(shot => shot.sample * 2 >= serial) is some(next)
-      and bad.has(next.sample))
-}
-
-fn expect_matches_model(ledger: Ledger, shots: [Shot]) {
-  for line in ["A", "B"] {
-    for serial in 0..17 {
-      expected = Place.all.filter(place => {
-        place.line == line and model_holds(shots.filter(shot => shot.place == place), serial)
+fn expect_same_holds(ledger: Ledger, expected: Model) {
+  for line in Line.all {
+    for part in parts_to_check {
+      found = ledger.holds.covering(line.name, part).map(hold => "{hold.subject.feature}")
+      held_for = Feature.all.filter(feature => {
+        expected.held.get((line, feature)) is some(parts) and parts.has(part)
       })
 
-      expect ledger.holds.covering(line, serial)
-          .map(hold => hold.subject.feature)
-          .sorted()
-          .join(" ")
-        == expected.map(place => place.feature).join(" ")
+      expect found.sorted() == held_for.map(feature => "{feature.name}").sorted()
     }
   }
 }
 
-test "the holds match the model after each batch, and for the reverse order" (
-  batches: List<List<Shot>>,
-) {
-  var ledger = Ledger.new(), shots = List<Shot>()
-  for batch in batches {
-    _ = ledger.take_in(rules_up_to(6), batch.map(shot => shot.arrival()), now)
-    shots.extend(batch)
-    expect_matches_model(ledger, shots)
+fn expect_matches_model(steps: [Step]) {
+  var pair = Pair {}
+  for step in steps {
+    _ = pair.take_step(step)
+    expect_same_holds(pair.ledger, pair.expected)
   }
 
-  var reversed = Ledger.new()
-  for shot in reverse shots { _ = reversed.take_in(rules_up_to(6), [shot.arrival()], now) }
-  expect_matches_model(reversed, shots)
+  for (line, feature, part), seen in pair.expected.seen {
+    kept = pair.ledger.history.of_part(Subject { line: line.name, feature: feature.name }, part)
+    expect kept.map(each => (each.value, each.measured_at, each.received_at))
+      == seen.map(each => (value_of(each.value), time_of(each.measured), time_of(each.received)))
+  }
 }
 
-test "someone who obeys each notice in turn holds just the right parts" (
-  batches: List<List<Shot>>,
-) {
-  var ledger = Ledger.new(), tagged = Set<(Text, Int)>()
-  for batch in batches {
-    _ = ledger.take_in(rules_up_to(6), batch.map(shot => shot.arrival()), now)
-    for issued in ledger.unpublished {
+// The files are read late enough that every time is believed, and under the last step's rules.
+fn expect_order_is_ignored(steps: [Step]) {
+  shots = steps.flat_map(step => step.shots)
+  new_limits = steps.flat_map(step => step.new_limits)
+  var forward = Pair {}, backward = Ledger.new()
+  _ = forward.take_step(Step { minute: 20, new_limits, shots })
+  current = rules_of(forward.expected)
+  for shot in reverse shots {
+    _ = backward.take_in(current, [arrival_of(shot)], time_of(20))
+  }
+
+  expect_same_holds(forward.ledger, forward.expected)
+  expect_same_holds(backward, forward.expected)
+}
+
+fn expect_notices_can_be_obeyed(steps: [Step]) {
+  var pair = Pair {}, tagged = Set<(Text, Int)>()
+  for step in steps {
+    _ = pair.take_step(step)
+    for issued in pair.ledger.unpublished {
       Notice { hold, action, released, .. } = issued.notice
-      for serial in 0..17 {
+      for serial in parts_to_check {
         part: (Text, Int) = (hold.subject.line, serial)
         if action is :issued | :revised and hold.span.covers(serial) { tagged.add(part) }
         if released.any(span => span.covers(serial)) { tagged.swap_remove(part) }
       }
     }
 
-    ledger.apply(:published)
-    for line in ["A", "B"] {
-      for serial in 0..17 {
-        expect tagged.has((line, serial)) != ledger.holds.covering(line, serial).is_empty()
+    pair.ledger.apply(:published)
+    for line in Line.all {
+      for serial in parts_to_check {
+        expect tagged.has((line.name, serial))
+          != pair.ledger.holds.covering(line.name, serial).is_empty()
       }
     }
   }
 }
 
-test "replaying the saved entries rebuilds the ledger" (batches: List<(Bool, List<Shot>)>) {
-  var live = Ledger.new(), replayed = Ledger.new()
-  for (is_strict, shots) in batches {
-    current = rules_up_to(if is_strict { 4 } else { 6 })
-    batch = live.take_in(current, shots.map(shot => shot.arrival()), now) else continue
+fn expect_replay_rebuilds(steps: [Step]) {
+  var pair = Pair {}, replayed = Ledger.new()
+  for step in steps {
+    batch = pair.take_step(step) else continue
     saved = bytes.encode(Entry.batch(batch))
     replayed.apply(bytes.try_decode<Entry>(saved) else panic("an entry reads back"))
   }
 
-  expect replayed == live
+  expect replayed == pair.ledger
 }
 
+test "the holds match the model after each batch, and for the reverse order" (steps: List<Step>) {
+  expect_matches_model(steps)
+  expect_order_is_ignored(steps)
+}
+
+test "someone who obeys each notice in turn holds just the right parts" (steps: List<Step>) {
+  expect_notices_can_be_obeyed(steps)
+}
+
+test "replaying the saved entries rebuilds the ledger" (steps: List<Step>) {
+  expect_replay_rebuilds(steps)
+}
+
+test "all of that is also true of a busy line with long trends" {
+  steps = busy_steps(each(0..100))
+  expect_matches_model(steps)
+  expect_order_is_ignored(steps)
+  expect_notices_can_be_obeyed(steps)
+  expect_replay_rebuilds(steps)
+}
+
+const failure = Shot { part: 2, values: Map.of_pairs([(Feature.bore, 7)]) }
+
 test "a file that comes again leaves nothing to save" {
-  var ledger = Ledger.new()
-  failure = Shot { sample: 1, value: 7 }.arrival()
-  expect ledger.take_in(rules_up_to(6), [failure], now) is not none
-  expect ledger.take_in(rules_up_to(6), [failure], now + 1h) is none
+  var pair = Pair {}
+  expect pair.take_step(Step { minute: 0, new_limits: [], shots: [failure] }) is not none
+  expect pair.take_step(Step { minute: 20, new_limits: [], shots: [failure] }) is none
+}
+
+// Returns how many holds there are once the bore has this upper limit, or no rule.
+fn Pair.holds_under(edit self, high: Digit?, shots: List<Shot> = []) -> Int {
+  limits = high.map(limit => Limits { low: 1, high: limit, run: 3 })
+  _ = @take_step(Step { minute: 0, new_limits: [(:a, :bore, limits)], shots })
+  @ledger.holds.list().size
 }
 
 test "a reading waits for its rule, whose deletion releases nothing, though wider limits do" {
-  var ledger = Ledger.new()
-  no_rules = Rules { lines: Map() }
-  _ = ledger.take_in(no_rules, [Shot { sample: 1, value: 7 }.arrival()], now)
-  expect ledger.holds.list().is_empty()
-  _ = ledger.take_in(rules_up_to(6), [], now)
-  _ = ledger.take_in(no_rules, [], now)
-  expect ledger.holds.list().size == 1
-  _ = ledger.take_in(rules_up_to(7), [], now)
-  expect ledger.holds.list().is_empty()
+  var pair = Pair {}
+  expect pair.holds_under(none, [failure]) == 0
+  expect pair.holds_under(6) == 1
+  expect pair.holds_under(none) == 1
+  expect pair.holds_under(7) == 0
 }

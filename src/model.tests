@@ -1,0 +1,131 @@
+// A slow model of which parts are held, from the words of SPEC.md and NOTES.md. It shares no code
+// with the program. Its world is small, so that parts are often remeasured and times often tie.
+import random
+
+pub type Line = a | b
+pub type Feature = bore | length | depth
+pub type Digit = Int where 0 <= it <= 7
+pub type Part = Int where 0 <= it <= 15
+pub type Minute = Int where 0 <= it <= 20
+pub type Run = Int where 2 <= it <= 5
+
+// Every part that can be measured, the next one, and one that will be made much later.
+pub const parts_to_check: List<Int> = List.filled_by(18, i => if i < 17 { i } else { 1_000_000 })
+
+pub data Limits { low: Digit, high: Digit, run: Run } where low <= high
+
+// One file. `minute` is the time by its machine's clock.
+pub data Shot { line: Line = :a, part: Part, values: Map<Feature, Digit>, minute: Minute = 0 }
+  where not values.is_empty()
+
+// What the watcher finds at `minute`. Limits of none delete a rule.
+pub data Step { minute: Minute, new_limits: List<(Line, Feature, Limits?)>, shots: List<Shot> }
+
+pub data Seen { value: Digit, measured: Minute, received: Minute }
+
+pub data Model {
+  limits: Map<(Line, Feature), Limits>,
+  seen: Map<(Line, Feature, Int), List<Seen>> = Map(),
+  held: Map<(Line, Feature), List<Int>> = Map(),
+}
+
+pub fn Model.new() -> Model {
+  var model = Model { limits: Map() }
+  for line in Line.all {
+    for feature in Feature.all {
+      model.limits[(line, feature)] = Limits { low: 1, high: 6, run: 3 }
+    }
+  }
+
+  model
+}
+
+pub fn Model.take_step(edit self, step: Step) {
+  for (line, feature, change) in step.new_limits {
+    match change {
+      some(limits) => @limits[(line, feature)] = limits
+      none => _ = @limits.swap_remove((line, feature))
+    }
+  }
+
+  for shot in step.shots {
+    for feature, value in shot.values {
+      edit seen = @seen.get_or_insert((shot.line, feature, shot.part), [])
+      if not seen.any(each => each.value == value and each.measured == shot.minute) {
+        seen.push(Seen { value, measured: shot.minute, received: step.minute })
+      }
+    }
+  }
+
+  // A feature with no rule keeps what it held.
+  for (line, feature), limits in @limits {
+    @held[(line, feature)] = @suspect_parts(line, feature, limits)
+  }
+}
+
+fn Limits.passes(self, value: Int) -> Bool { @low <= value <= @high }
+
+fn Seen.is_believed(self) -> Bool { @measured <= @received + 5 }
+
+fn counted_value(all: [Seen], limits: Limits) -> Int? {
+  dated = all.filter(seen => seen.is_believed() or not limits.passes(seen.value))
+  ranked = if dated.is_empty() {
+    all.map(seen => (0, Int(seen.value)))
+  } else {
+    dated.map(seen => {
+      (Int(if seen.is_believed() { seen.measured } else { seen.received }), Int(seen.value))
+    })
+  }
+
+  ranked
+    .max_by(((time, value)) => (time, (2 * value - limits.low - limits.high).abs(), value))
+    .map(((_, value)) => value)
+}
+
+fn Model.suspect_parts(self, line: Line, feature: Feature, limits: Limits) -> List<Int> {
+  var sampled = List<Int>(), values = List<Int>(), bad = Set<Int>()
+  for part in parts_to_check {
+    all = @seen.get((line, feature, part)) else continue
+    value = counted_value(all, limits) else continue
+    sampled.push(part)
+    values.push(value)
+    if not limits.passes(value) { bad.add(part) }
+
+    recent = values.last_items(limits.run)
+    if Set.of(recent).size == limits.run and (recent.is_sorted() or recent.reversed().is_sorted()) {
+      bad.extend(sampled.last_items(limits.run))
+    }
+  }
+
+  parts_to_check.filter(part => {
+    (sampled.last_where(each => each <= part) is some(before) and bad.has(before))
+      or (sampled.first_where(each => each >= part) is some(next) and bad.has(next))
+  })
+}
+
+// Generated steps seldom hold a long trend, so these come from a line whose values tend to follow
+// the serial number.
+pub fn busy_steps(seed: Int) -> List<Step> {
+  var rng = random.new(seed)
+  List.filled_by(12, _ => {
+    new_limits = List.filled_by(rng.below(2), _ => {
+      limits = Limits { low: rng.below(3), high: 5 + rng.below(3), run: 2 + rng.below(4) }
+      (Line.a, Feature.all[rng.below(3)], if rng.below(4) == 0 { none } else { some(limits) })
+    })
+
+    shots = List.filled_by(rng.below(4), _ => busy_shot(edit rng))
+    Step { minute: rng.below(21), new_limits, shots }
+  })
+}
+
+fn busy_shot(edit rng: random.Rng) -> Shot {
+  part = rng.below(16)
+  var features = copy Feature.all, values = Map<Feature, Digit>()
+  rng.shuffle(edit features)
+  for feature in features.first_items(1 + rng.below(3)) {
+    trend = if feature is :bore { part / 2 } else { 7 - part % 8 }
+    values[feature] = if rng.below(3) == 0 { rng.below(8) } else { trend }
+  }
+
+  Shot { line: if rng.below(5) == 0 { :b } else { :a }, part, values, minute: rng.below(21) }
+}
