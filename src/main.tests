@@ -1,7 +1,7 @@
 // These tests run the real main on a simulated machine, whose plant is the folder p.
 import server/scenarios {
   CommandResult, check_all_or_nothing, check_concurrent, power_loss, read_file, remove_file,
-  run_command, write_file,
+  run_command, wait, write_file,
 }
 import ./fixtures { bore_file, rules_file }
 
@@ -35,6 +35,57 @@ test "a hold is issued, closed and withdrawn as files arrive" with scenarios {
     expect_scan("Hold 1 (line A, bore) withdrawn\n")
     expect read_file("p/notices/00000003-hold-1-withdrawn.txt") is some(text)
       and text.ends_with("Release:              11 to 29\n")
+  })
+}
+
+test "a hold is issued for whichever of a file's features fails" with scenarios {
+  failing = each("bore", "length", "depth")
+  with_plant(() => {
+    rule = `{"min":10,"max":20,"drift_samples":4}`
+    rules = `{"lines":{"A":{"bore":RULE,"length":RULE,"depth":RULE}}}`.replace("RULE", rule)
+    write_file("p/rules.json", rules)
+    for serial in [10, 20, 30] {
+      file = bore_file(serial, 15).replace(`"bore":15`, `"bore":15,"length":15,"depth":15`)
+      value = if serial == 20 { 25 } else { 15 }
+      write_file("p/inbox/{serial}", file.replace("{failing}\":15", "{failing}\":{value}"))
+    }
+
+    expect run_command("scan p").stderr.lines()[1..]
+      == ["Hold 1 (line A, {failing}) issued: 11 to 29"]
+    report = run_command("check p A 20")
+    expect report.exit_code == 1 and report.stdout.count("(counts)") == 3
+  })
+}
+
+// Remeasures part 20 on a machine whose clock is this far ahead, and says whether it's still held.
+fn is_held_after(value: Int, ahead: Duration) -> Bool {
+  wait(1m)
+  file = bore_file(20, value).replace("1970-01-01T00:00:00+09:00", "{Clock.now() + ahead}")
+  write_file("p/inbox/20", file)
+  expect run_command("scan p").exit_code == if ahead > 5m { 1 } else { 0 }
+  run_command("check p A 20").stdout.starts_with("Part 20 of line A is HELD.")
+}
+
+test "a pass that's dated in the future clears nothing, even once that time has come"
+    with scenarios {
+  with_plant(() => {
+    _ = run_command("scan p")
+    expect is_held_after(15, ahead: 6m)
+    wait(1h)
+    expect_scan("")
+    report = run_command("check p A 20")
+    expect report.exit_code == 1 and report.stdout.contains("15 (superseded)")
+    expect report.stdout.count("by a wrong clock") == 1
+    expect not is_held_after(15, ahead: 4m)
+  })
+}
+
+test "a failure that's dated in the future is held until a pass is taken after it" with scenarios {
+  with_plant(() => {
+    expect not is_held_after(15, ahead: 0s)
+    expect is_held_after(25, ahead: 9000h)
+    expect is_held_after(15, ahead: -90s)
+    expect not is_held_after(15, ahead: 0s)
   })
 }
 
