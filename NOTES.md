@@ -14,6 +14,9 @@ SPEC.md leaves these open. Each says what the program does until you decide.
   measurements and changed rules revise a hold, and there's no command to release one.
 - **Do new limits apply to old samples?** Yes, so a change of rules can issue and release holds on
   parts that were made long ago.
+- **What should happen if the only backup is older than the latest notice?** Every command refuses
+  it until someone accepts it by hand, as README.md describes. Holds aren't rebuilt from notices,
+  and the numbers that came after the backup are then used again.
 
 ## Rules that must always hold
 1. Every part between the good samples on either side of a bad one is held, and no other part is.
@@ -23,6 +26,7 @@ SPEC.md leaves these open. Each says what the program does until you decide.
 5. Deleting or damaging a file never releases a hold.
 6. No notice tells us to release a part that any hold still covers.
 7. A crash or a power cut loses no reading that was recorded, and no notice.
+8. Losing the record, or restoring an older one, never drops a hold with no word.
 
 ## Other rules that a user would notice
 - Each feature has its own holds, and a sample says nothing about a feature that it didn't measure.
@@ -41,7 +45,8 @@ SPEC.md leaves these open. Each says what the program does until you decide.
 - A hold is revised when its span or its reasons change. When it splits, the earliest piece keeps its
   number. When holds merge, the oldest keeps its number.
 - After a crash, a notice that has been taken away may be written again, with the same name and text.
-- The watcher won't start if the record is damaged, or if there are notices and no record of any.
+- No command uses a record that's damaged, or that lacks a notice which has gone out. A backup that
+  only lacks readings which led to no notice is accepted, and gets back those still in the inbox.
 - Names of lines and features have to match exactly, so a full-width Ａ isn't A.
 - A serial number has up to 18 digits. A value has up to nine decimal places and is within a billion
   of zero, and a file has up to 16 MiB. Anything else is reported, and nothing is rounded.

@@ -46,6 +46,7 @@ restart it. `holds` and `check` answer from the record, so they're only as fresh
 | inbox/ | One JSON file for each measurement, under any name and at any depth. It's only ever read, and may be a link or a mount |
 | notices/ | A numbered text file for each notice, in local time. You may take them away |
 | status/problems.txt | Files that can't be read, have no rule or are dated in the future. It's absent if there are none |
+| status/latest-notice.txt | The latest notice's number, which shows up an older record even if the notices have been taken away. Don't restore it from a backup |
 | record/ | Every reading, set of rules and notice. Back it up. Only the watcher's user can read it, so run `holds` and `check` as that user |
 
 The watcher reads a file as soon as inotify says that it's been closed or moved in. It also sweeps
@@ -54,6 +55,15 @@ that's replaced or deleted before it's read, as when the watcher is stopped, nev
 
 The whole record is kept in memory. With 300,000 samples of five features on one line, that takes
 about 500 MB, a start takes 4 seconds, and a new file has its notice in 0.2 seconds.
+
+## Restoring a backup
+Stop the watcher, and put back record/ alone. If a notice has gone out since that backup, every
+command exits with 2 and gives that notice's number, because holds may be missing. If there's no
+later backup:
+1. Put every measurement file that you still have back in the inbox.
+2. Move everything out of notices/ and keep it, and delete status/latest-notice.txt.
+3. Run `scan`, and compare `holds` with the notices that went out. Hold by hand whatever is missing,
+   and measure it again. Notices and holds after the backup are numbered anew, so tell their readers.
 
 ## What's proved
 Each of these is proved of one step, for all of that step's inputs.

@@ -1,7 +1,7 @@
 // These tests run the real main on a simulated machine, whose plant is the folder p.
 import server/scenarios {
-  CommandResult, check_all_or_nothing, check_concurrent, power_loss, read_file, remove_file,
-  run_command, wait, write_file,
+  CommandResult, check_all_or_nothing, check_concurrent, power_loss, read_file, read_file_bytes,
+  remove_file, run_command, wait, write_file,
 }
 import ./fixtures { bore_file, rules_file }
 
@@ -124,6 +124,73 @@ test "it won't start afresh when the record has been lost" with scenarios {
     result = run_command("scan p")
     expect result.exit_code == 2 and result.stderr.contains("restore record/")
     expect read_file(first_notice) == "Hold 1"
+
+    // The refused start has left an empty record, which mustn't pass for one with no holds.
+    expect run_command("holds p").exit_code == 2
+  })
+}
+
+const second_notice = "p/notices/00000002-hold-2-issued.txt"
+const latest_notice = "p/status/latest-notice.txt"
+
+fn back_up_record() -> List<(Text, List<u8>)> {
+  ["p/record/ledger.0", "p/record/ledger.1"].map(name => {
+    (Text(name), read_file_bytes(name) else panic("the record has two files"))
+  })
+}
+
+fn restore(backup: [(Text, List<u8>)]) {
+  for (name, contents) in backup { write_file(name, contents) }
+}
+
+// Puts back a record that has hold 1 but not hold 2, whose file is gone. Returns the later record.
+fn restore_older_record() -> List<(Text, List<u8>)> {
+  write_file("p/inbox/30", bore_file(30, 15))
+  _ = run_command("scan p")
+  older = back_up_record()
+  write_file("p/inbox/40", bore_file(40, 25))
+  expect_scan("Hold 2 (line A, bore) issued: 31 and every later part\n")
+  remove_file("p/inbox/40")
+  later = back_up_record()
+  restore(older)
+  later
+}
+
+test "no command trusts a record that's older than the latest notice" with scenarios {
+  removed = each(none, some(second_notice), some(latest_notice))
+  with_plant(() => {
+    later = restore_older_record()
+    if removed is some(name) { remove_file(name) }
+    for command in ["scan p", "watch p", "holds p", "check p A 40"] {
+      expect run_command(command) == CommandResult {
+        exit_code: 2,
+        stderr: "holdwatch: notice 2 has gone out but isn't on record, "
+          + "so restore record/ from a later backup\n",
+      }
+    }
+
+    restore(later)
+    expect_scan("")
+    expect run_command("check p A 40").exit_code == 1
+  })
+}
+
+test "an older record can be accepted by hand, and then catches up from the inbox" with scenarios {
+  with_plant(() => {
+    _ = restore_older_record()
+    write_file("p/inbox/40", bore_file(40, 25))
+    remove_file(second_notice)
+    remove_file(latest_notice)
+    expect_scan("Hold 2 (line A, bore) issued: 31 and every later part\n")
+  })
+}
+
+test "a note of the latest notice that can't be understood isn't skipped" with scenarios {
+  with_plant(() => {
+    _ = run_command("scan p")
+    write_file(latest_notice, "?")
+    result = run_command("holds p")
+    expect result.exit_code == 2 and result.stderr.contains("latest-notice.txt")
   })
 }
 
@@ -182,7 +249,11 @@ test "whatever fails in a scan, a notice has its hold, and the next scan finishe
     simulate(() => { _ = run_command("scan p") })
 
     // Once anyone has seen the notice, the hold can't depend on the file.
-    if read_file(first_notice) is not none { remove_file("p/inbox/20") }
+    if read_file(first_notice) is not none {
+      expect read_file(latest_notice) == "1\n"
+      remove_file("p/inbox/20")
+    }
+
     expect run_command("scan p").exit_code == 0
     power_loss()
     expect run_command("check p A 20").exit_code == 1

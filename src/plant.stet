@@ -5,6 +5,7 @@ import io
 import server/wal
 import ./ledger { Entry, Ledger }
 import ./rules { Rules }
+import ./wording
 
 const log_name = "ledger"
 const max_read_attempts = 10
@@ -16,6 +17,7 @@ pub fn Plant.notices(self) -> Path { "{@top}/notices" }
 fn Plant.record(self) -> Path { "{@top}/record" }
 fn Plant.status(self) -> Path { "{@top}/status" }
 fn Plant.problems(self) -> Path { "{@status()}/problems.txt" }
+fn Plant.latest_notice(self) -> Path { "{@status()}/latest-notice.txt" }
 
 pub fn Plant.read_rules(self) -> Rules {
   path: Path = "{@top}/rules.json"
@@ -25,17 +27,22 @@ pub fn Plant.read_rules(self) -> Rules {
 
 // Replays the record into `into`, and locks it against other watchers until the process ends.
 pub fn Plant.open_record(self, edit into: Ledger) -> wal.BlockingLog {
-  wal.open_blocking(@record(), log_name, saved => replay(edit into, saved)) catch e {
+  sent = @notices_sent()
+  record = wal.open_blocking(@record(), log_name, saved => replay(edit into, saved)) catch e {
     if e.cause is :busy {
       fail error.other("another process is watching {@top.display()}")
     }
 
     fail e
   }
+
+  refuse_if_behind(into, sent)
+  record
 }
 
 // Reads the record without a lock, so it works beside a watcher.
 pub fn Plant.read_record(self) -> Ledger {
+  sent = @notices_sent()  // This has to come first, since a watcher may send more at any time.
   var attempts = 0
   loop {
     attempts += 1
@@ -50,8 +57,33 @@ pub fn Plant.read_record(self) -> Ledger {
       fail e
     }
 
+    refuse_if_behind(known, sent)
     return known
   }
+}
+
+// A record that's been lost, cut short or restored from an older backup would silently drop each
+// later hold whose file has been deleted, and would use its numbers again.
+fn refuse_if_behind(known: Ledger, sent: Int) {
+  if known.notice_count >= sent { return }
+  fail error.other(
+    "notice {sent} has gone out but isn't on record, so restore record/ from a later backup"
+  )
+}
+
+// Returns how many notices have gone out, going by what's outside record/.
+fn Plant.notices_sent(self) -> Int {
+  noted = io.read_text(@latest_notice()) catch io.Error { reason: :missing, .. } { "0" }
+  latest = noted.trim().to_int()
+    else fail error.other("{@latest_notice().display()} should have a notice's number")
+  names = io.list_names(@notices()) catch io.Error { reason: :missing, .. } { [] }
+  max(latest, names.map(name => wording.notices_shown_by(name)).max() else 0)
+}
+
+// People may take the notices away, so we keep the latest one's number apart from them.
+pub fn Plant.save_latest_notice(self, sequence: Int) {
+  io.make_folders(@status())
+  io.save(@latest_notice(), "{sequence}\n")
 }
 
 fn replay(edit into: Ledger, saved: [u8]) -> Bool {

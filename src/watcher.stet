@@ -1,7 +1,6 @@
 // Takes measurements from the inbox to the record, and from there to the notices. Any failure to
 // save ends the program, and the next start carries on from the record.
 import bytes
-import error
 import io
 import system
 import zone { Zone }
@@ -28,12 +27,7 @@ pub fn Watcher.open(site: Plant) -> Watcher {
   current = site.read_rules()
   var known = Ledger.new()
   record = site.open_record(edit known)
-
-  // Starting afresh would silently drop each hold whose file has been deleted.
   io.make_folders(site.notices())
-  if known.notice_count == 0 and io.list_names(site.notices()).any(wording.is_notice_file_name) {
-    fail error.other("there are notices but no record of them, so restore record/ from a backup")
-  }
 
   var watcher = Watcher {
     site,
@@ -86,6 +80,9 @@ fn Watcher.take_in(edit self, arrivals: [Arrival]) {
 // After a crash, a notice may be written again, with the same name and text.
 fn Watcher.publish(edit self) {
   if @ledger.unpublished.is_empty() { return }
+
+  // A notice may be taken away as soon as it's there.
+  @site.save_latest_notice(@ledger.notice_count)
   io.make_folders(@site.notices())
   for issued in @ledger.unpublished {
     name = wording.notice_file_name(issued)

@@ -13,7 +13,13 @@ pub fn notice_file_name(issued: Issued) -> Text {
   "{issued.sequence.zero_pad(8)}-hold-{hold.number}-{action_word(action)}.txt"
 }
 
-pub fn is_notice_file_name(name: Str) -> Bool { name.contains("-hold-") }
+// Returns how many notices a file with this name shows there to have been. A notice that has been
+// renamed still shows that there was one.
+pub fn notices_shown_by(name: Str) -> Int {
+  (sequence, some(rest)) = name.cut_text("-hold-") else return 0
+  (number, _) = rest.cut('-')
+  if number.parse_digits(10) is none { 1 } else { sequence.to_int() else 1 }
+}
 
 table action_word(action: holds.Action) -> Str {
   :issued    => "issued"

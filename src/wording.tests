@@ -67,3 +67,16 @@ test "a withdrawal names the parts that other holds still cover" {
 
     """
 }
+
+test "a notice's name gives back its place among the notices" {
+  sequence = each(1, 10, 123_456_789)
+  notice = Notice { hold: hold_on(span(0, none)), action: :merged(2), previous_span: none }
+  issued = Issued { sequence, at: Moment.epoch(), follows_new_rules: false, notice }
+  expect notices_shown_by(notice_file_name(issued)) == sequence
+}
+
+test notices_shown_by {
+  "readme.txt"                         => 0
+  "copy of 00000007-hold-3-issued.txt" => 1
+  "20270107-hold-meeting.txt"          => 1
+}

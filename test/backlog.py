@@ -32,6 +32,17 @@ held = [line[5:].strip() for line in run("holds").stdout.splitlines() if line.st
 assert held == [f"{serial - 9} to {serial + 9}" for serial in failing]
 assert len(os.listdir("plant/notices")) == len(failing)
 
+# A record that has lost its end looks like one that a crash cut short, but the notices say otherwise.
+shutil.copytree("plant/record", "backup")
+for log in Path("plant/record").iterdir():
+    os.truncate(log, min(log.stat().st_size, 100_000))
+for command in ["holds", "scan", "holds"]:
+    result = run(command)
+    assert result.returncode == 2 and "restore record/" in result.stderr, result
+shutil.rmtree("plant/record")
+shutil.copytree("backup", "plant/record")
+assert run("holds").stdout.count("Hold:") == len(failing)
+
 # A damaged record is never taken for one with fewer holds.
 with open(max(Path("plant/record").iterdir(), key=os.path.getsize), "r+b") as record:
     record.seek(100_000)
