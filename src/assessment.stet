@@ -1,6 +1,7 @@
 // Applies a feature's rule to its samples, and says which parts are suspect and why.
 import ./drift
 import ./history { Sample }
+import ./measurement { Serial }
 import ./rules { Rule }
 import ./spans { Span, Verdict }
 
@@ -12,8 +13,41 @@ pub data Finding { fault: Fault, count: Int, first: Sample, last: Sample }
 
 pub data Suspicion { span: Span, findings: List<Finding> }
 
+// Whether the sample at this position is in range, and in no steady rise or fall.
+spec fn is_good(samples: [Sample], at: Int, rule: Rule) -> Bool {
+  values = samples.map(sample => sample.value)
+  0 <= at < samples.size
+    and rule.min <= samples[at].value <= rule.max
+    and not drift.is_in_run(values, at, rule.drift_samples, :up)
+    and not drift.is_in_run(values, at, rule.drift_samples, :down)
+}
+
+spec fn has_good_sample_between(samples: [Sample], rule: Rule, one: Int, other: Int) -> Bool {
+  any at, sample in samples {
+    is_good(samples, at, rule) and min(one, other) <= sample.serial <= max(one, other)
+  }
+}
+
+// Whether no good sample separates a part from some bad one. The part may be yet to be made.
+pub spec fn is_suspect(samples: [Sample], rule: Rule, serial: Int) -> Bool {
+  any at, sample in samples {
+    not is_good(samples, at, rule)
+      and not has_good_sample_between(samples, rule, sample.serial, serial)
+  }
+}
+
 // Takes the samples in production order, and returns the suspect spans in that order.
 pub fn assess(samples: [Sample], rule: Rule) -> List<Suspicion> {
+  proved require every i in 1..samples.size { samples[i - 1].serial < samples[i].serial }
+
+  claim every serial: Serial {
+    result.any(suspicion => suspicion.span.covers(serial)) == is_suspect(samples, rule, serial)
+  }
+
+  claim every j in 0..result.size {
+    every i in 0..j { result[i].span.ends_before(result[j].span) }
+  }
+
   // A part that measures out of range is never left free to ship.
   claim every sample in samples {
     rule.allows(sample.value) or result.any(suspicion => suspicion.span.covers(sample.serial))
@@ -24,15 +58,26 @@ pub fn assess(samples: [Sample], rule: Rule) -> List<Suspicion> {
     Verdict { serial: samples[i].serial, is_good: faults[i].is_empty() }
   })
 
-  spans.suspect_spans(verdicts).map(span => {
-    Suspicion { span, findings: findings_in(span, samples, faults) }
-  })
+  suspect = spans.suspect_spans(verdicts)
+  prove every i in 0..samples.size { verdicts[i].is_good == is_good(samples, i, rule) }
+  prove every serial: Serial {
+    spans.is_covered(suspect, serial) == is_suspect(samples, rule, serial)
+  } by {
+    prove every sample in samples {
+      spans.has_no_good_sample_between(verdicts, sample.serial, serial)
+        != has_good_sample_between(samples, rule, sample.serial, serial)
+    }
+
+    spans.no_part_is_held_without_cause(verdicts, serial)
+  }
+
+  suspect.map(span => Suspicion { span, findings: findings_in(span, samples, faults) })
 }
 
 // Returns each sample's faults. A good sample has none.
 fn find_faults(samples: [Sample], rule: Rule) -> List<List<Fault>> {
   claim result.size == samples.size
-  claim every i in 0..samples.size { rule.allows(samples[i].value) or not result[i].is_empty() }
+  claim every i in 0..samples.size { result[i].is_empty() == is_good(samples, i, rule) }
 
   values = samples.map(sample => sample.value)
   is_rising = drift.mark_runs(values, rule.drift_samples, :up)

@@ -18,14 +18,16 @@ spec fn ends_run(values: [Value], last: Int, length: Int, direction: Direction) 
   }
 }
 
+pub spec fn is_in_run(values: [Value], at: Int, length: Int, direction: Direction) -> Bool {
+  any last in at..values.size {
+    last - at < length and ends_run(values, last, length, direction)
+  }
+}
+
 // Says for each value whether it's part of a run. The values are in production order.
 pub fn mark_runs(values: [Value], length: RunLength, direction: Direction) -> List<Bool> {
   claim result.size == values.size
-  claim every i in 0..values.size {
-    result[i] == any last in i..values.size {
-      last - i < length and ends_run(values, last, length, direction)
-    }
-  }
+  claim every i in 0..values.size { result[i] == is_in_run(values, i, length, direction) }
 
   var marks = List.filled(values.size, false), start = 0
   for at, value in values {

@@ -11,6 +11,8 @@ pub fn Span.covers(self, serial: Int) -> Bool {
 
 pub fn Span.overlaps(self, other: Span) -> Bool { @covers(other.first) or other.covers(@first) }
 
+pub fn Span.ends_before(self, other: Span) -> Bool { @last is some(last) and last < other.first }
+
 pub spec fn is_covered(spans: [Span], serial: Int) -> Bool {
   any span in spans { span.covers(serial) }
 }
@@ -39,12 +41,18 @@ pub fn suspect_spans(verdicts: [Verdict]) -> List<Span> {
 
   claim every span in result { lies_between_good_samples(span, verdicts) }
   claim every verdict in verdicts { verdict.is_good or is_covered(result, verdict.serial) }
+  claim every j in 0..result.size {
+    every i in 0..j { result[i].ends_before(result[j]) }
+  }
 
   var spans = List<Span>(), start = 0
   for at, verdict in verdicts {
     invariant 0 <= start <= at and (start == 0 or verdicts[start - 1].is_good)
     invariant every i in start..at { not verdicts[i].is_good }
     invariant every i in 0..start { verdicts[i].is_good or is_covered(spans, verdicts[i].serial) }
+    invariant every span in spans {
+      start > 0 and span.last is some(last) and last < verdicts[start - 1].serial
+    }
 
     if verdict.is_good {
       if start < at { spans.push(span_around(verdicts, start, at)) }
@@ -70,7 +78,7 @@ fn span_around(verdicts: [Verdict], start: Int, end: Int) -> Span {
 }
 
 // No good sample is at either of the two serial numbers, or between them.
-spec fn has_no_good_sample_between(verdicts: [Verdict], one: Int, other: Int) -> Bool {
+pub spec fn has_no_good_sample_between(verdicts: [Verdict], one: Int, other: Int) -> Bool {
   every verdict in verdicts {
     not (verdict.is_good and min(one, other) <= verdict.serial <= max(one, other))
   }
