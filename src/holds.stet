@@ -21,6 +21,7 @@ pub data Notice {
 pub data Evidence { subject: Subject, suspicions: List<Suspicion> }
 
 pub type Holds { in_force: Map<Int, Hold>, last_number: Int }
+  claim every number, hold in @in_force { hold.number == number and number <= @last_number }
 
 pub fn Holds.new() -> Holds { Holds { in_force: Map(), last_number: 0 } }
 
@@ -87,11 +88,42 @@ fn Holds.spans_on(self, line: Str) -> List<Span> {
   @in_force.filter_map((_, hold) => if hold.subject.line == line { hold.span } else { none })
 }
 
+// A subject's holds never overlap, so in production order each ends before the next begins.
+fn is_in_order(holds: [Hold]) -> Bool {
+  every i in 1..holds.size { holds[i - 1].span.ends_before(holds[i].span) }
+}
+
+type InOrder = List<Hold> where is_in_order(it)
+
+pub spec fn Holds.has_no_overlap(self, subject: Subject) -> Bool {
+  every number, one in @in_force {
+    every other_number, other in @in_force {
+      if one.subject == subject and other.subject == subject and number != other_number {
+        not one.span.overlaps(other.span)
+      }
+    }
+  }
+}
+
+fn Holds.of_subject(self, subject: Subject) -> List<Hold> {
+  claim every hold in result {
+    hold.subject == subject and @in_force.get(hold.number) == hold
+  }
+
+  claim every _, hold in @in_force { hold.subject != subject or result.has(hold) }
+  claim if @has_no_overlap(subject) { is_in_order(result) }
+
+  var found = @in_force.filter_map((_, hold) => if hold.subject == subject { hold } else { none })
+  prove found.all_distinct(hold => hold.number)
+  found.sort_by_int(hold => hold.span.first)
+  prove found.all_distinct(hold => hold.number)
+  found
+}
+
 // Each suspicion takes over the oldest hold that it overlaps and that no earlier one has taken.
 fn Holds.plan(self, evidence: Evidence) -> List<Notice> {
   Evidence { subject, suspicions } = evidence
-  var before = @in_force.filter_map((_, hold) => if hold.subject == subject { hold } else { none })
-  before.sort_by_int(hold => hold.span.first)
+  before: InOrder = @of_subject(subject)  // This is checked, since the holds come from the record.
 
   var notices = List<Notice>(), last_number = @last_number
   var continued = Set<Int>(), absorbed_by = Map<Int, Int>()
@@ -123,8 +155,12 @@ fn Holds.plan(self, evidence: Evidence) -> List<Notice> {
   notices
 }
 
-// One subject's holds never overlap each other, so in production order their ends rise too.
 fn overlapping(in_order: [Hold], span: Span) -> [Hold] {
+  proved require is_in_order(in_order)
+
+  claim every hold in result { in_order.has(hold) and hold.span.overlaps(span) }
+  claim every hold in in_order { result.has(hold) or not hold.span.overlaps(span) }
+
   start = in_order.partition_point(hold => hold.span.last is some(last) and last < span.first)
   end = in_order.partition_point(
     hold => hold.span.first < span.first or span.covers(hold.span.first)

@@ -42,3 +42,44 @@ test "a part stays held for another feature, but not for another line" {
   expect holds.covering("A", 20).is_empty()
   expect holds.covering("A", 21).map(hold => hold.number) == [3]
 }
+
+// Each run of set bits is a span, and one that reaches the top bit is open.
+fn spans_of(bits: u16) -> List<Span> {
+  List.filled_by(16, i => i).split_where(i => (bits >> i) & 1 == 0).filter_map(run => {
+    last = try run.last()
+    span(run[0], if last == 15 { none } else { last })
+  })
+}
+
+fn share_a_part(one: Span, other: Span) -> Bool {
+  any serial in 0..16 { one.covers(serial) and other.covers(serial) }
+}
+
+test "holds are numbered as NOTES.md says, however they split and merge" (steps: List<u16>) {
+  var holds = Holds.new(), numbers_used = 0
+  for bits in steps {
+    before = holds.list().sorted_by(hold => hold.number)
+    notices = holds.update([evidence("bore", spans_of(bits))])
+    after = holds.list()
+    expect after.map(hold => hold.span) == spans_of(bits)
+
+    var unclaimed = copy before
+    for hold in after {
+      if unclaimed.find_where(was => share_a_part(was.span, hold.span)) is some(at) {
+        was = unclaimed.remove(at)
+        expect hold.number == was.number
+        expect hold.revision == was.revision + if was.span == hold.span { 0 } else { 1 }
+      } else {
+        numbers_used += 1
+        expect hold.number == numbers_used and hold.revision == 1
+      }
+    }
+
+    expect notices.size == after.count(hold => not before.has(hold)) + unclaimed.size
+    for was in unclaimed {
+      heir = after.last_where(hold => share_a_part(hold.span, was.span))
+      action: Action = if heir is some(hold) { :merged(hold.number) } else { :withdrawn }
+      expect notices.any(notice => notice.hold.number == was.number and notice.action == action)
+    }
+  }
+}
