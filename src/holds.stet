@@ -40,6 +40,51 @@ spec fn Holds.is_held(self, line: Str, serial: Int) -> Bool {
   any _, hold in @in_force { hold.subject.line == line and hold.span.covers(serial) }
 }
 
+// The hold with this number, given what it was before these notices.
+pub spec fn outcome(was: Hold?, number: Int, notices: [Notice]) -> Hold? {
+  last = notices.last() else return was
+  if last.hold.number != number { return outcome(was, number, notices[..notices.size - 1]) }
+  if last.action is :issued | :revised { last.hold } else { none }
+}
+
+pub spec fn Holds.numbered(self, number: Int) -> Hold? { @in_force.get(number) }
+
+// Whether the notices say all that has changed.
+pub spec fn Holds.follows(self, earlier: Holds, notices: [Notice]) -> Bool {
+  every number: Int {
+    @numbered(number) == outcome(earlier.numbered(number), number, notices)
+  }
+}
+
+spec fn stands_for(hold: Hold, subject: Subject, suspicion: Suspicion) -> Bool {
+  hold.subject == subject and hold.span == suspicion.span and hold.findings == suspicion.findings
+}
+
+// Whether the subject has one hold for each suspicion, and no other.
+pub spec fn Holds.agrees_with(self, evidence: Evidence) -> Bool {
+  Evidence { subject, suspicions } = evidence
+  (every suspicion in suspicions {
+    any _, hold in @in_force { stands_for(hold, subject, suspicion) }
+  })
+    and (every _, hold in @in_force {
+      hold.subject != subject or suspicions.any(suspicion => stands_for(hold, subject, suspicion))
+    })
+    and @has_no_overlap(subject)
+}
+
+pub spec fn Holds.is_unchanged_for(self, subject: Subject, earlier: Holds) -> Bool {
+  (every number, hold in @in_force { hold.subject != subject or earlier.numbered(number) == hold })
+    and (every number, hold in earlier.in_force {
+      hold.subject != subject or @numbered(number) == hold
+    })
+}
+
+pub spec fn Evidence.is_in_order(self) -> Bool {
+  every j in 0..@suspicions.size {
+    every i in 0..j { @suspicions[i].span.ends_before(@suspicions[j].span) }
+  }
+}
+
 pub fn Holds.apply(edit self, notice: Notice) {
   number = notice.hold.number
   @last_number = max(@last_number, number)
@@ -51,6 +96,17 @@ pub fn Holds.apply(edit self, notice: Notice) {
 
 // Revises the holds of these subjects, and leaves the others alone.
 pub fn Holds.update(edit self, all_evidence: [Evidence]) -> List<Notice> {
+  proved require all_evidence.all_distinct(evidence => evidence.subject)
+  proved require every evidence in all_evidence { evidence.is_in_order() }
+
+  claim every evidence in all_evidence { @agrees_with(evidence) }
+  claim every subject: Subject {
+    all_evidence.any(evidence => evidence.subject == subject)
+      or @is_unchanged_for(subject, old self)
+  }
+
+  claim @follows(old self, result)
+
   // Nobody is told to ship a part that any hold still covers.
   claim every notice in result {
     every serial: Serial {
@@ -59,11 +115,15 @@ pub fn Holds.update(edit self, all_evidence: [Evidence]) -> List<Notice> {
   }
 
   var notices = List<Notice>()
-  for evidence in all_evidence {
-    for notice in @plan(evidence) {
-      @apply(notice)
-      notices.push(notice)
+  for at, evidence in all_evidence {
+    invariant @follows(old self, notices)
+    invariant every i in 0..at { @agrees_with(all_evidence[i]) }
+    invariant every subject: Subject {
+      (any i in 0..at { all_evidence[i].subject == subject })
+        or @is_unchanged_for(subject, old self)
     }
+
+    notices.append(@revise(evidence))
   }
 
   // This has to come last, since one feature's new hold may cover what another's gives up.
@@ -121,38 +181,100 @@ fn Holds.of_subject(self, subject: Subject) -> List<Hold> {
 }
 
 // Each suspicion takes over the oldest hold that it overlaps and that no earlier one has taken.
-fn Holds.plan(self, evidence: Evidence) -> List<Notice> {
+fn Holds.revise(edit self, evidence: Evidence) -> List<Notice> {
+  proved require evidence.is_in_order()
+
+  claim @agrees_with(evidence)
+  claim every other: Subject {
+    other == evidence.subject or @is_unchanged_for(other, old self)
+  }
+
+  claim @follows(old self, result)
+
   Evidence { subject, suspicions } = evidence
   before: InOrder = @of_subject(subject)  // This is checked, since the holds come from the record.
 
-  var notices = List<Notice>(), last_number = @last_number
-  var continued = Set<Int>(), absorbed_by = Map<Int, Int>()
-  for suspicion in suspicions {
+  var notices = List<Notice>(), continued = Set<Int>(), absorbed_by = Map<Int, Int>()
+  spec var numbers = List<Int>()  // of each suspicion's hold
+  for at, suspicion in suspicions {
+    invariant @follows(old self, notices) and @last_number >= (old self).last_number
+    invariant numbers.size == at
+    invariant every i in 0..at {
+      @numbered(numbers[i]) is some(hold) and stands_for(hold, subject, suspicions[i])
+    }
+
+    invariant every number in numbers { continued.has(number) or number > (old self).last_number }
+    invariant every number in continued {
+      numbers.has(number) and before.any(was => was.number == number)
+    }
+
+    invariant every number: Int {
+      numbers.has(number) or @numbered(number) == (old self).numbered(number)
+    }
+
     Suspicion { span, findings } = suspicion
     overlapped = overlapping(before, span)
     unclaimed = overlapped.filter(hold => not continued.has(hold.number))
-    var number = last_number + 1
+    var number = @last_number + 1
     if unclaimed.min_by(hold => hold.number) is some(was) {
       number = was.number
       continued.add(number)
       if was.span != span or was.findings != findings {
         hold = Hold { ..was, revision: was.revision + 1, span, findings }
-        notices.push(Notice { hold, action: :revised, previous_span: was.span })
+        @send(Notice { hold, action: :revised, previous_span: was.span }, edit notices)
       }
     } else {
-      last_number = number
       hold = Hold { number, revision: 1, subject, span, findings }
-      notices.push(Notice { hold, action: :issued, previous_span: none })
+      @send(Notice { hold, action: :issued, previous_span: none }, edit notices)
     }
 
+    spec numbers = numbers + [number]
     for hold in overlapped { absorbed_by[hold.number] = number }
   }
 
-  for was in before {
-    if not continued.has(was.number) { notices.push(ending(was, absorbed_by.get(was.number))) }
+  spec midway = self
+  for at, was in before {
+    invariant @follows(old self, notices)
+    invariant every number: Int {
+      is_ended = not continued.has(number) and any i in 0..at { before[i].number == number }
+      @numbered(number) == if is_ended { none } else { midway.numbered(number) }
+    }
+
+    if not continued.has(was.number) {
+      @send(ending(was, absorbed_by.get(was.number)), edit notices)
+    }
   }
 
+  prove every number, hold in (old self).in_force {
+    hold.subject == subject or @numbered(number) == hold
+  } by {
+    prove if hold.subject != subject {
+      not before.any(was => was.number == number) and not numbers.has(number)
+    }
+  }
+
+  prove every number, hold in @in_force { hold.subject != subject or numbers.has(number) }
+  proof one_hold_each(self, evidence, numbers)
   notices
+}
+
+proof fn one_hold_each(holds: Holds, evidence: Evidence, numbers: [Int]) {
+  require evidence.is_in_order(), numbers.size == evidence.suspicions.size
+  require every i, number in numbers {
+    holds.numbered(number) is some(hold)
+      and stands_for(hold, evidence.subject, evidence.suspicions[i])
+  }
+
+  require every number, hold in holds.in_force {
+    hold.subject != evidence.subject or numbers.has(number)
+  }
+
+  claim holds.agrees_with(evidence)
+}
+
+fn Holds.send(edit self, notice: Notice, edit sent: List<Notice>) {
+  @apply(notice)
+  sent.push(notice)
 }
 
 fn overlapping(in_order: [Hold], span: Span) -> [Hold] {
