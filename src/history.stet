@@ -29,6 +29,19 @@ pub fn History.of_part(self, subject: Subject, serial: Serial) -> [Reading] {
 // Returns false if the same value and time are on record already, as when a file is sent twice.
 pub fn History.add(edit self, subject: Subject, serial: Serial, reading: Reading) -> Bool {
   claim @of_part(subject, serial).any(kept => is_repeat(kept, reading))
+  spec had = (old self).of_part(subject, serial)
+  claim result
+    == not had.any(kept => kept.value == reading.value and kept.measured_at == reading.measured_at)
+  claim every other: Subject {
+    every part: Serial {
+      @of_part(other, part)
+        == if result and other == subject and part == serial {
+          had + [reading]
+        } else {
+          (old self).of_part(other, part)
+        }
+    }
+  }
 
   earlier = @of_part(subject, serial)
   if earlier.any(kept => is_repeat(kept, reading)) { return false }

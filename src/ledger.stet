@@ -3,7 +3,7 @@ import bytes { Bytes }
 import ./assessment
 import ./history { History }
 import ./holds { Evidence, Holds, Notice }
-import ./measurement { Measurement }
+import ./measurement { Measurement, Serial }
 import ./readings { Reading }
 import ./rules { Rules, Subject }
 
@@ -33,11 +33,52 @@ pub fn Ledger.new() -> Ledger {
   Ledger { rules: Rules { lines: Map() }, history: History.new(), holds: Holds.new() }
 }
 
+// A part's readings of one feature, once this file has been read at `now`.
+spec fn after_arrival(
+  had: [Reading],
+  subject: Subject,
+  part: Serial,
+  arrival: Arrival,
+  now: Moment,
+) -> [Reading] {
+  Measurement { line, serial, measured_at, values } = arrival.measurement
+  if line != subject.line or serial != part { return had }
+  value = values.get(subject.feature) else return had
+  if had.any(kept => kept.value == value and kept.measured_at == measured_at) { return had }
+  had + [Reading { value, measured_at, received_at: now, file: arrival.file }]
+}
+
+spec fn after_arrivals(
+  had: [Reading],
+  subject: Subject,
+  part: Serial,
+  arrivals: [Arrival],
+  now: Moment,
+) -> [Reading] {
+  last = arrivals.last() else return had
+  earlier = after_arrivals(had, subject, part, arrivals[..arrivals.size - 1], now)
+  after_arrival(earlier, subject, part, last, now)
+}
+
+// Whether a history is the earlier one with every value in these files, and nothing else.
+spec fn has_recorded(history: History, earlier: History, arrivals: [Arrival], now: Moment) -> Bool {
+  every subject: Subject {
+    every part: Serial {
+      history.of_part(subject, part)
+        == after_arrivals(earlier.of_part(subject, part), subject, part, arrivals, now)
+    }
+  }
+}
+
 // Takes in the current rules and some files, and returns what has to be saved, if anything was new.
 pub fn Ledger.take_in(edit self, current: Rules, arrivals: [Arrival], now: Moment) -> Batch? {
+  claim has_recorded(@history, (old self).history, arrivals, now)
+
   var batch = Batch { at: now, rules: none, arrivals: [], notices: [] }
   var affected = Set<Subject>()
-  for arrival in arrivals {
+  for at, arrival in arrivals {
+    invariant has_recorded(@history, (old self).history, arrivals[..at], now)
+
     subjects = @add_readings(arrival, now)
     if not subjects.is_empty() { batch.arrivals.push(arrival) }
     affected.extend(subjects)
@@ -69,9 +110,30 @@ pub fn Ledger.apply(edit self, entry: Entry) {
 
 // Returns the subjects that have a new reading.
 fn Ledger.add_readings(edit self, arrival: Arrival, received_at: Moment) -> List<Subject> {
+  claim every subject: Subject {
+    every part: Serial {
+      had = (old self).history.of_part(subject, part)
+      @history.of_part(subject, part) == after_arrival(had, subject, part, arrival, received_at)
+        and (result.has(subject) or @history.of_part(subject, part) == had)
+    }
+  }
+
   Measurement { line, serial, measured_at, values } = arrival.measurement
   var subjects = List<Subject>()
   for feature, value in values {
+    invariant every subject: Subject {
+      every part: Serial {
+        had = (old self).history.of_part(subject, part)
+        @history.of_part(subject, part)
+            == (if _rest.has(subject.feature) {
+              had
+            } else {
+              after_arrival(had, subject, part, arrival, received_at)
+            })
+          and (subjects.has(subject) or @history.of_part(subject, part) == had)
+      }
+    }
+
     subject = Subject { line, feature }
     reading = Reading { value, measured_at, received_at, file: arrival.file }
     if @history.add(subject, serial, reading) { subjects.push(subject) }
