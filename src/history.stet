@@ -18,7 +18,15 @@ pub type History { subjects: Map<Subject, Map<Serial, PartReadings>> }
 
 pub fn History.new() -> History { History { subjects: Map() } }
 
-pub fn History.measured_subjects(self) -> List<Subject> { @subjects.keys() }
+pub spec fn History.has_measured(self, subject: Subject) -> Bool {
+  any part: Serial { not @of_part(subject, part).is_empty() }
+}
+
+pub fn History.measured_subjects(self) -> List<Subject> {
+  claim every subject: Subject { result.has(subject) or not @has_measured(subject) }
+
+  @subjects.keys()
+}
 
 // Returns a part's readings in the order that they arrived.
 pub fn History.of_part(self, subject: Subject, serial: Serial) -> [Reading] {
@@ -58,16 +66,20 @@ fn is_repeat(one: Reading, other: Reading) -> Bool {
 // A measured part, and the one value that counts for it.
 pub data Sample { serial: Serial, value: Value }
 
-// Returns each measured part once, in production order.
-pub fn History.samples(self, subject: Subject, rule: Rule) -> List<Sample> {
-  claim every i in 1..result.size { result[i - 1].serial < result[i].serial }
-  claim every serial: Serial {
-    @of_part(subject, serial).is_empty() != result.any(sample => sample.serial == serial)
-  }
+// Whether these are the measured parts, once each and in production order, with the values that
+// count.
+pub spec fn History.has_samples(self, subject: Subject, rule: Rule, samples: [Sample]) -> Bool {
+  (every i in 1..samples.size { samples[i - 1].serial < samples[i].serial })
+    and (every serial: Serial {
+      @of_part(subject, serial).is_empty() != samples.any(sample => sample.serial == serial)
+    })
+    and (every sample in samples {
+      readings.counts(sample.value, @of_part(subject, sample.serial), rule)
+    })
+}
 
-  claim every sample in result {
-    sample.value == counted_value(@of_part(subject, sample.serial), rule)
-  }
+pub fn History.samples(self, subject: Subject, rule: Rule) -> List<Sample> {
+  claim @has_samples(subject, rule, result)
 
   parts = @subjects.get(subject) else return []
   parts.keys().sorted().map(serial => Sample { serial, value: counted_value(parts[serial], rule) })

@@ -72,6 +72,10 @@ pub spec fn Holds.agrees_with(self, evidence: Evidence) -> Bool {
     and @has_no_overlap(subject)
 }
 
+pub spec fn Holds.is_held_for(self, subject: Subject, serial: Int) -> Bool {
+  any _, hold in @in_force { hold.subject == subject and hold.span.covers(serial) }
+}
+
 pub spec fn Holds.is_unchanged_for(self, subject: Subject, earlier: Holds) -> Bool {
   (every number, hold in @in_force { hold.subject != subject or earlier.numbered(number) == hold })
     and (every number, hold in earlier.in_force {

@@ -1,11 +1,13 @@
 // All that the watcher knows. Each change gives an Entry, and replaying those rebuilds it.
+part proofs/ledger
+
 import bytes { Bytes }
 import ./assessment
-import ./history { History }
+import ./history { History, Sample }
 import ./holds { Evidence, Holds, Notice }
 import ./measurement { Measurement, Serial }
 import ./readings { Reading }
-import ./rules { Rules, Subject }
+import ./rules { Rule, Rules, Subject }
 
 pub data Arrival { file: Text, measurement: Measurement }
 
@@ -29,7 +31,26 @@ pub type Ledger {
   pub readonly notice_count: Int = 0,
 }
 
+// Rules 1 and 2: the parts that are held for a subject are just those that its samples make
+// suspect.
+spec fn is_judged(holds: Holds, history: History, subject: Subject, rule: Rule) -> Bool {
+  any samples: List<Sample> {
+    history.has_samples(subject, rule, samples) and every serial: Serial {
+      holds.is_held_for(subject, serial) == assessment.is_suspect(samples, rule, serial)
+    }
+  }
+}
+
+spec fn Ledger.is_right_about(self, subject: Subject) -> Bool {
+  (if @rules.get(subject) is some(rule) { is_judged(@holds, @history, subject, rule) })
+    and @holds.has_no_overlap(subject)
+    and (@history.has_measured(subject)
+      or every serial: Serial { not @holds.is_held_for(subject, serial) })
+}
+
 pub fn Ledger.new() -> Ledger {
+  claim every subject: Subject { result.is_right_about(subject) }
+
   Ledger { rules: Rules { lines: Map() }, history: History.new(), holds: Holds.new() }
 }
 
@@ -73,11 +94,30 @@ spec fn has_recorded(history: History, earlier: History, arrivals: [Arrival], no
 // Takes in the current rules and some files, and returns what has to be saved, if anything was new.
 pub fn Ledger.take_in(edit self, current: Rules, arrivals: [Arrival], now: Moment) -> Batch? {
   claim has_recorded(@history, (old self).history, arrivals, now)
+  claim every subject: Subject { @rules.get(subject) == current.get(subject) }
+  claim every subject: Subject {
+    if (old self).is_right_about(subject) { @is_right_about(subject) }
+  }
+
+  // Deleting a rule releases nothing.
+  claim every subject: Subject {
+    if current.get(subject) is none { @holds.is_unchanged_for(subject, (old self).holds) }
+  }
+
+  // A file that's been deleted or damaged gives no arrival, and so changes nothing.
+  claim if arrivals.is_empty() and current == (old self).rules { identical(self, old self) }
 
   var batch = Batch { at: now, rules: none, arrivals: [], notices: [] }
   var affected = Set<Subject>()
   for at, arrival in arrivals {
     invariant has_recorded(@history, (old self).history, arrivals[..at], now)
+    invariant every subject: Subject {
+      every part: Serial {
+        had = (old self).history.of_part(subject, part)
+        has = @history.of_part(subject, part)
+        had.size <= has.size and (affected.has(subject) or has == had)
+      }
+    }
 
     subjects = @add_readings(arrival, now)
     if not subjects.is_empty() { batch.arrivals.push(arrival) }
@@ -88,13 +128,51 @@ pub fn Ledger.take_in(edit self, current: Rules, arrivals: [Arrival], now: Momen
     batch.rules = current
     affected.extend(@history.measured_subjects())
   } else if affected.is_empty() {
+    prove every subject: Subject {
+      if (old self).is_right_about(subject) { @is_right_about(subject) }
+    } by {
+      stays_right(self, old self, subject)
+    }
+
     return none
   }
 
-  evidence = affected.filter_map(subject => @evidence(subject, current))
-  batch.notices = @holds.update(evidence)
+  batch.notices = @judge(affected, current)
   @finish(batch)
+  prove every subject: Subject {
+    if (old self).is_right_about(subject) { @is_right_about(subject) }
+  } by {
+    if affected.has(subject) and current.get(subject) is some(rule) {
+      is_right_once_judged(self, subject, rule)
+    } else if @history.has_measured(subject) {
+      stays_right(self, old self, subject)
+    } else {
+      is_right_while_unmeasured(self, old self, subject)
+    }
+  }
+
   batch
+}
+
+// Brings the holds of these subjects into line with their readings.
+fn Ledger.judge(edit self, affected: Set<Subject>, current: Rules) -> List<Notice> {
+  claim every subject: Subject {
+    if affected.has(subject) and current.get(subject) is some(rule) {
+      is_judged(@holds, @history, subject, rule) and @holds.has_no_overlap(subject)
+    } else {
+      @holds.is_unchanged_for(subject, (old self).holds)
+    }
+  }
+
+  evidence = affected.filter_map(subject => @evidence(subject, current))
+  notices = @holds.update(evidence)
+  prove every found in evidence {
+    current.get(found.subject) is some(rule) and is_judged(@holds, @history, found.subject, rule)
+  } by {
+    if current.get(found.subject) is some(rule) { is_judged_by(@holds, @history, found, rule) }
+  }
+
+  notices
 }
 
 pub fn Ledger.apply(edit self, entry: Entry) {
@@ -142,14 +220,30 @@ fn Ledger.add_readings(edit self, arrival: Arrival, received_at: Moment) -> List
   subjects
 }
 
+spec fn is_evidence(found: Evidence, history: History, rule: Rule) -> Bool {
+  any samples: List<Sample> {
+    history.has_samples(found.subject, rule, samples) and every serial: Serial {
+      found.suspicions.any(each => each.span.covers(serial))
+        == assessment.is_suspect(samples, rule, serial)
+    }
+  }
+}
+
 // A subject with no rule isn't judged, so deleting a rule leaves its holds in force.
 fn Ledger.evidence(self, subject: Subject, current: Rules) -> Evidence? {
+  claim (result is none) == (current.get(subject) is none)
+  claim if result is some(found) and current.get(subject) is some(rule) {
+    found.subject == subject and found.is_in_order() and is_evidence(found, @history, rule)
+  }
+
   rule = try current.get(subject)
   Evidence { subject, suspicions: assessment.assess(@history.samples(subject, rule), rule) }
 }
 
 // Queues the batch's notices, and adopts its rules.
 fn Ledger.finish(edit self, batch: Batch) {
+  claim identical(@rules, batch.rules else (old self).rules)
+
   follows_new_rules = batch.rules is not none and not @rules.lines.is_empty()
   for notice in batch.notices {
     @notice_count += 1

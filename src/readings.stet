@@ -31,6 +31,13 @@ fn outranks(reading: Reading, other: Reading, rule: Rule) -> Bool {
     > (assumed_time(other, rule), rule.excess(other.value), other.value.units)
 }
 
+// Whether this is the value of a reading that no other outranks.
+pub spec fn counts(value: Value, readings: [Reading], rule: Rule) -> Bool {
+  any reading in readings {
+    reading.value == value and every other in readings { not outranks(other, reading, rule) }
+  }
+}
+
 // Returns the position of the reading that counts.
 pub fn find_counted(readings: [Reading], rule: Rule) -> Size {
   require not readings.is_empty()
@@ -44,6 +51,13 @@ pub fn find_counted(readings: [Reading], rule: Rule) -> Size {
   }
 
   best
+}
+
+// So what the lemmas below say of find_counted is true of any value that counts.
+pub proof fn only_one_value_counts(value: Value, readings: [Reading], rule: Rule) {
+  require counts(value, readings, rule)
+
+  claim value == readings[find_counted(readings, rule)].value
 }
 
 pub proof fn the_latest_reading_counts(readings: [Reading], rule: Rule) {
