@@ -55,3 +55,50 @@ proof fn is_judged_by(holds: Holds, history: History, found: Evidence, rule: Rul
       == found.suspicions.any(each => each.span.covers(serial))
   }
 }
+
+// A part has failed, and no believable pass is dated after the failure.
+spec fn has_standing_failure(readings: [Reading], rule: Rule) -> Bool {
+  any failure in readings {
+    (failure.value < rule.min or failure.value > rule.max) and every other in readings {
+      if rule.min <= other.value <= rule.max {
+        other.measured_at - other.received_at > 5m
+          or (other.measured_at <= failure.measured_at and other.measured_at <= failure.received_at)
+      }
+    }
+  }
+}
+
+// The harm that matters most. A failed part is never free to ship, and nor is any part that was
+// made between it and the next sample on either side, or after it if there's no later sample.
+pub proof fn a_failure_holds_its_unmeasured_neighbors(
+  known: Ledger,
+  subject: Subject,
+  rule: Rule,
+  failed: Serial,
+  part: Serial,
+) {
+  require known.is_right_about(subject), known.rules.get(subject) == rule
+  require has_standing_failure(known.history.of_part(subject, failed), rule)
+  require every other: Serial {
+    if other != failed and min(failed, part) <= other <= max(failed, part) {
+      known.history.of_part(subject, other).is_empty()
+    }
+  }
+
+  claim not known.holds.covering(subject.line, part).is_empty()
+
+  prove every samples: List<Sample> {
+    if known.history.has_samples(subject, rule, samples) {
+      assessment.is_suspect(samples, rule, part)
+    }
+  } by {
+    prove samples.any(sample => sample.serial == failed)
+    prove every sample in samples {
+      if min(failed, part) <= sample.serial <= max(failed, part) {
+        sample.serial == failed and not rule.allows(sample.value)
+      }
+    }
+  }
+
+  prove known.holds.is_held_for(subject, part)
+}
