@@ -98,6 +98,14 @@ pub fn Holds.apply(edit self, notice: Notice) {
   }
 }
 
+pub spec fn Holds.allows_releases(self, notices: [Notice]) -> Bool {
+  every notice in notices {
+    every serial: Serial {
+      not (spans.is_covered(notice.released, serial) and @is_held(notice.hold.subject.line, serial))
+    }
+  }
+}
+
 // Revises the holds of these subjects, and leaves the others alone.
 pub fn Holds.update(edit self, all_evidence: [Evidence]) -> List<Notice> {
   proved require all_evidence.all_distinct(evidence => evidence.subject)
@@ -112,11 +120,7 @@ pub fn Holds.update(edit self, all_evidence: [Evidence]) -> List<Notice> {
   claim @follows(old self, result)
 
   // Nobody is told to ship a part that any hold still covers.
-  claim every notice in result {
-    every serial: Serial {
-      not (spans.is_covered(notice.released, serial) and @is_held(notice.hold.subject.line, serial))
-    }
-  }
+  claim @allows_releases(result)
 
   var notices = List<Notice>()
   for at, evidence in all_evidence {

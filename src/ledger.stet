@@ -91,6 +91,35 @@ spec fn has_recorded(history: History, earlier: History, arrivals: [Arrival], no
   }
 }
 
+// Whether this ledger is the earlier one with just the batch's changes, and has its notices queued.
+spec fn Ledger.follows(self, earlier: Ledger, batch: Batch) -> Bool {
+  has_recorded(@history, earlier.history, batch.arrivals, batch.at)
+    and @holds.follows(earlier.holds, batch.notices)
+    and identical(@rules, batch.rules else earlier.rules)
+    and @has_queued(earlier, batch.notices)
+}
+
+spec fn Ledger.has_queued(self, earlier: Ledger, notices: [Notice]) -> Bool {
+  waiting = earlier.unpublished.size
+  @notice_count == earlier.notice_count + notices.size
+    and @unpublished.size == waiting + notices.size
+    and @unpublished[..waiting] == earlier.unpublished
+    and every i, notice in notices {
+      @unpublished[waiting + i].notice == notice
+        and @unpublished[waiting + i].sequence == earlier.notice_count + i + 1
+    }
+}
+
+spec fn Ledger.knows_the_same_as(self, other: Ledger) -> Bool {
+  (every subject: Subject {
+    @rules.get(subject) == other.rules.get(subject) and every part: Serial {
+      @history.of_part(subject, part) == other.history.of_part(subject, part)
+    }
+  })
+    and (every number: Int { @holds.numbered(number) == other.holds.numbered(number) })
+    and @notice_count == other.notice_count
+}
+
 // Takes in the current rules and some files, and returns what has to be saved, if anything was new.
 pub fn Ledger.take_in(edit self, current: Rules, arrivals: [Arrival], now: Moment) -> Batch? {
   claim has_recorded(@history, (old self).history, arrivals, now)
@@ -107,10 +136,18 @@ pub fn Ledger.take_in(edit self, current: Rules, arrivals: [Arrival], now: Momen
   // A file that's been deleted or damaged gives no arrival, and so changes nothing.
   claim if arrivals.is_empty() and current == (old self).rules { identical(self, old self) }
 
+  // The batch has all that changed, and none of its notices releases a part that's still held.
+  claim if result is some(saved) {
+    @follows(old self, saved) and @holds.allows_releases(saved.notices)
+  } else {
+    @knows_the_same_as(old self)
+  }
+
   var batch = Batch { at: now, rules: none, arrivals: [], notices: [] }
   var affected = Set<Subject>()
   for at, arrival in arrivals {
     invariant has_recorded(@history, (old self).history, arrivals[..at], now)
+    invariant has_recorded(@history, (old self).history, batch.arrivals, now)
     invariant every subject: Subject {
       every part: Serial {
         had = (old self).history.of_part(subject, part)
@@ -164,6 +201,8 @@ fn Ledger.judge(edit self, affected: Set<Subject>, current: Rules) -> List<Notic
     }
   }
 
+  claim @holds.follows((old self).holds, result) and @holds.allows_releases(result)
+
   evidence = affected.filter_map(subject => @evidence(subject, current))
   notices = @holds.update(evidence)
   prove every found in evidence {
@@ -176,10 +215,26 @@ fn Ledger.judge(edit self, affected: Set<Subject>, current: Rules) -> List<Notic
 }
 
 pub fn Ledger.apply(edit self, entry: Entry) {
+  claim if entry is :batch(saved) {
+    @follows(old self, saved)
+  } else {
+    @knows_the_same_as(old self)
+  }
+
   match entry {
     :batch(batch) => {
-      for arrival in batch.arrivals { _ = @add_readings(arrival, batch.at) }
-      for notice in batch.notices { @holds.apply(notice) }
+      for at, arrival in batch.arrivals {
+        invariant has_recorded(@history, (old self).history, batch.arrivals[..at], batch.at)
+
+        _ = @add_readings(arrival, batch.at)
+      }
+
+      for at, notice in batch.notices {
+        invariant @holds.follows((old self).holds, batch.notices[..at])
+
+        @holds.apply(notice)
+      }
+
       @finish(batch)
     }
     :published => @unpublished.clear()
@@ -243,6 +298,7 @@ fn Ledger.evidence(self, subject: Subject, current: Rules) -> Evidence? {
 // Queues the batch's notices, and adopts its rules.
 fn Ledger.finish(edit self, batch: Batch) {
   claim identical(@rules, batch.rules else (old self).rules)
+  claim @has_queued(old self, batch.notices)
 
   follows_new_rules = batch.rules is not none and not @rules.lines.is_empty()
   for notice in batch.notices {

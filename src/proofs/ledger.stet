@@ -102,3 +102,26 @@ pub proof fn a_failure_holds_its_unmeasured_neighbors(
 
   prove known.holds.is_held_for(subject, part)
 }
+
+// take_in and apply both claim `follows`, so replaying each batch keeps up with the watcher that
+// made it.
+pub proof fn replay_keeps_up(
+  live_before: Ledger,
+  live: Ledger,
+  replayed_before: Ledger,
+  replayed: Ledger,
+  batch: Batch,
+) {
+  require replayed_before.knows_the_same_as(live_before)
+  require live.follows(live_before, batch), replayed.follows(replayed_before, batch)
+
+  claim replayed.knows_the_same_as(live)
+}
+
+pub proof fn a_restart_keeps_the_holds_right(replayed: Ledger, live: Ledger, subject: Subject) {
+  require replayed.knows_the_same_as(live), live.is_right_about(subject)
+
+  claim replayed.is_right_about(subject)
+
+  stays_right(replayed, live, subject)
+}
