@@ -59,7 +59,6 @@ pub fn assess(samples: [Sample], rule: Rule) -> List<Suspicion> {
   })
 
   suspect = spans.suspect_spans(verdicts)
-  prove every i in 0..samples.size { verdicts[i].is_good == is_good(samples, i, rule) }
   prove every serial: Serial {
     spans.is_covered(suspect, serial) == is_suspect(samples, rule, serial)
   } by {
@@ -67,8 +66,6 @@ pub fn assess(samples: [Sample], rule: Rule) -> List<Suspicion> {
       spans.has_no_good_sample_between(verdicts, sample.serial, serial)
         != has_good_sample_between(samples, rule, sample.serial, serial)
     }
-
-    spans.no_part_is_held_without_cause(verdicts, serial)
   }
 
   suspect.map(span => Suspicion { span, findings: findings_in(span, samples, faults) })

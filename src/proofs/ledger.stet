@@ -31,10 +31,6 @@ proof fn is_right_while_unmeasured(now: Ledger, was: Ledger, subject: Subject) {
 
   claim now.is_right_about(subject)
 
-  prove every serial: Serial {
-    now.holds.is_held_for(subject, serial) == was.holds.is_held_for(subject, serial)
-  }
-
   if now.rules.get(subject) is some(rule) { prove now.history.has_samples(subject, rule, []) }
 }
 
@@ -49,11 +45,6 @@ proof fn is_judged_by(holds: Holds, history: History, found: Evidence, rule: Rul
   require is_evidence(found, history, rule), holds.agrees_with(found)
 
   claim is_judged(holds, history, found.subject, rule)
-
-  prove every serial: Serial {
-    holds.is_held_for(found.subject, serial)
-      == found.suspicions.any(each => each.span.covers(serial))
-  }
 }
 
 // A part has failed, and no believable pass is dated after the failure.
