@@ -1,4 +1,4 @@
-import ./measurement { Value }
+import ./measurement { NinePlaces, Value }
 
 const rule = Rule { min: 10, max: 20, drift_samples: 4 }
 
@@ -29,4 +29,36 @@ test "each suspicion has only its own samples" {
   found = assess_values([21, 15, 22, 22, 15])
   expect found.map(each => each.findings[0].count) == [1, 2]
   expect found.map(each => each.findings[0].first.serial) == [10, 30]
+}
+
+type Level = Int where 8 <= it <= 22
+
+fn has_fault(levels: [Level], at: Int, fault: Fault) -> Bool {
+  match fault {
+    :below_limit => levels[at] < 10
+    :above_limit => levels[at] > 20
+    :rising | :falling => any start in max(at - 2, 0)..min(at + 1, levels.size - 2) {
+      (a, b, c) = (levels[start], levels[start + 1], levels[start + 2])
+      if fault is :rising { a < b < c } else { a > b > c }
+    }
+  }
+}
+
+// Every part is measured here, so a span's first and last parts are samples.
+test "the reasons sum up every fault of the samples in a span" (levels: List<Level>) {
+  samples = List.filled_by(levels.size, i => {
+    Sample { serial: i, value: NinePlaces.units(levels[i] * 1_000_000_000) }
+  })
+
+  for suspicion in assess(samples, Rule { ..rule, drift_samples: 3 }) {
+    expected = Fault.all.filter_map(fault => {
+      found = samples.filter(
+        each => suspicion.span.covers(each.serial) and has_fault(levels, each.serial, fault)
+      )
+      Finding { fault, count: found.size, first: try found.first(), last: try found.last() }
+    })
+
+    expect not expected.is_empty()
+    expect suspicion.findings.sorted_by(finding => Int(finding.fault)) == expected
+  }
 }

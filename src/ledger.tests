@@ -1,6 +1,8 @@
+import zone
 import ./measurement { Name, NinePlaces, Value }
 import ./model { Digit, Feature, Limits, Line, Model, Shot, Step, busy_steps, parts_to_check }
 import ./rules { Rule }
+import ./wording
 
 fn value_of(digit: Digit) -> Value { NinePlaces.units(digit * 1_000_000_000) }
 
@@ -80,16 +82,37 @@ fn expect_order_is_ignored(steps: [Step]) {
   expect_same_holds(backward, forward.expected)
 }
 
+// Reads a notice as a person would, and says whether the line with this label names a part.
+fn names_part(notice: Str, label: Str, serial: Int) -> Bool {
+  line = notice.lines().first_where(each => each.starts_with(label)) else return false
+  line.trim_prefix(label).trim().split_text(", ").any(parts => match parts.words().list() {
+    ["nothing"] => false
+    ["every", "part"] => true
+    ["every", "part", "up", "to", last] => serial <= number_in(last)
+    [first, "and", "every", "later", "part"] => number_in(first) <= serial
+    [first, "to", last] => number_in(first) <= serial <= number_in(last)
+    else => number_in(parts) == serial
+  })
+}
+
+fn number_in(word: Str) -> Int { word.to_int() else panic("expected a serial number") }
+
 fn expect_notices_can_be_obeyed(steps: [Step]) {
+  japan = zone.parse_posix("JST-9") else panic("that's a zone")
   var pair = Pair {}, tagged = Set<(Text, Int)>()
   for step in steps {
     _ = pair.take_step(step)
     for issued in pair.ledger.unpublished {
       Notice { hold, action, released, .. } = issued.notice
+      text = wording.notice_text(issued, japan)
       for serial in parts_to_check {
         part: (Text, Int) = (hold.subject.line, serial)
-        if action is :issued | :revised and hold.span.covers(serial) { tagged.add(part) }
-        if released.any(span => span.covers(serial)) { tagged.swap_remove(part) }
+        is_to_hold = names_part(text, "Hold:", serial)
+        is_to_release = names_part(text, "Release:", serial)
+        expect is_to_hold == (action is :issued | :revised and hold.span.covers(serial))
+        expect is_to_release == released.any(span => span.covers(serial))
+        if is_to_hold { tagged.add(part) }
+        if is_to_release { tagged.swap_remove(part) }
       }
     }
 
@@ -156,4 +179,14 @@ test "a reading waits for its rule, whose deletion releases nothing, though wide
   expect pair.holds_under(6) == 1
   expect pair.holds_under(none) == 1
   expect pair.holds_under(7) == 0
+}
+
+test "a notice has its batch's time, and says when new rules led to it" {
+  var pair = Pair {}
+  _ = pair.take_step(Step { minute: 1, new_limits: [], shots: [failure] })
+  _ = pair.take_step(Step { minute: 2, new_limits: [], shots: [Shot { ..failure, part: 4 }] })
+  wider = Limits { low: 1, high: 7, run: 3 }
+  _ = pair.take_step(Step { minute: 3, new_limits: [(:a, :bore, wider)], shots: [] })
+  expect pair.ledger.unpublished.map(issued => (issued.at, issued.follows_new_rules))
+    == [(time_of(1), false), (time_of(2), false), (time_of(3), true)]
 }

@@ -68,6 +68,29 @@ test "a withdrawal names the parts that other holds still cover" {
     """
 }
 
+test "a merge names the hold that takes over, and releases nothing" {
+  parts = span(31, 59)
+  notice = Notice { hold: hold_on(parts), action: :merged(2), previous_span: parts }
+  expect text_in_japan(notice, false) == """
+    Hold 3 (line A, 内径) merged into hold 2
+
+    Notice:               7, revision 2 of this hold
+    Date:                 1970-01-01 09:00:00 JST
+    Was:                  31 to 59
+    Keep for other holds: 31 to 59
+    Release:              nothing
+
+    """
+}
+
+test "a reason says which way a sample is wrong" {
+  sample = Sample { serial: 20, value: 9 }
+  reasons =
+    Fault.all.map(fault => finding_text(Finding { fault, count: 1, first: sample, last: sample }))
+  expect reasons.map(reason => reason.replace("sample 20 (9) is ", ""))
+    == ["below the lower limit", "above the upper limit", "rising steadily", "falling steadily"]
+}
+
 test "a notice's name gives back its place among the notices" {
   sequence = each(1, 10, 123_456_789)
   notice = Notice { hold: hold_on(span(0, none)), action: :merged(2), previous_span: none }
