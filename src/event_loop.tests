@@ -1,8 +1,8 @@
 // These tests run `watch` on a simulated machine. test/watch.py tries it on a real kernel.
 import tasks
 import server/scenarios {
-  CommandResult, HostProcess, power_loss, remove_file, run_command, set_disk_fault, start_command,
-  wait, write_file,
+  CommandResult, HostProcess, main_host, power_loss, read_file, remove_file, run_command,
+  set_disk_fault, start_command, wait, write_file,
 }
 import ./fixtures { bore_file, rules_file }
 import ./main
@@ -74,6 +74,35 @@ test "SIGHUP applies new rules, and keeps the old ones if those are unsound" wit
     process.signal(:hup)
     wait(1s)
     expect last_line(process) == "Hold 1 (line A, bore) withdrawn"
+  })
+}
+
+test "a file that waited for its rule is judged, and no longer a problem, after SIGHUP"
+    with scenarios {
+  with_watcher(process => {
+    write_file("p/inbox/20", bore_file(20, 25).replace("bore", "depth"))
+    wait(2h)
+    expect read_file("p/status/problems.txt") == "inbox/20: line A has no rule for depth\n"
+    write_file(
+      "p/rules.json",
+      rules_file.replace(`"bore"`, `"depth":{"min":1,"max":2,"drift_samples":4},"bore"`),
+    )
+    process.signal(:hup)
+    wait(1s)
+    expect last_line(process) == "Hold 1 (line A, depth) issued: every part"
+    expect read_file("p/status/problems.txt") is none
+  })
+}
+
+test "a file that couldn't be read is tried again with no event" with scenarios {
+  with_watcher(process => {
+    write_file("p/inbox/20", bore_file(20, 25))
+    main_host().edit_disk((edit disk) => disk.denied = ["p/inbox/20"])
+    wait(61m)  // The fake disk sends no event for a denied name, so it takes a sweep to find it.
+    expect last_line(process) == "inbox/20: can't be read: access is denied"
+    main_host().edit_disk((edit disk) => disk.denied = [])
+    wait(2s)
+    expect read_file("p/notices/00000001-hold-1-issued.txt") is not none
   })
 }
 

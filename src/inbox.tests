@@ -68,3 +68,23 @@ test "a file that had only just changed is read once more" {
   expect inbox.swept() == "a"
   expect inbox.swept() == ""
 }
+
+test "a file that's overwritten is read again, even with its old size and time" {
+  io.make_folders("inbox")
+  io.save("inbox/a", bore_file(1, 15))
+  var inbox = Inbox.new("inbox")
+  expect inbox.swept() == "a"
+  was = file_details.metadata("inbox/a", follow: false) else panic("it's there")
+  io.open_to_write("inbox/a").write_at(0, bore_file(1, 25))
+  file_details.set_times("inbox/a", was.modified, was.accessed)
+  expect inbox.swept() == "a"
+}
+
+test "only the names that NOTES.md lists are ignored" {
+  for name in ["a~", "b.part", "c.tmp/d", "e/.f", "g.tmp.json", "~h", "i.parts"] {
+    put(name, bore_file(1, 15))
+  }
+
+  var inbox = Inbox.new("inbox")
+  expect inbox.swept() == "g.tmp.json i.parts ~h"
+}

@@ -185,6 +185,15 @@ test "an older record can be accepted by hand, and then catches up from the inbo
   })
 }
 
+test "the note of the latest notice has the last of a batch" with scenarios {
+  with_plant(() => {
+    write_file("p/inbox/30", bore_file(30, 15))
+    write_file("p/inbox/40", bore_file(40, 25))
+    _ = run_command("scan p")
+    expect read_file(latest_notice) == "2\n"
+  })
+}
+
 test "a note of the latest notice that can't be understood isn't skipped" with scenarios {
   with_plant(() => {
     _ = run_command("scan p")
@@ -229,6 +238,23 @@ test "check shows a remeasured part's earlier reading" with scenarios {
   })
 }
 
+test "check keeps lines apart, and knows a line by its rules or by its readings" with scenarios {
+  with_plant(() => {
+    write_file("p/rules.json", rules_file.replace(`{"A"`, `{"C":{},"A"`))
+    write_file("p/inbox/b", bore_file(20, 99).replace(`"A"`, `"B"`))
+    _ = run_command("scan p")
+    report = run_command("check p B 20")
+    expect report.exit_code == 0 and report.stdout == """
+      Part 20 of line B is not held.
+
+      Readings of bore, as they arrived:
+        99 (no rule), measured 1969-12-31 15:00:00 UTC, from b
+
+      """
+    expect run_command("check p C 20").stdout == "Part 20 of line C is not held.\n"
+  })
+}
+
 test "check clears no part that it knows nothing about, and warns of unread files" with scenarios {
   with_plant(() => {
     expect run_command("check p A 20") == CommandResult {
@@ -241,6 +267,7 @@ test "check clears no part that it knows nothing about, and warns of unread file
     expect run_command("check p a 20")
       == CommandResult { exit_code: 2, stderr: "holdwatch: there is no line named a\n" }
     expect run_command("check p A 5").stderr.contains("a hold may be missing")
+    expect run_command("holds p").stderr.contains("a hold may be missing")
   })
 }
 

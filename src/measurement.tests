@@ -27,9 +27,19 @@ table Mistake  | right: Str     | wrong: Str {
   no_values    | `"内径":25.09` | ""
   no_number    | "25.09"        | "null"
   two_values   | "25.09"        | `25.09,"内径":25`
+  ten_places   | "25.09"        | "25.0500000001"
+  huge_value   | "25.09"        | "1000000000.000000001"
+  long_serial  | ":40"          | ":1000000000000000000"
   two_serials  | ":40"          | `:40,"serial":41`
 }
 
 test "a file that leaves any doubt is refused" (mistake: Mistake) {
   expect parse(sample.replace(mistake.right, mistake.wrong)) fails json.Error { .. }
+}
+
+test "the largest numbers are read exactly" {
+  expect parse(sample.replace(":40", ":999999999999999999")).serial == 999_999_999_999_999_999
+  expect parse(sample.replace("25.09", "999999999.999999999")).values["内径"].units
+    == 999_999_999_999_999_999
+  expect parse(sample.replace("25.09", "-1000000000")).values["内径"] == -1_000_000_000
 }

@@ -116,6 +116,14 @@ def strange_files_hold_nothing_up(plant):
         plant.expect_held("11 and every later part")
 
 
+def the_largest_file_is_read(plant):
+    (plant.inbox / "largest").write_text(measurement(20, 25).ljust(16 << 20))
+    (plant.inbox / "larger").write_text(measurement(30, 15).ljust((16 << 20) + 1))
+    assert plant.run("scan").returncode == 1
+    assert plant.problems().startswith("inbox/larger: can't be read")
+    assert plant.held() == ["11 and every later part"]
+
+
 def a_hold_outlasts_its_inbox_and_a_kill(plant):
     with watching(plant, "1s"):
         plant.save("20", 20, 25)
@@ -156,6 +164,7 @@ for case in [
     each_way_of_saving_is_noticed,
     a_file_is_left_alone_while_it_is_open,
     strange_files_hold_nothing_up,
+    the_largest_file_is_read,
     a_hold_outlasts_its_inbox_and_a_kill,
     nothing_is_lost_when_the_event_queue_overflows,
     machines_can_remeasure_at_the_same_time,
