@@ -41,6 +41,7 @@ spec fn is_judged(holds: Holds, history: History, subject: Subject, rule: Rule) 
   }
 }
 
+// Its holds also never overlap, and it has none until it's been measured.
 spec fn Ledger.is_right_about(self, subject: Subject) -> Bool {
   (if @rules.get(subject) is some(rule) { is_judged(@holds, @history, subject, rule) })
     and @holds.has_no_overlap(subject)

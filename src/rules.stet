@@ -26,6 +26,13 @@ pub data Rules { lines: Map<Name, Map<Name, Rule>> }
 pub Rules is Json
 
 pub fn Rules.get(self, subject: Subject) -> Rule? {
+  // The ledger's claims call this too, so they wouldn't notice if it gave another feature's rule.
+  claim every line, features in @lines {
+    line != subject.line or result == features.get(subject.feature)
+  }
+
+  claim @lines.has(subject.line) or result is none
+
   features = try @lines.get(subject.line)
   features.get(subject.feature)
 }
