@@ -39,7 +39,8 @@ SPEC.md leaves these open. Each says what the program does until you decide.
 - The same value with the same time is one reading, however many files bring it.
 - A time more than five minutes after its file was read isn't believed. Such a pass counts only if
   the part has no failing or believable reading. Such a failure is dated when it was read. That's
-  the one way that the time of arrival matters.
+  the one way that the time of arrival matters. Of several such passes, the one further from
+  mid-range counts.
 - A reading with no rule goes on record, and is judged once it has one. Deleting a rule leaves its
   holds as they are.
 - A hold is revised when its span or its reasons change. When it splits, the earliest piece keeps its

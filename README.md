@@ -66,21 +66,36 @@ later backup:
    and measure it again. Notices and holds after the backup are numbered anew, so tell their readers.
 
 ## What's proved
-Each of these is proved of one step, for all of that step's inputs.
-- Adding a reading never drops an earlier one.
+The proofs start from measurements and rules that have been parsed, and stop at the holds and
+notices in memory. They cover every run that doesn't panic.
+- Every value in every file goes on record, with the time that it was read, unless the part already
+  has that value with that time. No reading is ever dropped.
 - Each measured part counts once, in serial order. If its readings' times are believable, the latest
   counts, in whatever order they're listed. Only a later, believable pass clears a failure.
-- A sample is marked as drifting exactly when it's in a long enough run that keeps rising or falling.
-- Given which samples are good, a part is suspect exactly when no good sample separates it from a bad
-  one. That includes parts that are yet to be made. A sample that's out of range is always suspect.
-- The parts that are worked out for a notice to release aren't covered by any hold on that line.
+- A sample is good exactly when it's in range and in no long enough run that keeps rising or falling.
+- For each feature that has a rule, a part is held exactly when no good sample separates it from a
+  bad one. That includes parts that are yet to be made. It's true at the start, and stays true
+  whatever files arrive and however the rules change. One feature's holds never overlap.
+- So a part that has failed with no later, believable pass is held, and so are the unmeasured parts
+  on both sides of it, for as long as the feature has a rule.
+- Deleting a rule changes none of its holds. With no file to read and the same rules, nothing changes.
+- Every change to a hold has a notice. The parts that a notice releases aren't covered by any hold
+  on that line when it's issued.
+- Replaying what was handed over to be saved gives the same readings, rules and holds.
 
 ## What's only tested
-- That those steps add up to the right holds, in any order of arrival, and that someone who obeys
-  the notices holds just those parts. Generated cases compare them with a slow model.
-- Reading files and rules, the numbering of holds, and the notices' text.
-- That deleting or damaging a file releases nothing.
-- That the record and the notices survive kills, power cuts and a failing disk, in simulation.
+- That the order in which files arrive doesn't change the holds, and how ties and wrong clocks are
+  ranked beyond what's said above. Generated cases compare these, and the holds themselves, with a
+  slow model, on files of several features and rules that change.
+- That a notice releases all that it can, so that someone who obeys the notices' text holds just the
+  right parts.
+- Reading files and rules, the numbering of holds, their reasons, and all that's printed.
+- That a deleted or damaged file brings no reading, and so releases nothing.
+- That entries read back as they were saved, and that the record and the notices survive kills,
+  power cuts and a failing disk, in simulation.
 - inotify, open files, links, locks and signals, on a real kernel. No network disk has been tried.
 
-The record is checked for damage each time that it's read.
+## What's checked as it runs
+- Each time that the record is read, it's checked for damage, and against the latest notice in
+  notices/ and status/. If all three are restored from one backup, nothing shows that it's old.
+- Before a feature's holds are revised, they're checked not to overlap.
