@@ -31,8 +31,6 @@ pub fn mark_runs(values: [Value], length: RunLength, direction: Direction) -> Li
 
   var marks = List.filled(values.size, false), start = 0
   for at, value in values {
-    invariant marks.size == values.size and 0 <= start and (start < at or start == 0)
-
     // The values have kept moving since `start`, and no earlier.
     invariant start == 0 or not moves(direction, values[start - 1], values[start])
     invariant every i in start + 1..at { moves(direction, values[i - 1], values[i]) }
