@@ -89,6 +89,14 @@ test "a failure that's dated in the future is held until a pass is taken after i
   })
 }
 
+test "a pass from a clock that's a little fast hides no failure that follows it" with scenarios {
+  with_plant(() => {
+    expect not is_held_after(15, ahead: 4m)
+    expect is_held_after(25, ahead: each(0s, 6m))
+    expect not is_held_after(16, ahead: 0s)
+  })
+}
+
 test "a notice that has been taken away isn't issued again" with scenarios {
   with_plant(() => {
     _ = run_command("scan p")

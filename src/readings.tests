@@ -39,3 +39,7 @@ test "a clock may be five minutes fast" {
   expect counted(reading(25, 1h, 1h), reading(15, 2h + 5m, 2h)) == 15
   expect counted(reading(25, 1h, 1h), reading(15, 2h + 5m + 1s, 2h)) == 25
 }
+
+test "setting the watcher's clock back hides no failure" {
+  expect find_counted([reading(15, 10h, 10h), reading(25, 11h, 2h)], rule) == 1
+}
