@@ -47,13 +47,17 @@ proof fn is_judged_by(holds: Holds, history: History, found: Evidence, rule: Rul
   claim is_judged(holds, history, found.subject, rule)
 }
 
-// A part has failed, and no believable pass is dated after the failure.
+// A part has failed, and each of its passes can't be believed or came no later than the failure. A
+// pass's own time can show that, and so can its having been on record already.
 spec fn has_standing_failure(readings: [Reading], rule: Rule) -> Bool {
-  any failure in readings {
-    (failure.value < rule.min or failure.value > rule.max) and every other in readings {
+  any at, failure in readings {
+    (failure.value < rule.min or failure.value > rule.max) and every i, other in readings {
       if rule.min <= other.value <= rule.max {
         other.measured_at - other.received_at > 5m
           or (other.measured_at <= failure.measured_at and other.measured_at <= failure.received_at)
+          or (other.measured_at <= failure.measured_at and other.received_at == failure.received_at)
+          or (i < at and other.measured_at <= failure.measured_at)
+          or (i < at and other.received_at < min(failure.measured_at, failure.received_at))
       }
     }
   }
