@@ -21,7 +21,8 @@ SPEC.md leaves these open. Each says what the program does until you decide.
 ## Rules that must always hold
 1. Every part between the good samples on either side of a bad one is held, and no other part is.
 2. A hold with no later good sample stays open, and covers parts that haven't been made yet.
-3. Trends follow production order. The order in which files arrive doesn't change what is held.
+3. Trends follow production order. The order in which files arrive doesn't change what is held, unless
+   a machine's clock is ahead of the watcher's.
 4. A remeasured part counts once, by its latest reading, and its earlier readings stay on record.
 5. Deleting or damaging a file never releases a hold.
 6. No notice tells us to release a part that any hold still covers.
@@ -38,9 +39,10 @@ SPEC.md leaves these open. Each says what the program does until you decide.
 - `measured_at` says which reading is latest. If two tie, the one further from mid-range counts.
 - The same value with the same time is one reading, however many files bring it.
 - A time more than five minutes after its file was read isn't believed. Such a pass counts only if
-  the part has no failing or believable reading. Such a failure is dated when it was read. That's
-  the one way that the time of arrival matters. Of several such passes, the one further from
-  mid-range counts.
+  the part has no failing or believable reading. Such a failure is dated when it was read. Of
+  several such passes, the one further from mid-range counts.
+- A pass never counts once a failure arrives that's dated at or after the time that the pass was
+  measured or read. If the two are read together, only the time that it was measured is compared.
 - A reading with no rule goes on record, and is judged once it has one. Deleting a rule leaves its
   holds as they are.
 - A hold is revised when its span or its reasons change. When it splits, the earliest piece keeps its

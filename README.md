@@ -70,8 +70,9 @@ The proofs start from measurements and rules that have been parsed, and stop at 
 notices in memory. They cover every run that doesn't panic.
 - Every value in every file goes on record, with the time that it was read, unless the part already
   has that value with that time. No reading is ever dropped.
-- Each measured part counts once, in serial order. If its readings' times are believable, the latest
-  counts, in whatever order they're listed. Only a later, believable pass clears a failure.
+- Each measured part counts once, in serial order. If none of its readings is dated after it was
+  read, the latest counts, in whatever order they're listed. Only a later, believable pass clears a
+  failure, and never one that was on record before the failure was measured and read.
 - A sample is good exactly when it's in range and in no long enough run that keeps rising or falling.
 - For each feature that has a rule, a part is held exactly when no good sample separates it from a
   bad one. That includes parts that are yet to be made. It's true at the start, and stays true

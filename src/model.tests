@@ -67,7 +67,26 @@ fn Limits.passes(self, value: Int) -> Bool { @low <= value <= @high }
 
 fn Seen.is_believed(self) -> Bool { @measured <= @received + 5 }
 
-fn counted_value(all: [Seen], limits: Limits) -> Int? {
+// Each failure strikes out the passes that are known to have come no later.
+fn without_stale_passes(arrived: [Seen], limits: Limits) -> List<Seen> {
+  var left = copy arrived
+  for at, failure in arrived {
+    if limits.passes(failure.value) { continue }
+    for i, pass in arrived {
+      is_together = pass.received == failure.received
+      is_dated_first = (i < at or is_together) and pass.measured <= failure.measured
+      was_read_first = i < at and not is_together and pass.received <= failure.measured
+      if limits.passes(pass.value) and (is_dated_first or was_read_first) {
+        left.retain(seen => seen != pass)
+      }
+    }
+  }
+
+  left
+}
+
+fn counted_value(arrived: [Seen], limits: Limits) -> Int? {
+  all = without_stale_passes(arrived, limits)
   dated = all.filter(seen => seen.is_believed() or not limits.passes(seen.value))
   ranked = if dated.is_empty() {
     all.map(seen => (0, Int(seen.value)))

@@ -31,23 +31,53 @@ fn outranks(reading: Reading, other: Reading, rule: Rule) -> Bool {
     > (assumed_time(other, rule), rule.excess(other.value), other.value.units)
 }
 
-// Whether this is the value of a reading that no other outranks.
-pub spec fn counts(value: Value, readings: [Reading], rule: Rule) -> Bool {
-  any reading in readings {
-    reading.value == value and every other in readings { not outranks(other, reading, rule) }
-  }
+// Whether a failure shows a pass to be out of date, even if a wrong clock ranks the pass higher.
+fn overtakes(failure: Reading, pass: Reading, is_listed_later: Bool, rule: Rule) -> Bool {
+  if rule.allows(failure.value) or not rule.allows(pass.value) { return false }
+
+  // Files that were read together are listed in no telling order.
+  if failure.received_at == pass.received_at { return failure.measured_at >= pass.measured_at }
+  is_listed_later and failure.measured_at >= min(pass.measured_at, pass.received_at)
 }
 
-// Returns the position of the reading that counts.
+spec fn is_overtaken(readings: [Reading], at: Int, reading: Reading, rule: Rule) -> Bool {
+  any i, other in readings { overtakes(other, reading, i > at, rule) }
+}
+
+// Whether this reading ranks highest of those that no failure has overtaken.
+spec fn is_counted(readings: [Reading], at: Int, rule: Rule) -> Bool {
+  0 <= at < readings.size
+    and not is_overtaken(readings, at, readings[at], rule)
+    and every i, other in readings {
+      is_overtaken(readings, i, other, rule) or not outranks(other, readings[at], rule)
+    }
+}
+
+pub spec fn counts(value: Value, readings: [Reading], rule: Rule) -> Bool {
+  any at, reading in readings { reading.value == value and is_counted(readings, at, rule) }
+}
+
+// Takes a part's readings in the order that they arrived, and returns the position of the one that
+// counts.
 pub fn find_counted(readings: [Reading], rule: Rule) -> Size {
   require not readings.is_empty()
 
   claim result < readings.size
-  claim every other in readings { not outranks(other, readings[result], rule) }
+  claim is_counted(readings, result, rule)
 
-  var best = 0
-  for at, reading in readings {
-    if outranks(reading, readings[best], rule) { best = at }
+  // Nothing overtakes a failure, and with no failure nothing is overtaken.
+  var best: Size = readings.find_where(reading => not rule.allows(reading.value)) else 0
+
+  // The last to arrive usually counts, so starting there saves most of the inner searches.
+  for at, reading in reverse readings {
+    invariant best < readings.size and not is_overtaken(readings, best, readings[best], rule)
+    invariant every i in at..readings.size {
+      is_overtaken(readings, i, readings[i], rule)
+        or not outranks(readings[i], readings[best], rule)
+    }
+
+    if not outranks(reading, readings[best], rule) { continue }
+    if not (any i, other in readings { overtakes(other, reading, i > at, rule) }) { best = at }
   }
 
   best
@@ -63,8 +93,13 @@ pub proof fn only_one_value_counts(value: Value, readings: [Reading], rule: Rule
 pub proof fn the_latest_reading_counts(readings: [Reading], rule: Rule) {
   require not readings.is_empty(), every reading in readings { not reading.is_misdated() }
 
+  // The exception is a pass from a fast clock, which was read before a failure was measured.
   claim every other in readings {
     other.measured_at <= readings[find_counted(readings, rule)].measured_at
+      or (rule.allows(other.value) and any failure in readings {
+        not rule.allows(failure.value)
+          and other.received_at <= failure.measured_at < other.measured_at
+      })
   }
 }
 
@@ -80,8 +115,17 @@ pub proof fn only_a_later_pass_clears_a_failure(readings: [Reading], failure: Re
   }
 }
 
+spec fn is_as_received(readings: [Reading]) -> Bool {
+  every j in 0..readings.size {
+    every i in 0..j { readings[i].received_at <= readings[j].received_at }
+  }
+}
+
+// Order only matters if a clock is ahead of ours, and never among files that were read together.
 pub proof fn arrival_order_is_ignored(some_order: [Reading], another: [Reading], rule: Rule) {
   require not some_order.is_empty(), is_permutation(some_order, another)
+  require (every reading in some_order { reading.measured_at <= reading.received_at })
+    or (is_as_received(some_order) and is_as_received(another))
 
   claim some_order[find_counted(some_order, rule)].value
     == another[find_counted(another, rule)].value

@@ -31,7 +31,7 @@ test "a pass that is dated in the future hides no failure" {
 }
 
 test "a failure that is dated in the future is cleared by a pass taken after it arrived" {
-  expect counted(reading(25, 9000h, 2h), reading(15, 3h, 3h)) == 15
+  expect find_counted([reading(25, 9000h, 2h), reading(15, 3h, 3h)], rule) == 1
   expect counted(reading(25, 9000h, 2h), reading(15, 1h, 3h)) == 25
 }
 
@@ -42,4 +42,15 @@ test "a clock may be five minutes fast" {
 
 test "setting the watcher's clock back hides no failure" {
   expect find_counted([reading(15, 10h, 10h), reading(25, 11h, 2h)], rule) == 1
+  expect find_counted([reading(15, 3h, 3h), reading(25, 9000h, 2h)], rule) == 1
+}
+
+test "a fast clock's pass clears its earlier failure, however the two files arrive" {
+  failure = reading(25, 1h + 4m, each(1h, 1h + 2m, 2h))
+  expect counted(failure, reading(15, 1h + 9m, 1h + 5m)) == 15
+}
+
+test "a fast clock's readings keep their order when they're read together" {
+  expect counted(reading(25, 1h + 1m, 1h), reading(15, 1h + 4m, 1h)) == 15
+  expect counted(reading(15, 1h + 4m, 1h), reading(25, 1h + 6m, 1h)) == 25
 }
