@@ -49,6 +49,14 @@ spec fn Ledger.is_right_about(self, subject: Subject) -> Bool {
       or every serial: Serial { not @holds.is_held_for(subject, serial) })
 }
 
+pub spec fn Ledger.has_judged_all(self) -> Bool {
+  every subject: Subject {
+    if @history.has_measured(subject) and @rules.get(subject) is some(rule) {
+      is_judged(@holds, @history, subject, rule)
+    }
+  }
+}
+
 pub fn Ledger.new() -> Ledger {
   claim every subject: Subject { result.is_right_about(subject) }
 

@@ -23,6 +23,9 @@ pub type Watcher {
 
 // Loads the record, and writes out any notices that an earlier run didn't get to.
 pub fn Watcher.open(site: Plant) -> Watcher {
+  // The holds are right for the readings, whichever version wrote the record.
+  claim if succeeds { result.ledger.has_judged_all() }
+
   local = zone.local(system.time_zone())
   current = site.read_rules()
   var known = Ledger.new()
