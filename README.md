@@ -75,8 +75,9 @@ notices in memory. They cover every run that doesn't panic.
   failure, and never one that was on record before the failure was measured and read.
 - A sample is good exactly when it's in range and in no long enough run that keeps rising or falling.
 - For each feature that has a rule, a part is held exactly when no good sample separates it from a
-  bad one. That includes parts that are yet to be made. It's true at the start, and stays true
-  whatever files arrive and however the rules change. One feature's holds never overlap.
+  bad one. That includes parts that are yet to be made. It's true at each start, which judges the
+  record afresh, and stays true whatever files arrive and however the rules change. One feature's
+  holds never overlap.
 - So a part that has failed with no later, believable pass is held, and so are the unmeasured parts
   on both sides of it, for as long as the feature has a rule.
 - Deleting a rule changes none of its holds. With no file to read and the same rules, nothing changes.

@@ -200,6 +200,43 @@ pub fn Ledger.take_in(edit self, current: Rules, arrivals: [Arrival], now: Momen
   batch
 }
 
+// Judges every subject afresh, since the version that wrote the record may have judged otherwise.
+// Returns what has to be saved, if any hold has changed.
+pub fn Ledger.judge_all(edit self, now: Moment) -> Batch? {
+  claim @has_judged_all()
+  claim every subject: Subject {
+    if (old self).is_right_about(subject) { @is_right_about(subject) }
+  }
+
+  claim every subject: Subject {
+    if @rules.get(subject) is none { @holds.is_unchanged_for(subject, (old self).holds) }
+  }
+
+  claim if result is some(saved) {
+    @follows(old self, saved) and @holds.allows_releases(saved.notices)
+  } else {
+    @knows_the_same_as(old self)
+  }
+
+  measured = Set.of(@history.measured_subjects())
+  notices = @judge(measured, @rules)
+  batch = Batch { at: now, rules: none, arrivals: [], notices }
+  @finish(batch)
+  prove every subject: Subject {
+    if (old self).is_right_about(subject) { @is_right_about(subject) }
+  } by {
+    if measured.has(subject) and @rules.get(subject) is some(rule) {
+      is_right_once_judged(self, subject, rule)
+    } else if @history.has_measured(subject) {
+      stays_right(self, old self, subject)
+    } else {
+      is_right_while_unmeasured(self, old self, subject)
+    }
+  }
+
+  if batch.notices.is_empty() { none } else { batch }
+}
+
 // Brings the holds of these subjects into line with their readings.
 fn Ledger.judge(edit self, affected: Set<Subject>, current: Rules) -> List<Notice> {
   claim every subject: Subject {
@@ -227,7 +264,7 @@ pub fn Ledger.apply(edit self, entry: Entry) {
   claim if entry is :batch(saved) {
     @follows(old self, saved)
   } else {
-    @knows_the_same_as(old self)
+    @knows_the_same_as(old self) and @has_judged_all() == (old self).has_judged_all()
   }
 
   match entry {

@@ -29,7 +29,8 @@ pub fn Watcher.open(site: Plant) -> Watcher {
   local = zone.local(system.time_zone())
   current = site.read_rules()
   var known = Ledger.new()
-  record = site.open_record(edit known)
+  var record = site.open_record(edit known)
+  if known.judge_all(Clock.now()) is some(batch) { record.append(bytes.encode(Entry.batch(batch))) }
   io.make_folders(site.notices())
 
   var watcher = Watcher {
@@ -82,6 +83,8 @@ fn Watcher.take_in(edit self, arrivals: [Arrival]) {
 
 // After a crash, a notice may be written again, with the same name and text.
 fn Watcher.publish(edit self) {
+  claim if (old self).ledger.has_judged_all() { @ledger.has_judged_all() }
+
   if @ledger.unpublished.is_empty() { return }
 
   // A notice may be taken away as soon as it's there.
