@@ -1,3 +1,4 @@
+import sim
 import system { FakeDisk }
 import tasks
 import ./fixtures { bore_file, rules_file }
@@ -87,4 +88,34 @@ test "only the names that NOTES.md lists are ignored" {
 
   var inbox = Inbox.new("inbox")
   expect inbox.swept() == "g.tmp.json i.parts ~h"
+}
+
+const no_rules = Rules { lines: Map() }
+
+fn is_one_of(files: [Text], arrival: Arrival) -> Bool {
+  files.any(file => json.try_decode<Measurement>(file) == arrival.measurement)
+}
+
+fn begin_overwrite(start: Str) -> io.File {
+  file = io.open_to_write("inbox/latest")
+  file.write_at(0, start)
+  file
+}
+
+test "a file that's overwritten just as it's read gives no part another's value" {
+  put("latest", bore_file(10, 15))
+  operation = each(1..=30)
+  (exit_code, writer) = sim.pause_at_file_operation(
+    operation,
+    1m,
+    () => sim.process(() => {
+      var inbox = Inbox.new("inbox")
+      for arrival in inbox.sweep(no_rules) { expect is_one_of([bore_file(10, 15)], arrival) }
+      0
+    }),
+    _ => begin_overwrite(bore_file(20, 25).first_bytes(30)) catch e { panic("{e}") },
+  )
+
+  expect exit_code == 0
+  if operation == 30 { expect writer is none }  // So no operation was left out.
 }
