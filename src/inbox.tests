@@ -119,3 +119,56 @@ test "a file that's overwritten just as it's read gives no part another's value"
   expect exit_code == 0
   if operation == 30 { expect writer is none }  // So no operation was left out.
 }
+
+type WayToSave = in_place | truncated | made_anew | renamed
+
+fn dawdle() {
+  for _ in 0..Sim.below(12) { _ = tasks.yield_now() }
+}
+
+fn save_in_halves(contents: Str, way: WayToSave) {
+  dawdle()
+  if way is :made_anew { io.remove("inbox/latest", durable: false) }
+  name = if way is :renamed { "latest.tmp" } else { "latest" }
+  file = io.open_to_write("inbox/{name}", durable: false)
+  if way is :truncated { file.resize(0) }
+  file.write_at(0, contents[..30])
+  dawdle()
+  file.write_at(30, contents[30..])
+  if way is :renamed { io.rename("inbox/{name}", "inbox/latest", durable: false) }
+}
+
+fn expect_whole_files(files: [Text]) {
+  var inbox = Inbox.new("inbox"), found = List<Arrival>()
+  for _ in files { found.append(inbox.sweep(no_rules)) }
+
+  _ = tasks.sleep(1h)
+  found.append(inbox.sweep(no_rules))
+  for arrival in found { expect is_one_of(files, arrival) }
+
+  expect found.last() is some(last) and is_one_of(files.last_items(1), last)
+}
+
+test "however saves and sweeps interleave, only whole files are read, and the last one is" {
+  way = each(WayToSave.all)
+  files = List.filled_by(10, i => bore_file(10 + i, 15 + i))
+  put("latest", files[0])
+  exit_codes = simulate(
+    only: [],
+    () => tasks.all(
+      () => sim.process(() => {
+        for file in files[1..] {
+          save_in_halves(file, way) catch e { panic("{e}") }
+        }
+
+        0
+      }),
+      () => sim.process(() => {
+        expect_whole_files(files)
+        0
+      }),
+    ),
+  )
+
+  expect exit_codes == (some(0), some(0))
+}
