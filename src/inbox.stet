@@ -123,12 +123,19 @@ fn Inbox.visit(edit self, top: io.Folder, name: Str) -> Found {
       .map(child => if name == "" { child } else { "{name}/{child}" }))
   }
 
-  // A file that's being overwritten in place could have the new time beside the old values.
-  if top.is_open_for_writing(name) == true { fail StillOpen {} }
   is_settled = Clock.now() - before_reading.changed.moment() > coarsest_tick
-  contents = top.read(name, max_file_bytes)
+  contents = read_finished(top, name)
   if is_settled { @stamps[name] = stamp_of(before_reading) }
   :file(measurement.parse(contents))
+}
+
+// A file that's being overwritten in place could have the new time beside the old values. Whoever
+// was halfway through it as we read either still has it open, or has changed it since.
+fn read_finished(top: io.Folder, name: Str) -> List<u8> {
+  contents = top.read(name, max_file_bytes)
+  if top.is_open_for_writing(name) == true { fail StillOpen {} }
+  if top.read(name, max_file_bytes) != contents { fail StillOpen {} }
+  contents
 }
 
 fn stamp_of(file: unix.Metadata) -> Stamp {
