@@ -193,6 +193,20 @@ test "an older record can be accepted by hand, and then catches up from the inbo
   })
 }
 
+test "a lost record is noticed even if status/ was once cleared out" with scenarios {
+  with_plant(() => {
+    _ = run_command("scan p")
+    remove_file(latest_notice)
+    expect_scan("")
+    for name in [first_notice, "p/inbox/20", "p/record/ledger.0", "p/record/ledger.1"] {
+      remove_file(name)
+    }
+
+    result = run_command("scan p")
+    expect result.exit_code == 2 and result.stderr.contains("notice 1 has gone out")
+  })
+}
+
 test "the note of the latest notice has the last of a batch" with scenarios {
   with_plant(() => {
     write_file("p/inbox/30", bore_file(30, 15))
