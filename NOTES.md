@@ -50,6 +50,7 @@ SPEC.md leaves these open. Each says what the program does until you decide.
 - After a crash, a notice that has been taken away may be written again, with the same name and text.
 - No command uses a record that's damaged, or that lacks a notice which has gone out. A backup that
   only lacks readings which led to no notice is accepted, and gets back those still in the inbox.
+- Each sweep puts back a file that has been deleted from status/.
 - Names of lines and features have to match exactly, so a full-width Ａ isn't A.
 - A serial number has up to 18 digits. A value has up to nine decimal places and is within a billion
   of zero, and a file has up to 16 MiB. Anything else is reported, and nothing is rounded.

@@ -86,6 +86,11 @@ pub fn Plant.save_latest_notice(self, sequence: Int) {
   io.save(@latest_notice(), "{sequence}\n")
 }
 
+pub fn Plant.has_noted_latest_notice(self, sequence: Int) -> Bool {
+  noted = io.read(@latest_notice()) catch io.Error { reason: :missing, .. } { return sequence == 0 }
+  noted.trim().to_int() == sequence
+}
+
 fn replay(edit into: Ledger, saved: [u8]) -> Bool {
   into.apply(bytes.try_decode<Entry>(saved) else return false)
   true
@@ -97,8 +102,10 @@ pub fn Plant.save_problems(self, lines: [Text]) {
   io.save(@problems(), lines.join("\n") + "\n")
 }
 
+pub fn Plant.has_problems(self) -> Bool { io.exists(@problems()) }
+
 pub fn Plant.warn_of_problems(self) {
-  if io.exists(@problems()) {
+  if @has_problems() {
     Log.line(
       "warning: a hold may be missing, since some files need attention: {@problems().display()}"
     )

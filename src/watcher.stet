@@ -49,6 +49,7 @@ pub fn Watcher.open(site: Plant) -> Watcher {
 pub fn Watcher.sweep(edit self) {
   arrivals = @inbox.sweep(@rules)
   @take_in(arrivals)
+  @restore_status()
 }
 
 // Reads these files, and those that couldn't be read before.
@@ -110,4 +111,11 @@ fn Watcher.report_problems(edit self) {
 
   @site.save_problems(lines)
   @reported = lines
+}
+
+// Other commands rely on the files in status/, so we put back any that someone has deleted.
+fn Watcher.restore_status(self) {
+  latest = @ledger.notice_count
+  if not @site.has_noted_latest_notice(latest) { @site.save_latest_notice(latest) }
+  if not @site.has_problems() and @has_problems() { @site.save_problems(@inbox.problem_lines()) }
 }
