@@ -293,6 +293,19 @@ test "check clears no part that it knows nothing about, and warns of unread file
   })
 }
 
+test "check clears no part that no rule has judged, even once its file is gone" with scenarios {
+  with_plant(() => {
+    write_file("p/inbox/feature", bore_file(5, 99).replace("bore", "boar"))
+    write_file("p/inbox/line", bore_file(5, 15).replace(`"A"`, `"a"`))
+    _ = run_command("scan p")
+    for name in ["p/inbox/feature", "p/inbox/line"] { remove_file(name) }
+    expect_scan("")
+    expect run_command("check p A 5").exit_code == 1
+    expect run_command("check p a 20").exit_code == 1
+    expect run_command("check p A 10").exit_code == 0
+  })
+}
+
 test "whatever fails in a scan, a notice has its hold, and the next scan finishes" with scenarios {
   with_plant(() => {
     simulate(() => { _ = run_command("scan p") })
