@@ -36,7 +36,7 @@ pub fn Holds.covering(self, line: Str, serial: Serial) -> List<Hold> {
   @list().filter(hold => hold.subject.line == line and hold.span.covers(serial))
 }
 
-spec fn Holds.is_held(self, line: Str, serial: Int) -> Bool {
+pub spec fn Holds.is_held(self, line: Str, serial: Int) -> Bool {
   any _, hold in @in_force { hold.subject.line == line and hold.span.covers(serial) }
 }
 

@@ -60,7 +60,7 @@ fn check_part(site: Plant, line: Str, serial: Serial) -> u8 {
   report = queries.report_part(known, line, serial, zone.local(system.time_zone()))
   io.write_stdout(report.text)
   site.warn_of_problems()
-  if report.is_held { needs_attention } else { 0 }
+  if report.is_cleared { 0 } else { needs_attention }
 }
 
 fn run(command: Command) -> u8 {

@@ -18,10 +18,20 @@ pub fn is_known_line(known: Ledger, line: Str) -> Bool {
     or known.history.measured_subjects().any(subject => subject.line == line)
 }
 
-pub data PartReport { is_held: Bool, text: Text }
+pub data PartReport { is_cleared: Bool, text: Text }
 
 // Gives the holds that cover a part, and every reading that it has had.
 pub fn report_part(known: Ledger, line: Str, serial: Serial, local: Zone) -> PartReport {
+  // A part is free to ship just when nothing holds it, and that isn't for want of a rule.
+  claim result.is_cleared
+    == (not known.holds.is_held(line, serial)
+      and (any name, features in known.rules.lines { name == line and not features.is_empty() })
+      and every subject: Subject {
+        if subject.line == line and known.rules.get(subject) is none {
+          known.history.of_part(subject, serial).is_empty()
+        }
+      })
+
   covering = known.holds.covering(line, serial)
   is_held = not covering.is_empty()
   var text = "Part {serial} of line {line} is {if is_held { "HELD" } else { "not held" }}.\n"
@@ -30,7 +40,7 @@ pub fn report_part(known: Ledger, line: Str, serial: Serial, local: Zone) -> Par
     if subject.line == line { text += readings_text(known, subject, serial, local) }
   }
 
-  PartReport { is_held, text }
+  PartReport { is_cleared: not is_held, text }
 }
 
 fn readings_text(known: Ledger, subject: Subject, serial: Serial, local: Zone) -> Text {
