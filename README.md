@@ -34,7 +34,7 @@ kill $!
 | `watch PLANT` | Issues notices as files arrive. SIGHUP reloads the rules, and SIGTERM or Ctrl-C stops it | |
 | `scan PLANT` | Reads the inbox once, and issues notices | if a file needs attention |
 | `holds PLANT` | Lists the holds in force | |
-| `check PLANT LINE SERIAL` | Shows a part's holds and all of its readings | if the part is held |
+| `check PLANT LINE SERIAL` | Shows a part's holds and all of its readings | if the part is held, or it has a reading with no rule, or its line has no rules |
 
 Any failure exits with 2. That includes a watcher that can't save, so have your service manager
 restart it. `holds` and `check` answer from the record, so they're only as fresh as the watcher is.

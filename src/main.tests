@@ -266,14 +266,16 @@ test "check keeps lines apart, and knows a line by its rules or by its readings"
     write_file("p/inbox/b", bore_file(20, 99).replace(`"A"`, `"B"`))
     _ = run_command("scan p")
     report = run_command("check p B 20")
-    expect report.exit_code == 0 and report.stdout == """
+    expect report.exit_code == 1 and report.stdout == """
       Part 20 of line B is not held.
+      It can't be cleared, since line B has no rules.
 
       Readings of bore, as they arrived:
         99 (no rule), measured 1969-12-31 15:00:00 UTC, from b
 
       """
-    expect run_command("check p C 20").stdout == "Part 20 of line C is not held.\n"
+    expect run_command("check p C 20").stdout
+      == "Part 20 of line C is not held.\nIt can't be cleared, since line C has no rules.\n"
   })
 }
 
@@ -300,7 +302,8 @@ test "check clears no part that no rule has judged, even once its file is gone" 
     _ = run_command("scan p")
     for name in ["p/inbox/feature", "p/inbox/line"] { remove_file(name) }
     expect_scan("")
-    expect run_command("check p A 5").exit_code == 1
+    report = run_command("check p A 5")
+    expect report.exit_code == 1 and report.stdout.contains("since line A has no rule for boar.")
     expect run_command("check p a 20").exit_code == 1
     expect run_command("check p A 10").exit_code == 0
   })

@@ -35,12 +35,29 @@ pub fn report_part(known: Ledger, line: Str, serial: Serial, local: Zone) -> Par
   covering = known.holds.covering(line, serial)
   is_held = not covering.is_empty()
   var text = "Part {serial} of line {line} is {if is_held { "HELD" } else { "not held" }}.\n"
+  doubt = missing_rule(known, line, serial)
+  if doubt is some(reason) { text += "It can't be cleared, since {reason}.\n" }
   for hold in covering { text += "\n{wording.hold_text(hold)}" }
   for subject in known.history.measured_subjects() {
     if subject.line == line { text += readings_text(known, subject, serial, local) }
   }
 
-  PartReport { is_cleared: not is_held, text }
+  PartReport { is_cleared: not is_held and doubt is none, text }
+}
+
+fn missing_rule(known: Ledger, line: Str, serial: Serial) -> Text? {
+  if not known.rules.lines.any((name, features) => name == line and not features.is_empty()) {
+    return "line {line} has no rules"
+  }
+
+  measured = known.history.measured_subjects()
+  unjudged = try measured.first_where(subject => {
+    subject.line == line
+      and known.rules.get(subject) is none
+      and not known.history.of_part(subject, serial).is_empty()
+  })
+
+  "line {line} has no rule for {unjudged.feature}"
 }
 
 fn readings_text(known: Ledger, subject: Subject, serial: Serial, local: Zone) -> Text {
