@@ -5,6 +5,7 @@ SPEC.md leaves these open. Each says what the program does until you decide.
 
 - **What do the machines write?** We assume UTF-8 JSON, as README.md shows. Half of a JSON file is
   never valid, so a cut-off `25.09` can't be read as a passing `25.0`. Keep that in any other format.
+  A file with Shift_JIS anywhere in it, or one unusable value, is reported and none of it is used.
 - **Is the serial number the production sequence?** We assume that it's a whole number that rises
   on each line and never starts again.
 - **What is steady drift?** A set number of samples in a row, each strictly above the one before,
@@ -16,7 +17,24 @@ SPEC.md leaves these open. Each says what the program does until you decide.
   parts that were made long ago.
 - **What should happen if the only backup is older than the latest notice?** Every command refuses
   it until someone accepts it by hand, as README.md describes. Holds aren't rebuilt from notices,
-  and the numbers that came after the backup are then used again.
+  and the numbers that came after the backup are then used again. A notice that's renamed to begin
+  with a date, as 20270108-hold-1-issued.txt, is refused in the same way until it's moved out.
+- **Are the machines' clocks kept right?** We assume so, since two errors look like ordinary files.
+  A failing remeasurement from a slow clock looks like a late file, so the earlier pass still counts.
+  An earlier pass that arrives late, from a clock over five minutes fast, looks like a remeasurement
+  and can clear a failure. The alternative is to hold a part whenever the times and the order of
+  arrival disagree, and have it measured again.
+- **Should `check` clear a part while the watcher is stopped?** It does, from the record, even with a
+  failing file unread in the inbox. It could refuse when the last sweep is too old, if you say how old.
+- **Should a reading with no rule hold anything?** It holds nothing, and `check` won't clear that part
+  until the rule exists, even if the name was a typo. Its neighbors are cleared, and the warning
+  stops when the file is deleted.
+- **Can a machine replace or delete a file before we've read it?** Then that reading is lost with no
+  word. A new name for each measurement, and no deleting, would rule that out.
+- **Do the machines overwrite files in place?** On a network disk, or in another user's file, Linux
+  can't tell us of a writer, so one that pauses halfway can give a mix of two readings. Saving under
+  a temporary name, or emptying the file first, is safe. The alternative is to wait until a file has
+  been still for some seconds.
 
 ## Rules that must always hold
 1. Every part between the good samples on either side of a bad one is held, and no other part is.

@@ -43,7 +43,7 @@ restart it. `holds` and `check` answer from the record, so they're only as fresh
 | Name | What's in it |
 |-|-|
 | rules.json | Each line's features, with their limits and how many rising or falling samples in a row are drift |
-| inbox/ | One JSON file for each measurement, under any name and at any depth. It's only ever read, and may be a link or a mount |
+| inbox/ | One JSON file for each measurement, at any depth, and under any name but the temporary ones in NOTES.md. It's only ever read, and may be a link or a mount |
 | notices/ | A numbered text file for each notice, in local time. You may take them away |
 | status/problems.txt | Files that can't be read, have no rule or are dated in the future. It's absent if there are none |
 | status/latest-notice.txt | The latest notice's number, which shows up an older record even if the notices have been taken away. Don't restore it from a backup |
@@ -54,7 +54,7 @@ the inbox every 10 seconds (`--sweep 1m` changes that), to find files on a netwo
 that's replaced or deleted before it's read, as when the watcher is stopped, never gets on record.
 
 The whole record is kept in memory. With 300,000 samples of five features on one line, that takes
-about 500 MB, a start takes 4 seconds, and a new file has its notice in 0.2 seconds.
+about 500 MB, a start takes 6 seconds, and a new file has its notice in 0.2 seconds.
 
 ## Restoring a backup
 Stop the watcher, and put back record/ alone. If a notice has gone out since that backup, every
@@ -75,14 +75,16 @@ notices in memory. They cover every run that doesn't panic.
   failure, and never one that was on record before the failure was measured and read.
 - A sample is good exactly when it's in range and in no long enough run that keeps rising or falling.
 - For each feature that has a rule, a part is held exactly when no good sample separates it from a
-  bad one. That includes parts that are yet to be made. It's true at each start, which judges the
-  record afresh, and stays true whatever files arrive and however the rules change. One feature's
-  holds never overlap.
+  bad one. That includes parts that are yet to be made. It's true of a new record, and stays true
+  whatever files arrive and however the rules change. Each start of `watch` or `scan` makes it true
+  of every measured feature, whichever version wrote the record. One feature's holds never overlap.
 - So a part that has failed with no later, believable pass is held, and so are the unmeasured parts
   on both sides of it, for as long as the feature has a rule.
 - Deleting a rule changes none of its holds. With no file to read and the same rules, nothing changes.
 - Every change to a hold has a notice. The parts that a notice releases aren't covered by any hold
   on that line when it's issued.
+- `check` decides to clear a part exactly when no hold covers it, its line has rules, and each of its
+  readings has one. Turning that into its text and exit code is only tested.
 - Replaying what was handed over to be saved gives the same readings, rules and holds.
 
 ## What's only tested
@@ -93,6 +95,7 @@ notices in memory. They cover every run that doesn't panic.
   right parts.
 - Reading files and rules, the numbering of holds, their reasons, and all that's printed.
 - That a deleted or damaged file brings no reading, and so releases nothing.
+- That a file which is being overwritten isn't read halfway, and that sweeps put back status/.
 - That entries read back as they were saved, and that the record and the notices survive kills,
   power cuts and a failing disk, in simulation.
 - inotify, open files, links, locks and signals, on a real kernel. No network disk has been tried.
