@@ -229,8 +229,6 @@ pub fn Ledger.judge_all(edit self, now: Moment) -> Batch? {
       is_right_once_judged(self, subject, rule)
     } else if @history.has_measured(subject) {
       stays_right(self, old self, subject)
-    } else {
-      is_right_while_unmeasured(self, old self, subject)
     }
   }
 

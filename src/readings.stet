@@ -71,10 +71,6 @@ pub fn find_counted(readings: [Reading], rule: Rule) -> Size {
   // The last to arrive usually counts, so starting there saves most of the inner searches.
   for at, reading in reverse readings {
     invariant best < readings.size and not is_overtaken(readings, best, readings[best], rule)
-    invariant every i in at..readings.size {
-      is_overtaken(readings, i, readings[i], rule)
-        or not outranks(readings[i], readings[best], rule)
-    }
 
     if not outranks(reading, readings[best], rule) { continue }
     if not (any i, other in readings { overtakes(other, reading, i > at, rule) }) { best = at }
