@@ -1,5 +1,5 @@
 // These tests run `check` on a simulated machine.
-import server/scenarios { main_host, read_file, run_command, write_file }
+import server/scenarios { main_host, read_file, remove_file, run_command, write_file }
 import ./two_lines { expect_cleared, expect_not_cleared, part_file, save_part, with_two_lines }
 
 fn all_files() -> Map<Text, List<u8>> { main_host().edit_disk(disk => copy disk.files) }
@@ -34,5 +34,84 @@ test "a copy or a temporary file doesn't stop check, but a missing inbox does" w
     expect_cleared("A 1050")
     remove_inbox()
     expect_not_cleared("A 1050", "since the inbox can't be read: no such file or folder.")
+  })
+}
+
+type Line = a | b
+type Choice = Int where 0 <= it <= 2
+data Shot { line: Line, part: Choice, is_failure: Bool, minute: Choice }
+
+table Place | path: Str {
+  first     | "p/inbox/first"
+  second    | "p/inbox/second"
+  nested    | "p/inbox/cmm/nested"
+  temporary | "p/inbox/first.tmp"
+}
+
+type Event = save(Place, Shot) | delete(Place) | scan
+
+fn Shot.file(self) -> Text {
+  bore = if @is_failure { "26" } else { "25" }
+  part_file(@line.name.upper_ascii(), 1050 + 50 * @part, bore, minute: 1 + @minute)
+}
+
+fn deny(paths: List<Text>) { main_host().edit_disk((edit disk) => disk.denied = paths) }
+
+// Returns the readings that are left in the inbox, and that no scan has seen.
+fn play(events: [Event]) -> List<Shot> {
+  var present = Map<Place, Shot>(), scanned = List<Shot>()
+  for event in events {
+    match event {
+      :save(place, shot) => {
+        write_file(place.path, shot.file())
+        if place is not :temporary { present[place] = shot }
+      }
+      :delete(place) => if present.swap_remove(place) is not none { remove_file(place.path) }
+      :scan => {
+        expect run_command("scan p").exit_code == 0
+        scanned.extend(present.values())
+      }
+    }
+  }
+
+  present.values().filter(shot => not scanned.has(shot))
+}
+
+test "check clears a part just when all of its line's evidence is in, and no scan then holds it" (
+  events: List<Event>,
+  has_locked_folder: Bool,
+) with scenarios {
+  with_two_lines(() => {
+    write_file("p/inbox/cmm/.keep", "")
+    unread = play(events)
+    if has_locked_folder { deny(["p/inbox/cmm"]) }
+    var cleared = List<Text>()
+    for line in Line.all {
+      for serial in [1050, 1200] {
+        part = "{line.name.upper_ascii()} {serial}"
+        report = run_command("check p {part}")
+        is_in_doubt = has_locked_folder or unread.any(shot => shot.line == line)
+        expect report.exit_code == if is_in_doubt or report.stdout.contains("HELD") { 1 } else { 0 }
+        if report.exit_code == 0 { cleared.push(part) }
+      }
+    }
+
+    deny([])
+    expect run_command("scan p").exit_code == 0
+    for part in cleared { expect_cleared(part) }
+  })
+}
+
+test "whichever call to the disk fails, check doesn't overlook a failing file" with scenarios {
+  with_two_lines(() => {
+    write_file("p/inbox/cmm/1050", part_file("A", 1050, "25.08"))
+    var call = 0
+    while main_host().edit_disk(disk => disk.failing_calls.is_empty()) {
+      main_host().edit_disk((edit disk) => disk.failing_calls = [call])
+      expect run_command("check p A 1050").exit_code is 1 | 2
+      call += 1
+    }
+
+    expect call > 30  // So the failures reached past the record, and into the inbox.
   })
 }
