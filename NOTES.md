@@ -24,8 +24,6 @@ SPEC.md leaves these open. Each says what the program does until you decide.
   An earlier pass that arrives late, from a clock over five minutes fast, looks like a remeasurement
   and can clear a failure. The alternative is to hold a part whenever the times and the order of
   arrival disagree, and have it measured again.
-- **Should `check` clear a part while the watcher is stopped?** It does, from the record, even with a
-  failing file unread in the inbox. It could refuse when the last sweep is too old, if you say how old.
 - **Should a reading with no rule hold anything?** It holds nothing, and `check` won't clear that part
   until the rule exists, even if the name was a typo. Its neighbors are cleared, and the warning
   stops when the file is deleted.
@@ -46,6 +44,8 @@ SPEC.md leaves these open. Each says what the program does until you decide.
 6. No notice tells us to release a part that any hold still covers.
 7. A crash or a power cut loses no reading that was recorded, and no notice.
 8. Losing the record, or restoring an older one, never drops a hold with no word.
+9. While the inbox and the rules stay as they are, `check` never clears a part that a `scan` would
+   then hold for a file that was unread.
 
 ## Other rules that a user would notice
 - Each feature has its own holds, and a sample says nothing about a feature that it didn't measure.
@@ -76,3 +76,5 @@ SPEC.md leaves these open. Each says what the program does until you decide.
   the inbox are reported and not followed.
 - A file that's open for writing waits until it's closed, if Linux can tell. It can for a local
   file that belongs to the watcher's user.
+- A file that the watcher ignores, waits for or refuses whole doesn't stop `check` from clearing a
+  part, and nor does one that we have no permission to read. The last sweep's age doesn't matter.

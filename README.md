@@ -34,10 +34,17 @@ kill $!
 | `watch PLANT` | Issues notices as files arrive. SIGHUP reloads the rules, and SIGTERM or Ctrl-C stops it | |
 | `scan PLANT` | Reads the inbox once, and issues notices | if a file needs attention |
 | `holds PLANT` | Lists the holds in force | |
-| `check PLANT LINE SERIAL` | Shows a part's holds and all of its readings | if the part is held, or it has a reading with no rule, or its line has no rules |
+| `check PLANT LINE SERIAL` | Shows a part's holds and all of its readings | if the part isn't cleared |
 
 Any failure exits with 2. That includes a watcher that can't save, so have your service manager
-restart it. `holds` and `check` answer from the record, so they're only as fresh as the watcher is.
+restart it. `holds` answers from the record, so it's only as fresh as the watcher is.
+
+`check` also reads the whole inbox, so it takes about as long as a `scan`. It writes nothing, and
+works with or without a watcher. It doesn't clear a part, and says why, if:
+- the part is held
+- it has a reading with no rule, or its line has no rules
+- the inbox has a usable reading of its line that isn't on record yet
+- the inbox or a folder in it can't be listed, or the disk fails while they're read
 
 ## The plant's folder
 | Name | What's in it |
@@ -83,8 +90,9 @@ notices in memory. They cover every run that doesn't panic.
 - Deleting a rule changes none of its holds. With no file to read and the same rules, nothing changes.
 - Every change to a hold has a notice. The parts that a notice releases aren't covered by any hold
   on that line when it's issued.
-- `check` decides to clear a part exactly when no hold covers it, its line has rules, and each of its
-  readings has one. Turning that into its text and exit code is only tested.
+- `check` decides to clear a part exactly when none of the reasons above applies to the record and to
+  what it found in the inbox. Taking in the files that it found, under the rules on record, then
+  changes no hold on that line. Finding the files, and the text and exit code, are only tested.
 - Replaying what was handed over to be saved gives the same readings, rules and holds.
 
 ## What's only tested

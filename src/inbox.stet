@@ -3,7 +3,7 @@ import file_details
 import io
 import json
 import printf
-import system { FileTime }
+import system { FileTime, FsError }
 import unix
 import ./ledger { Arrival }
 import ./measurement { Measurement }
@@ -37,10 +37,22 @@ fn is_temporary(name: Str) -> Bool {
   })
 }
 
+// A name that may hide readings of any line: a folder that can't be listed, or a file that the disk
+// failed to give us this time. The inbox itself is "".
+pub data Unseen { name: Text, reason: FsError }
+
+pub data Survey { arrivals: List<Arrival> = [], unseen: List<Unseen> = [] }
+
+// Reads the whole inbox, just as a scan would. Rules only affect the problems, which this drops.
+pub fn survey(path: Path) -> Survey {
+  var fresh = Inbox.new(path), names: List<Text> = [""]
+  fresh.visit_all(edit names, Rules { lines: Map() })
+}
+
 // Reads every file that's new or has changed.
 pub fn Inbox.sweep(edit self, current: Rules) -> List<Arrival> {
   var names: List<Text> = [""]
-  arrivals = @visit_all(edit names, current)
+  arrivals = @visit_all(edit names, current).arrivals
   present = Set.of(names)
   @stamps.retain((name, _) => present.has(name))
   @problems.retain((name, _) => present.has(name))
@@ -51,7 +63,7 @@ pub fn Inbox.sweep(edit self, current: Rules) -> List<Arrival> {
 pub fn Inbox.read_again(edit self, take names: List<Text>, current: Rules) -> List<Arrival> {
   for name in names { @stamps.swap_remove(name) }
 
-  @visit_all(edit names, current)
+  @visit_all(edit names, current).arrivals
 }
 
 // Returns the names that couldn't be read, and may yet be with no further event.
@@ -64,20 +76,25 @@ pub fn Inbox.problem_lines(self) -> List<Text> {
 
 // Visits the names and all that's below them, which it adds to `names`. Whatever goes wrong is a
 // problem of just one name, so that no file can hold up another.
-fn Inbox.visit_all(edit self, edit names: List<Text>, current: Rules) -> List<Arrival> {
+fn Inbox.visit_all(edit self, edit names: List<Text>, current: Rules) -> Survey {
   // The inbox is opened by its path each time, in case it has been replaced or mounted over.
   top = io.Folder.open_to_read(@path) catch e {
     @problems[""] = "can't be read: {e.reason}"
-    return []
+    return Survey { unseen: [Unseen { name: "", reason: e.reason }] }
   }
 
-  var arrivals = List<Arrival>(), visited = 0
+  var surveyed = Survey {}, visited = 0
   while names.get(visited) is some(name) {
     visited += 1
     if is_temporary(name) { continue }
     found = @visit(top, name) catch e {
       match e {
-        io.Error(failure) => @note_unreadable(name, failure)
+        io.Error(failure) => {
+          reason = failure.reason
+          @note_unreadable(name, reason)
+          if reason is not :missing or name == "" { surveyed.unseen.push(Unseen { name, reason }) }
+        }
+        Refused(refused) => @note_unreadable(name, refused.reason)
         json.Error(failure) => @problems[name] = "isn't a measurement: {failure}"
         StillOpen(_) => @problems[name] = "is still open for writing"
       }
@@ -90,22 +107,25 @@ fn Inbox.visit_all(edit self, edit names: List<Text>, current: Rules) -> List<Ar
       :folder(children) => names.append(children)
       :file(measured) => {
         if doubt_about(measured, current, Clock.now()) is some(doubt) { @problems[name] = doubt }
-        arrivals.push(Arrival { file: name, measurement: measured })
+        surveyed.arrivals.push(Arrival { file: name, measurement: measured })
       }
     }
   }
 
-  arrivals
+  surveyed
 }
 
 // With no stamp, the file is tried again even if it doesn't change.
-fn Inbox.note_unreadable(edit self, name: Str, failure: io.Error) {
+fn Inbox.note_unreadable(edit self, name: Str, reason: FsError) {
   @stamps.swap_remove(name)
-  if failure.reason is not :missing { @problems[name] = "can't be read: {failure.reason}" }
+  if reason is not :missing { @problems[name] = "can't be read: {reason}" }
 }
 
 type Found = nothing_new | folder(children: List<Text>) | file(Measurement)
 type StillOpen {}
+
+// A file that no scan could read either, for as long as it stays as it is.
+type Refused { reason: FsError }
 
 fn Inbox.visit(edit self, top: io.Folder, name: Str) -> Found {
   details = if name == "" {
@@ -124,7 +144,12 @@ fn Inbox.visit(edit self, top: io.Folder, name: Str) -> Found {
   }
 
   is_settled = Clock.now() - before_reading.changed.moment() > coarsest_tick
-  contents = read_finished(top, name)
+  contents = read_finished(top, name) catch io.Error(failure) {
+    reason = failure.reason
+    if reason is :denied | :link | :not_file | :too_large | :changed { fail Refused { reason } }
+    fail failure
+  }
+
   if is_settled { @stamps[name] = stamp_of(before_reading) }
   :file(measurement.parse(contents))
 }

@@ -129,6 +129,21 @@ spec fn Ledger.knows_the_same_as(self, other: Ledger) -> Bool {
     and @notice_count == other.notice_count
 }
 
+// Whether reading this file would add nothing to the record.
+pub fn Ledger.has_on_record(self, measured: Measurement) -> Bool {
+  Measurement { line, serial, measured_at, values } = measured
+  every feature, value in values {
+    @history.of_part(Subject { line, feature }, serial)
+      .any(kept => kept.value == value and kept.measured_at == measured_at)
+  }
+}
+
+pub spec fn Ledger.is_up_to_date(self, line: Str, arrivals: [Arrival]) -> Bool {
+  every arrival in arrivals {
+    arrival.measurement.line != line or @has_on_record(arrival.measurement)
+  }
+}
+
 // Takes in the current rules and some files, and returns what has to be saved, if anything was new.
 pub fn Ledger.take_in(edit self, current: Rules, arrivals: [Arrival], now: Moment) -> Batch? {
   claim has_recorded(@history, (old self).history, arrivals, now)
@@ -144,6 +159,13 @@ pub fn Ledger.take_in(edit self, current: Rules, arrivals: [Arrival], now: Momen
 
   // A file that's been deleted or damaged gives no arrival, and so changes nothing.
   claim if arrivals.is_empty() and current == (old self).rules { identical(self, old self) }
+
+  // So once `check` has cleared a part, a scan of the same files doesn't go on to hold it.
+  claim every subject: Subject {
+    if current == (old self).rules and (old self).is_up_to_date(subject.line, arrivals) {
+      @holds.is_unchanged_for(subject, (old self).holds)
+    }
+  }
 
   // The batch has all that changed, and none of its notices releases a part that's still held.
   claim if result is some(saved) {
@@ -164,6 +186,8 @@ pub fn Ledger.take_in(edit self, current: Rules, arrivals: [Arrival], now: Momen
         had.size <= has.size and (affected.has(subject) or has == had)
       }
     }
+
+    invariant every subject in affected { not (old self).is_up_to_date(subject.line, arrivals) }
 
     subjects = @add_readings(arrival, now)
     if not subjects.is_empty() { batch.arrivals.push(arrival) }
@@ -293,6 +317,10 @@ fn Ledger.add_readings(edit self, arrival: Arrival, received_at: Moment) -> List
       @history.of_part(subject, part) == after_arrival(had, subject, part, arrival, received_at)
         and (result.has(subject) or @history.of_part(subject, part) == had)
     }
+  }
+
+  claim every subject in result {
+    subject.line == arrival.measurement.line and not (old self).has_on_record(arrival.measurement)
   }
 
   Measurement { line, serial, measured_at, values } = arrival.measurement

@@ -8,6 +8,7 @@ import sockets
 import system
 import zone
 import ./event_loop
+import ./inbox
 import ./measurement { Serial }
 import ./plant { Plant }
 import ./queries
@@ -53,11 +54,16 @@ fn list_holds(site: Plant) -> u8 {
 }
 
 fn check_part(site: Plant, line: Str, serial: Serial) -> u8 {
+  // The inbox has to come first, or a file could be recorded and deleted between the two, unseen.
+  surveyed = inbox.survey(site.inbox())
   known = site.read_record()
 
   // A mistyped line has no holds, but its parts mustn't look free to ship.
-  if not queries.is_known_line(known, line) { fail error.other("there is no line named {line}") }
-  report = queries.report_part(known, line, serial, zone.local(system.time_zone()))
+  if not queries.is_known_line(known, surveyed, line) {
+    fail error.other("there is no line named {line}")
+  }
+
+  report = queries.report_part(known, surveyed, line, serial, zone.local(system.time_zone()))
   io.write_stdout(report.text)
   site.warn_of_problems()
   if report.is_cleared { 0 } else { needs_attention }

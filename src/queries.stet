@@ -1,6 +1,7 @@
-// Answers questions about the record.
+// Answers questions about the record, and about what has yet to reach it.
 import printf
 import zone { Zone }
+import ./inbox { Survey }
 import ./ledger { Ledger }
 import ./measurement { Serial }
 import ./readings
@@ -13,19 +14,29 @@ pub fn list_holds(known: Ledger) -> Text {
   in_force.map(wording.hold_text).join("\n")
 }
 
-pub fn is_known_line(known: Ledger, line: Str) -> Bool {
+pub fn is_known_line(known: Ledger, surveyed: Survey, line: Str) -> Bool {
   known.rules.lines.any((name, _) => name == line)
     or known.history.measured_subjects().any(subject => subject.line == line)
+    or surveyed.arrivals.any(arrival => arrival.measurement.line == line)
 }
 
 pub data PartReport { is_cleared: Bool, text: Text }
 
 // Gives the holds that cover a part, and every reading that it has had.
-pub fn report_part(known: Ledger, line: Str, serial: Serial, local: Zone) -> PartReport {
-  // A part is free to ship just when nothing holds it, and that isn't for want of a rule.
+pub fn report_part(
+  known: Ledger,
+  surveyed: Survey,
+  line: Str,
+  serial: Serial,
+  local: Zone,
+) -> PartReport {
+  // A part is free to ship just when nothing holds it, and that isn't for want of a rule or a
+  // reading.
   claim result.is_cleared
     == (not known.holds.is_held(line, serial)
       and (any name, features in known.rules.lines { name == line and not features.is_empty() })
+      and surveyed.unseen.is_empty()
+      and known.is_up_to_date(line, surveyed.arrivals)
       and every subject: Subject {
         if subject.line == line and known.rules.get(subject) is none {
           known.history.of_part(subject, serial).is_empty()
@@ -35,14 +46,22 @@ pub fn report_part(known: Ledger, line: Str, serial: Serial, local: Zone) -> Par
   covering = known.holds.covering(line, serial)
   is_held = not covering.is_empty()
   var text = "Part {serial} of line {line} is {if is_held { "HELD" } else { "not held" }}.\n"
-  doubt = missing_rule(known, line, serial)
-  if doubt is some(reason) { text += "It can't be cleared, since {reason}.\n" }
+  doubts = [
+    missing_rule(known, line, serial),
+    unseen_name(surveyed),
+    unread_file(known, surveyed, line),
+  ]
+  for doubt in doubts {
+    reason = doubt else continue
+    text += "It can't be cleared, since {printf.replace_control_chars(reason)}.\n"
+  }
+
   for hold in covering { text += "\n{wording.hold_text(hold)}" }
   for subject in known.history.measured_subjects() {
     if subject.line == line { text += readings_text(known, subject, serial, local) }
   }
 
-  PartReport { is_cleared: not is_held and doubt is none, text }
+  PartReport { is_cleared: not is_held and doubts.all(doubt => doubt is none), text }
 }
 
 fn missing_rule(known: Ledger, line: Str, serial: Serial) -> Text? {
@@ -58,6 +77,20 @@ fn missing_rule(known: Ledger, line: Str, serial: Serial) -> Text? {
   })
 
   "line {line} has no rule for {unjudged.feature}"
+}
+
+fn unseen_name(surveyed: Survey) -> Text? {
+  unseen = try surveyed.unseen.first()
+  place = if unseen.name == "" { "the inbox" } else { "inbox/{unseen.name}" }
+  "{place} can't be read: {unseen.reason}"
+}
+
+fn unread_file(known: Ledger, surveyed: Survey, line: Str) -> Text? {
+  unread = try surveyed.arrivals.first_where(arrival => {
+    arrival.measurement.line == line and not known.has_on_record(arrival.measurement)
+  })
+
+  "inbox/{unread.file} has a reading that isn't on record yet"
 }
 
 fn readings_text(known: Ledger, subject: Subject, serial: Serial, local: Zone) -> Text {

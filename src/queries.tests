@@ -1,4 +1,5 @@
 // These tests run `check` on a simulated machine.
+import sim
 import server/scenarios { main_host, read_file, remove_file, run_command, write_file }
 import ./two_lines { expect_cleared, expect_not_cleared, part_file, save_part, with_two_lines }
 
@@ -113,5 +114,35 @@ test "whichever call to the disk fails, check doesn't overlook a failing file" w
     }
 
     expect call > 30  // So the failures reached past the record, and into the inbox.
+  })
+}
+
+test "check names a folder that it can't list, and the first file of a new line" with scenarios {
+  with_two_lines(() => {
+    write_file("p/inbox/cmm/c", part_file("C", 1, "25"))
+    expect_not_cleared("C 1", "since inbox/cmm/c has a reading")
+    deny(["p/inbox/cmm"])
+    expect_not_cleared("B 1050", "since inbox/cmm can't be read: access is denied.")
+  })
+}
+
+test "check misses no file that's recorded and deleted while it runs" with scenarios {
+  operation = each(1..=120)
+  with_two_lines(() => {
+    save_part(1050, "25.08")
+    (report, scanned) = sim.pause_at_file_operation(
+      operation,
+      1m,
+      () => run_command("check p A 1050"),
+      _ => {
+        result = run_command("scan p")
+        remove_file("p/inbox/A-1050.json")
+        result.exit_code
+      },
+    )
+
+    expect report.exit_code == 1
+    if operation == 1 { expect scanned == 0 and report.stdout.contains("HELD") }
+    if operation == 120 { expect scanned is none }  // So no operation was left out.
   })
 }

@@ -43,6 +43,10 @@ class Plant:
     def run(self, command):
         return subprocess.run([PROGRAM, command, self.top], capture_output=True, text=True)
 
+    def check(self, serial):
+        command = [PROGRAM, "check", self.top, "A", str(serial)]
+        return subprocess.run(command, capture_output=True, timeout=30).returncode
+
     def held(self):
         result = self.run("holds")
         if result.returncode != 0:
@@ -99,6 +103,7 @@ def a_file_is_left_alone_while_it_is_open(plant):
             file.flush()
             wait_until(lambda: "20: is still open" in plant.problems())
             assert plant.held() == ["11 and every later part"]
+            assert plant.check(5) == 0
         plant.expect_held()
         wait_until(lambda: plant.problems() == "")
 
@@ -112,6 +117,7 @@ def strange_files_hold_nothing_up(plant):
             file.truncate(1 << 32)
         wait_until(lambda: plant.problems().count("can't be read") == 3)
         assert plant.held() == []
+        assert plant.check(20) == 0
         os.link("outside", plant.inbox / "hard")
         plant.expect_held("11 and every later part")
 
@@ -130,12 +136,15 @@ def a_hold_outlasts_its_inbox_and_a_kill(plant):
         plant.expect_held("11 and every later part")
         plant.inbox.rename("old inbox")
         wait_until(lambda: "inbox/: can't be read" in plant.problems())
+        assert plant.check(5) == 1
         plant.inbox.mkdir()
         plant.save("40", 40, 15)
         plant.expect_held("11 to 39")
     plant.save("30", 30, 15)
+    assert plant.check(5) == 1
     with watching(plant):
         plant.expect_held("11 to 29")
+        assert plant.check(5) == 0
 
 
 def nothing_is_lost_when_the_event_queue_overflows(plant):
