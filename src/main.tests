@@ -4,6 +4,7 @@ import server/scenarios {
   remove_file, run_command, wait, write_file,
 }
 import ./fixtures { bore_file, rules_file }
+import ./two_lines { expect_not_cleared, held, save_part, with_two_lines }
 
 const first_notice = "p/notices/00000001-hold-1-issued.txt"
 
@@ -361,5 +362,25 @@ test "two commands at once act as if one ran after the other" (
     check_concurrent(first.arguments, second.arguments, reads: ["holds p"], busy: [
       "another process",
     ])
+  })
+}
+
+test "a failing value with many decimals holds its parts" with scenarios {
+  with_two_lines(() => {
+    save_part(1050, "25.080000000000002", "1.4e-14")
+    expect run_command("scan p").exit_code == 0
+    expect held() == ["bore 1001 to 1099", "length 1001 to 1099"]
+    for reading in ["  25.08 (counts)", "  0 (counts)"] { expect_not_cleared("A 1050", reading) }
+  })
+}
+
+test "a value is judged once it has been rounded" with scenarios {
+  with_two_lines(() => {
+    save_part(1020, "24.949999999999999")
+    save_part(1040, "25.0500000004")
+    save_part(1060, "25.0500000005")
+    expect run_command("scan p").exit_code == 0
+    expect held() == ["bore 1041 to 1099"]
+    expect_not_cleared("A 1060", "sample 1060 (25.050000001) is above the upper limit")
   })
 }

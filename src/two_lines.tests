@@ -45,3 +45,14 @@ pub fn expect_not_cleared(part: Str, why: Str) {
   expect report.exit_code == 1
   expect report.stdout.contains(why)
 }
+
+// Returns the holds in force, each as its feature and its span, such as "bore 1001 to 1099".
+pub fn held() -> List<Text> {
+  listed = run_command("holds p")
+  expect listed.exit_code == 0
+  listed.stdout.split_text("\n\n").filter_map(hold => {
+    [title, span, ..] = hold.lines() else return none
+    feature = (try title.cut_text(", ").1).cut(')').0
+    "{feature} {span.trim_prefix("Hold:").trim()}"
+  })
+}
