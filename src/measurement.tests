@@ -43,3 +43,48 @@ test "the largest numbers are read exactly" {
     == 999_999_999_999_999_999
   expect parse(sample.replace("25.09", "-1000000000")).values["内径"] == -1_000_000_000
 }
+
+type Billionths = Int where 0 <= it < 1_000_000_000_000_000_000
+type Digit = Int where 0 <= it <= 9
+type Exponent = Int where -30 <= it <= 30
+
+// One way to write a number. `tail` has the digits from the tenth place on.
+data Spelling {
+  is_negative: Bool,
+  billionths: Billionths,
+  tail: List<Digit>,
+  exponent: Exponent?,
+  is_quoted: Bool,
+}
+
+fn Spelling.json(self) -> Text {
+  digits = @billionths.zero_pad(50) + @tail.map(digit => "{digit}").join("") + "0".repeat(30)
+  point = 41 - (@exponent else 0)
+  first = min(digits.skip(0, "0"), point - 1)
+  sign = if @is_negative { "-" } else { "" }
+  var text = "{sign}{digits[first..point]}.{digits[point..]}".without_trailing_zeros()
+  if @exponent is some(exponent) { text += "e{exponent}" }
+  if @is_quoted { json.quote(text) } else { text }
+}
+
+fn value_from(written: Str) -> Value { parse(sample.replace("25.09", written)).values["内径"] }
+
+test "however a value is written, it's rounded to nine places, with halves away from zero" (
+  number: Spelling,
+) {
+  size = number.billionths + if number.tail.first() is some(5..=9) { 1 } else { 0 }
+  expect value_from(number.json()).units == if number.is_negative { -size } else { size }
+}
+
+test value_from {
+  "-0.0000000005"           => -0.000000001
+  "0.00000000049999999999"  => 0
+  "5E-10"                   => 0.000000001
+  "5e-11"                   => 0
+  "0.2508E+0002"            => 25.08
+  "999999999.9999999995"    => 1_000_000_000
+  "-1000000000.0000000004"  => -1_000_000_000
+  "0e99999999999999999999"  => 0
+  "9e-99999999999999999999" => 0
+  " \n\"25.08\" "           => 25.08
+}

@@ -18,6 +18,7 @@ test "a value on a limit is in range, and the next one isn't" {
 
 test "rules with a mistake are refused" {
   expect parse(sample.replace("24.95", "26")) fails json.Error { .. }
+  expect parse(sample.replace("25.05", "25.0500000001")) fails json.Error { .. }  // Never rounded.
   expect parse(sample.replace(":6", ":1")) fails json.Error { .. }
   expect parse(sample.replace(":6", `:6,"maximum":3`)) fails json.Error { .. }
   expect parse(sample.replace(`{"A"`, `{"A":{},"A"`)) fails json.Error { .. }
