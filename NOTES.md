@@ -70,8 +70,10 @@ SPEC.md leaves these open. Each says what the program does until you decide.
   only lacks readings which led to no notice is accepted, and gets back those still in the inbox.
 - Each sweep puts back a file that has been deleted from status/.
 - Names of lines and features have to match exactly, so a full-width Ａ isn't A.
-- A serial number has up to 18 digits. A value has up to nine decimal places and is within a billion
-  of zero, and a file has up to 16 MiB. Anything else is reported, and nothing is rounded.
+- A serial number has up to 18 digits. A value is within a billion of zero once it's rounded, and a
+  file has up to 16 MiB. Anything else is reported.
+- A measured value is rounded to nine decimal places, with halves away from zero, however it's
+  written, even in quotes. The rounded value is the reading. A limit with a tenth place is refused.
 - Inbox names that start with `.`, or end in `~`, `.tmp` or `.part`, are ignored. Symbolic links in
   the inbox are reported and not followed.
 - A file that's open for writing waits until it's closed, if Linux can tell. It can for a local

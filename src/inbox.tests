@@ -93,7 +93,7 @@ test "only the names that NOTES.md lists are ignored" {
 const no_rules = Rules { lines: Map() }
 
 fn is_one_of(files: [Text], arrival: Arrival) -> Bool {
-  files.any(file => json.try_decode<Measurement>(file) == arrival.measurement)
+  files.any(file => (measurement.parse(file) catch e { panic("{e}") }) == arrival.measurement)
 }
 
 fn begin_overwrite(start: Str) -> io.File {

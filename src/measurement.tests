@@ -27,7 +27,6 @@ table Mistake  | right: Str     | wrong: Str {
   no_values    | `"内径":25.09` | ""
   no_number    | "25.09"        | "null"
   two_values   | "25.09"        | `25.09,"内径":25`
-  ten_places   | "25.09"        | "25.0500000001"
   huge_value   | "25.09"        | "1000000000.000000001"
   long_serial  | ":40"          | ":1000000000000000000"
   two_serials  | ":40"          | `:40,"serial":41`
