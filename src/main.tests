@@ -4,7 +4,7 @@ import server/scenarios {
   remove_file, run_command, wait, write_file,
 }
 import ./fixtures { bore_file, rules_file }
-import ./two_lines { expect_not_cleared, held, save_part, with_two_lines }
+import ./two_lines { expect_cleared, expect_not_cleared, held, save_part, with_two_lines }
 
 const first_notice = "p/notices/00000001-hold-1-issued.txt"
 
@@ -382,5 +382,47 @@ test "a value is judged once it has been rounded" with scenarios {
     expect run_command("scan p").exit_code == 0
     expect held() == ["bore 1041 to 1099"]
     expect_not_cleared("A 1060", "sample 1060 (25.050000001) is above the upper limit")
+  })
+}
+
+test "an unusable value hides no failure beside it" with scenarios {
+  length = each("null", `"ERR"`, "9.9e37")
+  with_two_lines(() => {
+    save_part(1050, "25.08", length)
+    expect run_command("scan p").exit_code == 1
+    expect held() == ["bore 1001 to 1099"]
+    expect read_file("p/status/problems.txt")
+      == "inbox/A-1050.json: has no usable value for length\n"
+    remove_file("p/inbox/A-1050.json")
+    expect_scan("")
+    expect held() == ["bore 1001 to 1099"]
+  })
+}
+
+test "an unusable remeasurement releases nothing, though the pass beside it counts" with scenarios {
+  with_two_lines(() => {
+    save_part(1050, "25.08", "12")
+    _ = run_command("scan p")
+    save_part(1050, `"ERR"`, "10", minute: 1)
+    _ = run_command("scan p")
+    expect read_file("p/notices/00000003-hold-2-withdrawn.txt") is some(text)
+      and text.starts_with("Hold 2 (line A, length) withdrawn")
+      and text.ends_with("Release:              nothing\n")
+    expect held() == ["bore 1001 to 1099"]
+  })
+}
+
+test "check doesn't clear a part while its unusable value is in the inbox" with scenarios {
+  (bore, unusable) = each(("25", "length"), ("null", "bore, length"))
+  with_two_lines(() => {
+    save_part(1050, bore, "null")
+    expect run_command("scan p").exit_code == 1
+    expect held().is_empty()
+    expect_not_cleared("A 1050", "since inbox/A-1050.json has no usable value for {unusable}.")
+    expect_cleared("A 1051")
+    expect_cleared("B 1050")
+    save_part(1050, "25", "10", minute: 1)
+    expect_scan("")
+    expect_cleared("A 1050")
   })
 }
