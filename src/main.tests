@@ -4,7 +4,9 @@ import server/scenarios {
   remove_file, run_command, wait, write_file,
 }
 import ./fixtures { bore_file, rules_file }
-import ./two_lines { expect_cleared, expect_not_cleared, held, save_part, with_two_lines }
+import ./two_lines {
+  expect_cleared, expect_not_cleared, held, part_file, save_part, with_two_lines,
+}
 
 const first_notice = "p/notices/00000001-hold-1-issued.txt"
 
@@ -424,5 +426,66 @@ test "check doesn't clear a part while its unusable value is in the inbox" with 
     save_part(1050, "25", "10", minute: 1)
     expect_scan("")
     expect_cleared("A 1050")
+  })
+}
+
+table Junk | json: Str {
+  null     | "null"
+  word     | `"ERR"`
+  empty    | `""`
+  overload | "9.9e37"
+  endless  | "-1e99999999999999999999"
+  too_far  | "1000000000.0000000005"
+  flag     | "true"
+  list     | "[10]"
+  object   | `{"x": 10, "x": 10}`
+}
+
+type Outcome = pass | failure | junk(Junk)
+type Position = Int where 0 <= it <= 2
+data Mixed { position: Position, bore: Outcome, length: Outcome }
+
+fn Outcome.json(self, passing: Str) -> Text {
+  match self {
+    :pass => passing
+    :failure => "99"
+    :junk(junk) => junk.json
+  }
+}
+
+// Saves the file for line A, and just its usable values for line B, each in a file of its own.
+fn save_on_both_lines(mixed: Mixed, minute: Int) {
+  serial = 1050 + 50 * mixed.position
+  (bore, length) = (mixed.bore.json("25"), mixed.length.json("10"))
+  write_file("p/inbox/{minute}", part_file("A", serial, bore, length, minute))
+  if mixed.bore is not :junk(_) {
+    alone = part_file("B", serial, bore, "?", minute).replace(`, "length": ?`, "")
+    write_file("p/inbox/{minute}-bore", alone)
+  }
+
+  if mixed.length is not :junk(_) {
+    alone = part_file("B", serial, "?", length, minute).replace(`"bore": ?, `, "")
+    write_file("p/inbox/{minute}-length", alone)
+  }
+}
+
+test "an unusable value is reported, and the holds are as if it had been left out" (
+  files: List<Mixed>,
+) with scenarios {
+  with_two_lines(() => {
+    var expected = List<Text>()
+    for at, mixed in files {
+      save_on_both_lines(mixed, minute: at + 1)
+      var unusable = List<Text>()
+      if mixed.bore is :junk(_) { unusable.push("bore") }
+      if mixed.length is :junk(_) { unusable.push("length") }
+      if not unusable.is_empty() {
+        expected.push("inbox/{at + 1}: has no usable value for {unusable.join(", ")}\n")
+      }
+
+      expect run_command("scan p").exit_code == if expected.is_empty() { 0 } else { 1 }
+      expect (read_file("p/status/problems.txt") else "") == expected.sorted().join("")
+      expect held("A").sorted() == held("B").sorted()
+    }
   })
 }

@@ -8,9 +8,9 @@ const features = `
   "length": {"min": 9, "max": 11, "drift_samples": 6}
   `
 
-// The values are JSON, and were measured at this minute of an hour long ago.
+// The values are JSON, and were measured at this minute of a day long ago.
 pub fn part_file(line: Str, serial: Int, bore: Str, length: Str = "10", minute: Int = 0) -> Text {
-  time = "1970-01-01T00:{minute.zero_pad(2)}:00+09:00"
+  time = Moment.from_seconds(60 * minute) - 24h
   """
     \{"line": "{line}", "serial": {serial}, "measured_at": "{time}",
     "values": \{"bore": {bore}, "length": {length}}}
@@ -46,13 +46,13 @@ pub fn expect_not_cleared(part: Str, why: Str) {
   expect report.stdout.contains(why)
 }
 
-// Returns the holds in force, each as its feature and its span, such as "bore 1001 to 1099".
-pub fn held() -> List<Text> {
+// Returns a line's holds, each as its feature and its span, such as "bore 1001 to 1099".
+pub fn held(line: Str = "A") -> List<Text> {
   listed = run_command("holds p")
   expect listed.exit_code == 0
   listed.stdout.split_text("\n\n").filter_map(hold => {
     [title, span, ..] = hold.lines() else return none
-    feature = (try title.cut_text(", ").1).cut(')').0
+    feature = (try title.cut_text("(line {line}, ").1).cut(')').0
     "{feature} {span.trim_prefix("Hold:").trim()}"
   })
 }
