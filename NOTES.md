@@ -5,7 +5,7 @@ SPEC.md leaves these open. Each says what the program does until you decide.
 
 - **What do the machines write?** We assume UTF-8 JSON, as README.md shows. Half of a JSON file is
   never valid, so a cut-off `25.09` can't be read as a passing `25.0`. Keep that in any other format.
-  A file with Shift_JIS anywhere in it, or one unusable value, is reported and none of it is used.
+  A file with Shift_JIS anywhere in it is reported and none of it is used.
 - **Is the serial number the production sequence?** We assume that it's a whole number that rises
   on each line and never starts again.
 - **What is steady drift?** A set number of samples in a row, each strictly above the one before,
@@ -46,6 +46,8 @@ SPEC.md leaves these open. Each says what the program does until you decide.
 8. Losing the record, or restoring an older one, never drops a hold with no word.
 9. While the inbox and the rules stay as they are, `check` never clears a part that a `scan` would
    then hold for a file that was unread.
+10. A failing value holds the same parts, whatever the other features' values in its file are.
+11. An unusable value never releases a hold.
 
 ## Other rules that a user would notice
 - Each feature has its own holds, and a sample says nothing about a feature that it didn't measure.
@@ -74,7 +76,12 @@ SPEC.md leaves these open. Each says what the program does until you decide.
   file has up to 16 MiB. Anything else is reported.
 - A measured value is rounded to nine decimal places, with halves away from zero, however it's
   written, even in quotes. The rounded value is the reading. A limit with a tenth place is refused.
-- Inbox names that start with `.`, or end in `~`, `.tmp` or `.part`, are ignored. Symbolic links in
+- A value is unusable if it isn't a number, is too large, or has a name that isn't one line of
+  printable text. It brings no reading, and is reported with its file and its feature's name. The
+  file's other values count as usual.
+- A file is refused whole if it isn't whole UTF-8 JSON, repeats the name of a feature or of one of our
+  fields, has no values, or lacks a usable line, serial or time. A bare NaN isn't JSON.
+ with `.`, or end in `~`, `.tmp` or `.part`, are ignored. Symbolic links in
   the inbox are reported and not followed.
 - A file that's open for writing waits until it's closed, if Linux can tell. It can for a local
   file that belongs to the watcher's user.

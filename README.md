@@ -44,6 +44,8 @@ works with or without a watcher. It doesn't clear a part, and says why, if:
 - the part is held
 - it has a reading with no rule, or its line has no rules
 - the inbox has a usable reading of its line that isn't on record yet
+- a file in the inbox has an unusable value for that part, such as null or "ERR", even if the part
+  has been measured again. Replace the file, or remove it once it has been read
 - the inbox or a folder in it can't be listed, or the disk fails while they're read
 
 ## The plant's folder
@@ -52,7 +54,7 @@ works with or without a watcher. It doesn't clear a part, and says why, if:
 | rules.json | Each line's features, with their limits and how many rising or falling samples in a row are drift |
 | inbox/ | One JSON file for each measurement, at any depth, and under any name but the temporary ones in NOTES.md. It's only ever read, and may be a link or a mount |
 | notices/ | A numbered text file for each notice, in local time. You may take them away |
-| status/problems.txt | Files that can't be read, have no rule or are dated in the future. It's absent if there are none |
+| status/problems.txt | Files that can't be read, have an unusable value or no rule, or are dated in the future. It's absent if there are none |
 | status/latest-notice.txt | The latest notice's number, which shows up an older record even if the notices have been taken away. Don't restore it from a backup |
 | record/ | Every reading, set of rules and notice. Back it up. Only the watcher's user can read it, so run `holds` and `check` as that user |
 
@@ -75,7 +77,9 @@ later backup:
 ## What's proved
 The proofs start from measurements and rules that have been parsed, and stop at the holds and
 notices in memory. They cover every run that doesn't panic.
-- Every value in every file goes on record, with the time that it was read, unless the part already
+- Each of a file's values either gives a reading or is listed as unusable, whatever its other values
+  are. Which values are usable, and how they're rounded, is only tested.
+- Every usable value goes on record, with the time that it was read, unless the part already
   has that value with that time. No reading is ever dropped.
 - Each measured part counts once, in serial order. If none of its readings is dated after it was
   read, the latest counts, in whatever order they're listed. Only a later, believable pass clears a
@@ -102,7 +106,7 @@ notices in memory. They cover every run that doesn't panic.
 - That a notice releases all that it can, so that someone who obeys the notices' text holds just the
   right parts.
 - Reading files and rules, the numbering of holds, their reasons, and all that's printed.
-- That a deleted or damaged file brings no reading, and so releases nothing.
+- That a deleted or damaged file, or an unusable value, brings no reading, and so releases nothing.
 - That a file which is being overwritten isn't read halfway, and that sweeps put back status/.
 - That entries read back as they were saved, and that the record and the notices survive kills,
   power cuts and a failing disk, in simulation.

@@ -6,7 +6,7 @@ import printf
 import system { FileTime, FsError }
 import unix
 import ./ledger { Arrival }
-import ./measurement { Measurement }
+import ./measurement { Measurement, Parsed, Unusable }
 import ./readings
 import ./rules { Rules, Subject }
 
@@ -41,7 +41,11 @@ fn is_temporary(name: Str) -> Bool {
 // failed to give us this time. The inbox itself is "".
 pub data Unseen { name: Text, reason: FsError }
 
-pub data Survey { arrivals: List<Arrival> = [], unseen: List<Unseen> = [] }
+pub data Survey {
+  arrivals: List<Arrival> = [],
+  unusable: List<(Text, Unusable)> = [],  // each with its file's name
+  unseen: List<Unseen> = [],
+}
 
 // Reads the whole inbox, just as a scan would. Rules only affect the problems, which this drops.
 pub fn survey(path: Path) -> Survey {
@@ -105,9 +109,19 @@ fn Inbox.visit_all(edit self, edit names: List<Text>, current: Rules) -> Survey 
     match found {
       :nothing_new => {}
       :folder(children) => names.append(children)
-      :file(measured) => {
-        if doubt_about(measured, current, Clock.now()) is some(doubt) { @problems[name] = doubt }
-        surveyed.arrivals.push(Arrival { file: name, measurement: measured })
+      :file(parsed) => {
+        var doubts = List<Text>()
+        if parsed.unusable is some(unusable) {
+          doubts.push(unusable.complaint())
+          surveyed.unusable.push((name, unusable))
+        }
+
+        if parsed.usable is some(measured) {
+          if doubt_about(measured, current, Clock.now()) is some(doubt) { doubts.push(doubt) }
+          surveyed.arrivals.push(Arrival { file: name, measurement: measured })
+        }
+
+        if not doubts.is_empty() { @problems[name] = doubts.join("; ") }
       }
     }
   }
@@ -121,7 +135,7 @@ fn Inbox.note_unreadable(edit self, name: Str, reason: FsError) {
   if reason is not :missing { @problems[name] = "can't be read: {reason}" }
 }
 
-type Found = nothing_new | folder(children: List<Text>) | file(Measurement)
+type Found = nothing_new | folder(children: List<Text>) | file(Parsed)
 type StillOpen {}
 
 // A file that no scan could read either, for as long as it stays as it is.

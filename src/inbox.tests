@@ -52,6 +52,15 @@ test "a measurement with no rule, or from the future, is read and reported" {
   ]
 }
 
+test "an unusable value hides no other problem with its file" {
+  put("both", bore_file(1, 15).replace(`"bore"`, `"depth":null,"boar"`))
+  var inbox = Inbox.new("inbox")
+  expect inbox.swept() == "both"
+  expect inbox.swept() == ""
+  expect inbox.problem_lines()
+    == ["inbox/both: has no usable value for depth; line A has no rule for boar"]
+}
+
 test "a missing inbox is a problem until it's back" {
   var inbox = Inbox.new("inbox")
   expect inbox.swept() == ""
@@ -93,7 +102,9 @@ test "only the names that NOTES.md lists are ignored" {
 const no_rules = Rules { lines: Map() }
 
 fn is_one_of(files: [Text], arrival: Arrival) -> Bool {
-  files.any(file => (measurement.parse(file) catch e { panic("{e}") }) == arrival.measurement)
+  files.any(
+    file => (measurement.parse(file) catch e { panic("{e}") }).usable == arrival.measurement
+  )
 }
 
 fn begin_overwrite(start: Str) -> io.File {

@@ -21,30 +21,70 @@ pub data Measurement { line: Name, serial: Serial, measured_at: Moment, values: 
   where not values.is_empty(), "has no values"
 
 // A file as it's written. Fields that a machine adds, such as the inspector's name, are skipped.
-data Written { line: Name, serial: Serial, measured_at: Moment, values: Map<Name, json.RawJson> }
+data Written { line: Name, serial: Serial, measured_at: Moment, values: Map<Text, json.RawJson> }
   where not values.is_empty(), "has no values"
 
 Written is Json
 
-pub fn parse(contents: [u8]) -> Measurement {
-  written = json.decode<Written>(contents)
-  var values = Map<Name, Value>()
-  for feature, raw in written.values {
-    values[feature] = read_value(raw.text())
-      else fail json.Error { path: "values", reason: "must be numbers within a billion of zero" }
+// The features that a file names for a part, and gives no reading of.
+pub data Unusable { line: Name, serial: Serial, features: List<Text> }
+
+// Says what's wrong, in words that follow the file's name.
+pub fn Unusable.complaint(self) -> Text {
+  names = @features.map(feature => if is_name(feature) { feature } else { json.quote(feature) })
+  "has no usable value for {names.join(", ")}"
+}
+
+// Each of a file's values is in one or the other.
+pub data Parsed { usable: Measurement?, unusable: Unusable? }
+
+// Fails only for a fault of the whole file, and never for one value's.
+pub fn parse(contents: [u8]) -> Parsed { sort_values(json.decode<Written>(contents)) }
+
+fn sort_values(written: Written) -> Parsed {
+  // What becomes of a value depends on no other, and none is dropped with no word.
+  claim every feature: Name {
+    reading = if result.usable is some(usable) { usable.values.get(feature) } else { none }
+    is_reported = result.unusable is some(unusable) and unusable.features.has(feature)
+    match written.values.get(feature) {
+      some(raw) => reading == read_value(raw.text()) and is_reported == (reading is none)
+      none => reading is none and not is_reported
+    }
   }
 
-  Measurement {
-    line: written.line,
-    serial: written.serial,
-    measured_at: written.measured_at,
-    values,
+  Written { line, serial, measured_at, .. } = written
+  var values = Map<Name, Value>(), features = List<Text>()
+  for feature, raw in written.values {
+    invariant every name: Name {
+      if not _rest.has(name) and written.values.get(name) is some(given) {
+        values.get(name) == read_value(given.text()) and features.has(name) != values.has(name)
+      } else {
+        not values.has(name) and not features.has(name)
+      }
+    }
+
+    if is_name(feature) and read_value(raw.text()) is some(value) {
+      values[feature] = value
+    } else {
+      features.push(feature)
+    }
+  }
+
+  Parsed {
+    usable: if values.is_empty() {
+      none
+    } else {
+      Measurement { line, serial, measured_at, values }
+    },
+    unusable: if features.is_empty() { none } else { Unusable { line, serial, features } },
   }
 }
 
 // Takes any JSON, and returns none unless it's a number that fits. The number may be in quotes.
 fn read_value(raw: Str) -> Value? {
-  if raw.starts_with("\"") { round(try json.unquote(raw)) } else { round(raw) }
+  if not raw.starts_with("\"") { return round(raw) }
+  quoted = try json.Number.of(try json.unquote(raw))
+  round(quoted.source)
 }
 
 // Rounds to nine places, with halves away from zero. It works on the digits, since going through a

@@ -3,8 +3,10 @@ import json
 const sample =
   `{"line":"第1","serial":40,"measured_at":"2027-01-07T09:00:00+09:00","values":{"内径":25.09}}`
 
+fn usable_in(file: Str) -> Measurement { parse(file).usable else panic("expected a usable value") }
+
 test "a file gives its part, its time and its exact values" {
-  found = parse(sample)
+  found = usable_in(sample)
   expect found.line == "第1" and found.serial == 40
   expect found.measured_at == Moment.from_seconds(1_799_280_000)
   expect found.values.size == 1 and found.values["内径"] == 25.09
@@ -23,11 +25,10 @@ table Mistake  | right: Str     | wrong: Str {
   no_time_zone | "+09:00"       | ""
   below_zero   | ":40"          | ":-40"
   blank_line   | "第1"          | " "
-  line_break   | "内径"         | `a\nb`
   no_values    | `"内径":25.09` | ""
-  no_number    | "25.09"        | "null"
   two_values   | "25.09"        | `25.09,"内径":25`
-  huge_value   | "25.09"        | "1000000000.000000001"
+  null_first   | "25.09"        | `null,"内径":25`
+  not_json     | "25.09"        | `25.09,"length":NaN`
   long_serial  | ":40"          | ":1000000000000000000"
   two_serials  | ":40"          | `:40,"serial":41`
 }
@@ -36,11 +37,33 @@ test "a file that leaves any doubt is refused" (mistake: Mistake) {
   expect parse(sample.replace(mistake.right, mistake.wrong)) fails json.Error { .. }
 }
 
+test "a value that can't be used brings no reading, and is named" {
+  (member, name) = each(
+    (`"length":null`, "length"),
+    (`"length":1000000000.000000001`, "length"),
+    (`"length":-9223372036.8547758075`, "length"),
+    (`"length":"NaN"`, "length"),
+    (`"length":"10."`, "length"),
+    (`"a\nb":10`, `"a\nb"`),
+    (`"":10`, `""`),
+  )
+
+  parsed = parse(sample.replace(`"内径"`, "{member},\"内径\""))
+  expect parsed.usable == usable_in(sample)
+  expect parsed.unusable?.complaint() == "has no usable value for {name}"
+}
+
+test "a file is refused if one of its values isn't UTF-8" {
+  shift_jis: List<u8> = [0x91, 0xaa]
+  file = concat([sample.trim_suffix("}}"), `,"length":"`, shift_jis, `"}}`])
+  expect parse(file) fails json.Error { .. }
+}
+
 test "the largest numbers are read exactly" {
-  expect parse(sample.replace(":40", ":999999999999999999")).serial == 999_999_999_999_999_999
-  expect parse(sample.replace("25.09", "999999999.999999999")).values["内径"].units
+  expect usable_in(sample.replace(":40", ":999999999999999999")).serial == 999_999_999_999_999_999
+  expect usable_in(sample.replace("25.09", "999999999.999999999")).values["内径"].units
     == 999_999_999_999_999_999
-  expect parse(sample.replace("25.09", "-1000000000")).values["内径"] == -1_000_000_000
+  expect usable_in(sample.replace("25.09", "-1000000000")).values["内径"] == -1_000_000_000
 }
 
 type Billionths = Int where 0 <= it < 1_000_000_000_000_000_000
@@ -66,7 +89,7 @@ fn Spelling.json(self) -> Text {
   if @is_quoted { json.quote(text) } else { text }
 }
 
-fn value_from(written: Str) -> Value { parse(sample.replace("25.09", written)).values["内径"] }
+fn value_from(written: Str) -> Value { usable_in(sample.replace("25.09", written)).values["内径"] }
 
 test "however a value is written, it's rounded to nine places, with halves away from zero" (
   number: Spelling,

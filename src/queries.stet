@@ -18,6 +18,7 @@ pub fn is_known_line(known: Ledger, surveyed: Survey, line: Str) -> Bool {
   known.rules.lines.any((name, _) => name == line)
     or known.history.measured_subjects().any(subject => subject.line == line)
     or surveyed.arrivals.any(arrival => arrival.measurement.line == line)
+    or surveyed.unusable.any(((_, unusable)) => unusable.line == line)
 }
 
 pub data PartReport { is_cleared: Bool, text: Text }
@@ -37,6 +38,9 @@ pub fn report_part(
       and (any name, features in known.rules.lines { name == line and not features.is_empty() })
       and surveyed.unseen.is_empty()
       and known.is_up_to_date(line, surveyed.arrivals)
+      and (every (_, unusable) in surveyed.unusable {
+        unusable.line != line or unusable.serial != serial
+      })
       and every subject: Subject {
         if subject.line == line and known.rules.get(subject) is none {
           known.history.of_part(subject, serial).is_empty()
@@ -50,6 +54,7 @@ pub fn report_part(
     missing_rule(known, line, serial),
     unseen_name(surveyed),
     unread_file(known, surveyed, line),
+    unusable_value(surveyed, line, serial),
   ]
   for doubt in doubts {
     reason = doubt else continue
@@ -91,6 +96,14 @@ fn unread_file(known: Ledger, surveyed: Survey, line: Str) -> Text? {
   })
 
   "inbox/{unread.file} has a reading that isn't on record yet"
+}
+
+fn unusable_value(surveyed: Survey, line: Str, serial: Serial) -> Text? {
+  (file, unusable) = try surveyed.unusable.first_where(((_, each)) => {
+    each.line == line and each.serial == serial
+  })
+
+  "inbox/{file} {unusable.complaint()}"
 }
 
 fn readings_text(known: Ledger, subject: Subject, serial: Serial, local: Zone) -> Text {

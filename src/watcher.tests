@@ -11,7 +11,8 @@ const site = Plant { top: "p" }
 fn record_failure_with_no_hold() {
   io.make_folders(site.inbox())
   io.save("p/rules.json", rules_file)
-  failure = Arrival { file: "20", measurement: measurement.parse(bore_file(20, 25)) }
+  measured = measurement.parse(bore_file(20, 25)).usable else panic("25 is usable")
+  failure = Arrival { file: "20", measurement: measured }
   batch = Batch { at: Clock.now(), rules: site.read_rules(), arrivals: [failure], notices: [] }
   var known = Ledger.new()
   var record = site.open_record(edit known)
