@@ -489,3 +489,30 @@ test "an unusable value is reported, and the holds are as if it had been left ou
     }
   })
 }
+
+fn rename(from: Str, to: Str) {
+  contents = read_file(from) else panic("it's there")
+  remove_file(from)
+  write_file(to, contents)
+}
+
+test "a renamed notice stops nothing, and still shows up a record that lacks it" with scenarios {
+  with_two_lines(() => {
+    save_part(1050, "25.08")
+    _ = run_command("scan p")
+    older = back_up_record()
+    save_part(1200, "25.09")
+    _ = run_command("scan p")
+    rename(second_notice, "p/notices/20270108-hold-2-issued.txt")
+    expect_scan("")
+    expect held() == ["bore 1001 to 1099", "bore 1101 and every later part"]
+
+    restore(older)
+    remove_file(latest_notice)
+    for command in ["scan p", "holds p"] {
+      result = run_command(command)
+      expect result.exit_code == 2
+      expect result.stderr.contains("notice 2 has gone out but isn't on record")
+    }
+  })
+}
