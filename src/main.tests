@@ -516,3 +516,29 @@ test "a renamed notice stops nothing, and still shows up a record that lacks it"
     }
   })
 }
+
+table NamePiece | text: Str {
+  date          | "20270108"
+  earlier       | "00000001"
+  later         | "00000003"
+  hold          | "-hold-2-"
+  action        | "issued"
+  done          | "済"
+  suffix        | ".txt"
+}
+
+test "whatever a notice is named, just the records that lack it are refused" (
+  start: NamePiece,
+  rest: List<NamePiece>,
+) with scenarios {
+  with_plant(() => {
+    later = restore_older_record()
+    remove_file(latest_notice)
+    remove_file(first_notice)
+    rename(second_notice, "p/notices/{start.text}{rest.map(piece => piece.text).join("")}")
+    result = run_command("holds p")
+    expect result.exit_code == 2 and result.stderr.contains("notice 2 has gone out")
+    restore(later)
+    expect run_command("holds p").exit_code == 0
+  })
+}
