@@ -1,38 +1,7 @@
 # Notes
 
 ## Open questions for the owner
-SPEC.md leaves these open. Each says what the program does until you decide.
-
-- **What do the machines write?** We assume UTF-8 JSON, as README.md shows. Half of a JSON file is
-  never valid, so a cut-off `25.09` can't be read as a passing `25.0`. Keep that in any other format.
-  A file with Shift_JIS anywhere in it is reported and none of it is used.
-- **Is the serial number the production sequence?** We assume that it's a whole number that rises
-  on each line and never starts again.
-- **What is steady drift?** A set number of samples in a row, each strictly above the one before,
-  or each strictly below. An equal value ends the run. Every sample of the run is suspect, including
-  its first.
-- **How does a hold end if its parts are scrapped or sorted by hand?** It doesn't. Only
-  measurements and changed rules revise a hold, and there's no command to release one.
-- **Do new limits apply to old samples?** Yes, so a change of rules can issue and release holds on
-  parts that were made long ago.
-- **What should happen if the only backup is older than the latest notice?** Every command refuses
-  it until someone accepts it by hand, as README.md describes. Holds aren't rebuilt from notices,
-  and the numbers that came after the backup are then used again. A notice that's renamed to begin
-  with a date, as 20270108-hold-1-issued.txt, is refused in the same way until it's moved out.
-- **Are the machines' clocks kept right?** We assume so, since two errors look like ordinary files.
-  A failing remeasurement from a slow clock looks like a late file, so the earlier pass still counts.
-  An earlier pass that arrives late, from a clock over five minutes fast, looks like a remeasurement
-  and can clear a failure. The alternative is to hold a part whenever the times and the order of
-  arrival disagree, and have it measured again.
-- **Should a reading with no rule hold anything?** It holds nothing, and `check` won't clear that part
-  until the rule exists, even if the name was a typo. Its neighbors are cleared, and the warning
-  stops when the file is deleted.
-- **Can a machine replace or delete a file before we've read it?** Then that reading is lost with no
-  word. A new name for each measurement, and no deleting, would rule that out.
-- **Do the machines overwrite files in place?** On a network disk, or in another user's file, Linux
-  can't tell us of a writer, so one that pauses halfway can give a mix of two readings. Saving under
-  a temporary name, or emptying the file first, is safe. The alternative is to wait until a file has
-  been still for some seconds.
+None.
 
 ## Rules that must always hold
 1. Every part between the good samples on either side of a bad one is held, and no other part is.
@@ -50,6 +19,14 @@ SPEC.md leaves these open. Each says what the program does until you decide.
 11. An unusable value never releases a hold.
 
 ## Other rules that a user would notice
+- Files are UTF-8 JSON, so one with Shift_JIS anywhere in it is refused. Half of a JSON file is never
+  valid, so a cut-off `25.09` can't be read as a passing `25.0`.
+- Serial numbers are the production sequence. They rise on each line, and never start again.
+- Steady drift is a set number of samples in a row, each strictly above the one before, or each
+  strictly below. An equal value ends the run. Every sample of the run is suspect, including its first.
+- Only measurements and changed rules revise a hold. There's no command to release one, even if its
+  parts are scrapped or sorted by hand.
+- New limits apply to old samples, so they can issue and release holds on parts made long ago.
 - Each feature has its own holds, and a sample says nothing about a feature that it didn't measure.
 - A value on a limit is in range. The good samples at a hold's two ends aren't in it.
 - A hold with no earlier good sample reaches back to the line's first part.
@@ -63,13 +40,18 @@ SPEC.md leaves these open. Each says what the program does until you decide.
   several such passes, the one further from mid-range counts.
 - A pass never counts once a failure arrives that's dated at or after the time that the pass was
   measured or read. If the two are read together, only the time that it was measured is compared.
-- A reading with no rule goes on record, and is judged once it has one. Deleting a rule leaves its
-  holds as they are.
+- A reading with no rule goes on record, and is judged once it has one. Until then it holds nothing,
+  and `check` clears its neighbors but not that part, even if the name was a typo. The warning stops
+  when the file is deleted. Deleting a rule leaves its holds as they are.
 - A hold is revised when its span or its reasons change. When it splits, the earliest piece keeps its
   number. When holds merge, the oldest keeps its number.
 - After a crash, a notice that has been taken away may be written again, with the same name and text.
 - No command uses a record that's damaged, or that lacks a notice which has gone out. A backup that
   only lacks readings which led to no notice is accepted, and gets back those still in the inbox.
+- A backup that's older than the latest notice has to be accepted by hand, as README.md describes.
+  Holds aren't rebuilt from notices, and the numbers that came after the backup are used again.
+- A file in notices/ counts by the notice's number in its text, whatever it's named. If that can't be
+  read, it counts by its name, but only by a number that's padded with zeros as ours are.
 - Each sweep puts back a file that has been deleted from status/.
 - Names of lines and features have to match exactly, so a full-width Ａ isn't A.
 - A serial number has up to 18 digits. A value is within a billion of zero once it's rounded, and a

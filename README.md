@@ -53,17 +53,28 @@ works with or without a watcher. It doesn't clear a part, and says why, if:
 |-|-|
 | rules.json | Each line's features, with their limits and how many rising or falling samples in a row are drift |
 | inbox/ | One JSON file for each measurement, at any depth, and under any name but the temporary ones in NOTES.md. It's only ever read, and may be a link or a mount |
-| notices/ | A numbered text file for each notice, in local time. You may take them away |
+| notices/ | A numbered text file for each notice, in local time. You may rename them, or take them away |
 | status/problems.txt | Files that can't be read, have an unusable value or no rule, or are dated in the future. It's absent if there are none |
 | status/latest-notice.txt | The latest notice's number, which shows up an older record even if the notices have been taken away. Don't restore it from a backup |
 | record/ | Every reading, set of rules and notice. Back it up. Only the watcher's user can read it, so run `holds` and `check` as that user |
 
 The watcher reads a file as soon as inotify says that it's been closed or moved in. It also sweeps
-the inbox every 10 seconds (`--sweep 1m` changes that), to find files on a network disk. A file
-that's replaced or deleted before it's read, as when the watcher is stopped, never gets on record.
+the inbox every 10 seconds (`--sweep 1m` changes that), to find files on a network disk.
 
 The whole record is kept in memory. With 300,000 samples of five features on one line, that takes
 about 500 MB, a start takes 6 seconds, and a new file has its notice in 0.2 seconds.
+
+## What a plant must see to
+The files can't show any of these mistakes, and each can let a failed part ship.
+- **Keep the machines' clocks right.** A failing remeasurement from a slow clock looks like a late
+  file, so the earlier pass still counts. An earlier pass that arrives late, from a clock that's fast,
+  looks like a remeasurement and can clear a failure. A fast clock's failure can also keep a part held
+  after it has passed, until it's measured once more.
+- **Let no file be replaced or deleted before it's read,** as it may be while the watcher is stopped.
+  Its readings are lost with no word, and `check` can't know of them. Give each measurement a new name.
+- **Save under a temporary name where Linux can't see the writer,** which is on a network disk or in
+  another user's file. A machine that pauses halfway through overwriting a file there can put a mix of
+  two measurements on record. Write NAME.tmp, and rename it once it's complete.
 
 ## Restoring a backup
 Stop the watcher, and put back record/ alone. If a notice has gone out since that backup, every
@@ -75,7 +86,7 @@ later backup:
    and measure it again. Notices and holds after the backup are numbered anew, so tell their readers.
 
 ## What's proved
-The proofs start from measurements and rules that have been parsed, and stop at the holds and
+The proofs start from files and rules whose JSON has been parsed, and stop at the holds and
 notices in memory. They cover every run that doesn't panic.
 - Each of a file's values either gives a reading or is listed as unusable, whatever its other values
   are. Which values are usable, and how they're rounded, is only tested.
@@ -105,7 +116,8 @@ notices in memory. They cover every run that doesn't panic.
   slow model, on files of several features and rules that change.
 - That a notice releases all that it can, so that someone who obeys the notices' text holds just the
   right parts.
-- Reading files and rules, the numbering of holds, their reasons, and all that's printed.
+- Reading files, rules and renamed notices, the numbering of holds, their reasons, and all that's
+  printed.
 - That a deleted or damaged file, or an unusable value, brings no reading, and so releases nothing.
 - That a file which is being overwritten isn't read halfway, and that sweeps put back status/.
 - That entries read back as they were saved, and that the record and the notices survive kills,

@@ -70,6 +70,18 @@ test "a missing inbox is a problem until it's back" {
   expect inbox.problem_lines().is_empty()
 }
 
+test "a survey lists what may hide readings, and not a file that no scan could read" {
+  for name in ["locked", "closed/a", "names_only/b", ".staging/c", "sound"] {
+    put(name, bore_file(1, 15))
+  }
+
+  for name in ["locked", "closed", ".staging"] { file_details.chmod("inbox/{name}", 0) }
+  file_details.chmod("inbox/names_only", 0o400)
+  surveyed = survey("inbox")
+  expect surveyed.arrivals.map(arrival => arrival.file) == ["sound"]
+  expect surveyed.unseen.map(unseen => Text(unseen.name.cut('/').0)) == ["closed", "names_only"]
+}
+
 test "a file that had only just changed is read once more" {
   io.make_folders("inbox")
   io.save("inbox/a", bore_file(1, 15))

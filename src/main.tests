@@ -535,7 +535,8 @@ test "whatever a notice is named, just the records that lack it are refused" (
     later = restore_older_record()
     remove_file(latest_notice)
     remove_file(first_notice)
-    rename(second_notice, "p/notices/{start.text}{rest.map(piece => piece.text).join("")}")
+    name = "{start.text}{rest.map(piece => piece.text).join("")}"
+    rename(second_notice, "p/notices/{name.first_bytes(255)}")  // Linux allows no longer name.
     result = run_command("holds p")
     expect result.exit_code == 2 and result.stderr.contains("notice 2 has gone out")
     restore(later)

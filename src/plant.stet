@@ -10,6 +10,9 @@ import ./wording
 const log_name = "ledger"
 const max_read_attempts = 10
 
+// More than any notice has, even if its feature's name filled a whole measurement file.
+const max_notice_bytes = 32 << 20
+
 pub data Plant { top: Path }
 
 pub fn Plant.inbox(self) -> Path { "{@top}/inbox" }
@@ -76,8 +79,24 @@ fn Plant.notices_sent(self) -> Int {
   noted = io.read_text(@latest_notice()) catch io.Error { reason: :missing, .. } { "0" }
   latest = noted.trim().to_int()
     else fail error.other("{@latest_notice().display()} should have a notice's number")
-  names = io.list_names(@notices()) catch io.Error { reason: :missing, .. } { [] }
-  max(latest, names.map(name => wording.notices_shown_by(name)).max() else 0)
+  folder = io.Folder.open_to_read(@notices()) catch io.Error { reason: :missing, .. } {
+    return latest
+  }
+
+  shown = folder.list_names().map(name => wording.notices_shown_by(name, read_notice(folder, name)))
+  max(latest, shown.max() else 0)
+}
+
+// People may put anything among the notices, or take one away as we look, and then there's no text.
+// But a disk that fails could be hiding a notice.
+fn read_notice(folder: io.Folder, name: Str) -> List<u8> {
+  folder.read(name, max_notice_bytes) catch e {
+    if e.reason is not :missing | :denied | :is_folder | :link | :not_file | :too_large | :changed {
+      fail e
+    }
+
+    []
+  }
 }
 
 // People may take the notices away, so we keep the latest one's number apart from them.

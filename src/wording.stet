@@ -13,12 +13,24 @@ pub fn notice_file_name(issued: Issued) -> Text {
   "{issued.sequence.zero_pad(8)}-hold-{hold.number}-{action_word(action)}.txt"
 }
 
-// Returns how many notices a file with this name shows there to have been. A notice that has been
-// renamed still shows that there was one.
-pub fn notices_shown_by(name: Str) -> Int {
+// Returns how many notices a file shows there to have been. People rename notices, so the name only
+// counts if the text has no number.
+pub fn notices_shown_by(name: Str, contents: [u8]) -> Int {
+  contents.split('\n').filter_map(sequence_in_line).max() else sequence_in_name(name)
+}
+
+fn sequence_in_line(line: [u8]) -> Int? {
+  (sequence, some(_)) = (try line.strip_prefix("Notice:")).cut_bytes(", revision ") else return none
+  sequence.trim().to_int()
+}
+
+// Only our padding tells a notice's number from a date. Without it, a name that's like a notice's
+// still shows that there was one.
+fn sequence_in_name(name: Str) -> Int {
   (sequence, some(rest)) = name.cut_text("-hold-") else return 0
   (number, _) = rest.cut('-')
-  if number.parse_digits(10) is none { 1 } else { sequence.to_int() else 1 }
+  is_padded = sequence.size == 8 and sequence.starts_with("0")
+  if not is_padded or number.parse_digits(10) is none { 1 } else { sequence.to_int() else 1 }
 }
 
 table action_word(action: holds.Action) -> Str {

@@ -91,15 +91,20 @@ test "a reason says which way a sample is wrong" {
     == ["below the lower limit", "above the upper limit", "rising steadily", "falling steadily"]
 }
 
-test "a notice's name gives back its place among the notices" {
-  sequence = each(1, 10, 123_456_789)
+test "a notice gives back its place among the notices, by its text or else by a padded name" {
+  sequence = each(1, 10, 9_999_999, 123_456_789)
   notice = Notice { hold: hold_on(span(0, none)), action: :merged(2), previous_span: none }
   issued = Issued { sequence, at: Moment.epoch(), follows_new_rules: false, notice }
-  expect notices_shown_by(notice_file_name(issued)) == sequence
+  name = notice_file_name(issued)
+  text = notice_text(issued, zone.parse_posix("JST-9") else panic("that's a zone"))
+  expect notices_shown_by(name, text) == sequence
+  expect notices_shown_by("done", "Seen by Sato\n{text}".replace("\n", "\r\n")) == sequence
+  expect notices_shown_by(name, "") == if sequence == 123_456_789 { 1 } else { sequence }
 }
 
 test notices_shown_by {
-  "readme.txt"                         => 0
-  "copy of 00000007-hold-3-issued.txt" => 1
-  "20270107-hold-meeting.txt"          => 1
+  "readme.txt", "Notice: 20270108"         => 0
+  "copy of 00000007-hold-3-issued.txt", "" => 1
+  "20270107-hold-meeting.txt", ""          => 1
+  "20270108-hold-3-issued.pdf", "%PDF"     => 1
 }

@@ -9,8 +9,9 @@ from pathlib import Path
 SAMPLES = 50_000
 
 
-def run(command):
-    return subprocess.run([os.environ["PROGRAM"], command, "plant"], capture_output=True, text=True)
+def run(command, *operands):
+    arguments = [os.environ["PROGRAM"], command, "plant", *operands]
+    return subprocess.run(arguments, capture_output=True, text=True)
 
 
 Path("plant/inbox").mkdir(parents=True)
@@ -25,6 +26,13 @@ for serial in range(0, SAMPLES * 10, 10):
     Path(f"plant/inbox/{serial}").write_text(json.dumps(file))
 
 assert run("scan").returncode == 0
+
+# One unread file among them all stops `check`.
+assert run("check", "A", "10").returncode == 0
+Path("plant/inbox/unread").write_text(json.dumps({**file, "serial": 15}))
+result = run("check", "A", "10")
+assert result.returncode == 1 and "inbox/unread" in result.stdout, result
+
 shutil.rmtree("plant/inbox")
 Path("plant/inbox").mkdir()
 assert run("scan").returncode == 0

@@ -122,6 +122,20 @@ def strange_files_hold_nothing_up(plant):
         plant.expect_held("11 and every later part")
 
 
+def strange_notices_stop_nothing(plant):
+    plant.save("20", 20, 25)
+    assert plant.run("scan").returncode == 0
+    notices = plant.top / "notices"
+    (notices / "00000001-hold-1-issued.txt").rename(notices / os.fsdecode("済".encode("shift_jis")))
+    (notices / "20270108-hold-1-photos").mkdir()
+    os.mkfifo(notices / "pipe")
+    os.symlink("nowhere", notices / "link")
+    with open(notices / "video", "w") as file:
+        file.truncate(1 << 32)
+    assert plant.run("scan").returncode == 0
+    assert plant.held() == ["11 and every later part"]
+
+
 def the_largest_file_is_read(plant):
     (plant.inbox / "largest").write_text(measurement(20, 25).ljust(16 << 20))
     (plant.inbox / "larger").write_text(measurement(30, 15).ljust((16 << 20) + 1))
@@ -173,6 +187,7 @@ for case in [
     each_way_of_saving_is_noticed,
     a_file_is_left_alone_while_it_is_open,
     strange_files_hold_nothing_up,
+    strange_notices_stop_nothing,
     the_largest_file_is_read,
     a_hold_outlasts_its_inbox_and_a_kill,
     nothing_is_lost_when_the_event_queue_overflows,
