@@ -52,6 +52,20 @@ fn sort_values(written: Written) -> Parsed {
     }
   }
 
+  claim every feature, _ in written.values {
+    is_name(feature) or (result.unusable is some(unusable) and unusable.features.has(feature))
+  }
+
+  claim if result.usable is some(usable) {
+    usable.line == written.line
+      and usable.serial == written.serial
+      and usable.measured_at == written.measured_at
+  }
+
+  claim if result.unusable is some(unusable) {
+    unusable.line == written.line and unusable.serial == written.serial
+  }
+
   Written { line, serial, measured_at, .. } = written
   var values = Map<Name, Value>(), features = List<Text>()
   for feature, raw in written.values {
