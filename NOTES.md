@@ -4,19 +4,27 @@
 None.
 
 ## Rules that must always hold
-1. Every part between the good samples on either side of a bad one is held, and no other part is.
+1. Every part between the good samples on either side of a bad one is held, and no other part is. The one
+   exception is a part that's scrapped, or has an unsuspended acceptance for that feature.
 2. A hold with no later good sample stays open, and covers parts that haven't been made yet.
 3. Trends follow production order. The order in which files arrive doesn't change what is held, unless
    a machine's clock is ahead of the watcher's.
 4. A remeasured part counts once, by its latest reading, and its earlier readings stay on record.
 5. Deleting or damaging a file never releases a hold.
-6. No notice tells us to release a part that any hold still covers.
+6. No notice tells us to release a part that any hold still holds. A hold still holds the parts that
+   it covers, with the exception in rule 1.
 7. A crash or a power cut loses no reading that was recorded, and no notice.
 8. Losing the record, or restoring an older one, never drops a hold with no word.
 9. While the inbox and the rules stay as they are, `check` never clears a part that a `scan` would
    then hold for a file that was unread.
 10. A failing value holds the same parts, whatever the other features' values in its file are.
 11. An unusable value never releases a hold.
+12. No part is released or cleared if it's scrapped, or if its own reading that counts is out of range.
+13. Someone who obeys the notices holds exactly the parts that are still held.
+14. After any crash, a decision is wholly on record, once, or not at all. One that exited with 0 is on
+    record.
+15. A decision changes no hold's span, number or revision, and makes no sample good. Scrapping is
+    permanent, and an acceptance never spreads to other parts or features.
 
 ## Other rules that a user would notice
 - Files are UTF-8 JSON, so one with Shift_JIS anywhere in it is refused. Half of a JSON file is never
@@ -24,8 +32,8 @@ None.
 - Serial numbers are the production sequence. They rise on each line, and never start again.
 - Steady drift is a set number of samples in a row, each strictly above the one before, or each
   strictly below. An equal value ends the run. Every sample of the run is suspect, including its first.
-- Only measurements and changed rules revise a hold. There's no command to release one, even if its
-  parts are scrapped or sorted by hand.
+- Only measurements and changed rules revise a hold. One whose parts have all been accepted or
+  scrapped stays on record, and still gets notices when it's revised, merged or withdrawn.
 - New limits apply to old samples, so they can issue and release holds on parts made long ago.
 - Each feature has its own holds, and a sample says nothing about a feature that it didn't measure.
 - A value on a limit is in range. The good samples at a hold's two ends aren't in it.
@@ -63,9 +71,21 @@ None.
   file's other values count as usual.
 - A file is refused whole if it isn't whole UTF-8 JSON, repeats the name of a feature or of one of our
   fields, has no values, or lacks a usable line, serial or time. A bare NaN isn't JSON.
- with `.`, or end in `~`, `.tmp` or `.part`, are ignored. Symbolic links in
+- Inbox names that start with `.`, or end in `~`, `.tmp` or `.part`, are ignored. Symbolic links in
   the inbox are reported and not followed.
 - A file that's open for writing waits until it's closed, if Linux can tell. It can for a local
   file that belongs to the watcher's user.
 - A file that the watcher ignores, waits for or refuses whole doesn't stop `check` from clearing a
   part, and nor does one that we have no permission to read. The last sweep's age doesn't matter.
+- A decision takes in no files, and goes by the rules on record, as `check` does.
+- `accept` looks for parts that are out of range on its own feature. One that fails on another
+  feature can be accepted, and stays held for that one.
+- The line's highest measured serial is that of any reading on record, even one with no rule.
+- `Accepted`, `Scrapped` and `Still held` share out a hold's parts, each to one of them. They're shown
+  if it covers a part that's scrapped, or that has an acceptance for its feature, even a suspended one.
+- `Hold again` names those of the acceptance's parts that any hold still holds. A suspension or a
+  restoration has its own date and the acceptance's `By` and `Why`, and follows its scan's hold notices.
+- When a feature's holds stop covering an accepted part, the notice releases it again.
+- Only the user who owns the record may decide, so root may not decide on another user's.
+- A decision waits for as long as a scan, another decision or a busy watcher takes. If the command is
+  killed before the watcher gets to it, it's dropped.
