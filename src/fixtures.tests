@@ -1,4 +1,8 @@
-// Files for the tests to share.
+// Files and decisions for the tests to share.
+import ./decisions { Decision, Decisions, Status }
+import ./rules { Subject }
+import ./spans { Span }
+
 pub const rules_file = `{"lines":{"A":{"bore":{"min":10,"max":20,"drift_samples":4}}}}`
 
 // The bore of a part on line A, as it was measured at this minute of an hour long ago.
@@ -7,4 +11,22 @@ pub fn bore_file(serial: Int, value: Int, minute: Int = 0) -> Text {
     .replace("SERIAL", "{serial}")
     .replace("MINUTE", minute.zero_pad(2))
     .replace("VALUE", "{value}")
+}
+
+// Takes decisions on line A, each as its status, its hold's feature and its parts.
+pub fn decided(all: [(Status, Str, Span)]) -> Decisions {
+  var made = Decisions.new()
+  for (status, feature, span) in all {
+    made.apply(Decision {
+      number: made.last_number + 1,
+      status,
+      subject: Subject { line: "A", feature },
+      parts: [span],
+      at: Moment.epoch(),
+      by: "品質保証",
+      why: "sorted by gauge",
+    })
+  }
+
+  made
 }

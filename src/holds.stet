@@ -1,11 +1,26 @@
 // The holds in force, and the notices that bring them into line with the evidence.
 import ./assessment { Finding, Suspicion }
+import ./decisions { Breakdown, Decisions }
 import ./measurement { Serial }
 import ./rules { Subject }
 import ./spans { Span }
 
 // A hold keeps its number for as long as it's in force, however its span changes.
 pub data Hold { number: Int, revision: Int, subject: Subject, span: Span, findings: List<Finding> }
+
+pub spec fn Hold.still_holds(self, serial: Int, decided: Decisions) -> Bool {
+  @span.covers(serial)
+    and not decided.is_scrapped(@subject.line, serial)
+    and not decided.is_accepted(@subject, serial)
+}
+
+pub fn Hold.still_held(self, decided: Decisions) -> List<Span> {
+  claim every serial: Serial {
+    spans.is_covered(result, serial) == @still_holds(serial, decided)
+  }
+
+  @span.without(decided.exempt_near(@subject, @span))
+}
 
 pub type Action = issued | revised | merged(into: Int) | withdrawn
 
@@ -14,7 +29,9 @@ pub data Notice {
   hold: Hold,
   action: Action,
   previous_span: Span?,
-  released: List<Span> = [],  // the parts of previous_span that no hold covers any more
+  released: List<Span> = [],  // the parts that its feature gave up, and that are free to ship
+  settled: List<Span> = [],   // the other parts of previous_span that aren't held, being decided
+  breakdown: Breakdown? = none,
 }
 
 // All that is now suspect about one subject.
@@ -38,6 +55,12 @@ pub fn Holds.covering(self, line: Str, serial: Serial) -> List<Hold> {
 
 pub spec fn Holds.is_held(self, line: Str, serial: Int) -> Bool {
   any _, hold in @in_force { hold.subject.line == line and hold.span.covers(serial) }
+}
+
+pub spec fn Holds.is_still_held(self, line: Str, serial: Int, decided: Decisions) -> Bool {
+  any _, hold in @in_force {
+    hold.subject.line == line and hold.still_holds(serial, decided)
+  }
 }
 
 // The hold with this number, given what it was before these notices.
@@ -98,16 +121,22 @@ pub fn Holds.apply(edit self, notice: Notice) {
   }
 }
 
-pub spec fn Holds.allows_releases(self, notices: [Notice]) -> Bool {
-  every notice in notices {
-    every serial: Serial {
-      not (spans.is_covered(notice.released, serial) and @is_held(notice.hold.subject.line, serial))
+pub spec fn Holds.allows_release(self, parts: [Span], line: Str, decided: Decisions) -> Bool {
+  every serial: Serial {
+    if spans.is_covered(parts, serial) {
+      not @is_still_held(line, serial, decided) and not decided.is_scrapped(line, serial)
     }
   }
 }
 
+pub spec fn Holds.allows_releases(self, notices: [Notice], decided: Decisions) -> Bool {
+  every notice in notices {
+    @allows_release(notice.released, notice.hold.subject.line, decided)
+  }
+}
+
 // Revises the holds of these subjects, and leaves the others alone.
-pub fn Holds.update(edit self, all_evidence: [Evidence]) -> List<Notice> {
+pub fn Holds.update(edit self, all_evidence: [Evidence], decided: Decisions) -> List<Notice> {
   proved require all_evidence.all_distinct(evidence => evidence.subject)
   proved require every evidence in all_evidence { evidence.is_in_order() }
 
@@ -119,8 +148,8 @@ pub fn Holds.update(edit self, all_evidence: [Evidence]) -> List<Notice> {
 
   claim @follows(old self, result)
 
-  // Nobody is told to ship a part that any hold still covers.
-  claim @allows_releases(result)
+  // Nobody is told to ship a part that's scrapped or still held.
+  claim @allows_releases(result, decided)
 
   var notices = List<Notice>()
   for at, evidence in all_evidence {
@@ -135,25 +164,47 @@ pub fn Holds.update(edit self, all_evidence: [Evidence]) -> List<Notice> {
   }
 
   // This has to come last, since one feature's new hold may cover what another's gives up.
-  notices.map(notice => Notice { ..notice, released: @released_by(notice) })
+  notices.map(notice => @complete(notice, decided))
 }
 
-fn Holds.released_by(self, notice: Notice) -> List<Span> {
+// Fills in what a notice means for the parts themselves.
+fn Holds.complete(self, notice: Notice, decided: Decisions) -> Notice {
+  claim result.hold == notice.hold and result.action == notice.action
+  claim @allows_release(result.released, notice.hold.subject.line, decided)
+
+  Hold { subject, span, .. } = notice.hold
+  is_in_force = notice.action is :issued | :revised
+  breakdown = if is_in_force { decided.breakdown(subject, span) } else { none }
+  previous = notice.previous_span else return Notice { ..notice, released: [], breakdown }
+
+  held = @still_held_near(subject.line, previous, decided)
+  scrapped = decided.scrapped_near(subject.line, previous)
+  released = previous.without(held + scrapped + @spans_near(subject, previous))
+  Notice { ..notice, released, breakdown, settled: previous.without(held + released) }
+}
+
+fn Holds.spans_near(self, subject: Subject, near: Span) -> List<Span> {
+  @in_force.filter_map((_, hold) => {
+    if hold.span.overlaps(near) and hold.subject == subject { hold.span } else { none }
+  })
+}
+
+// Returns the parts that are still held by those of a line's holds that touch `near`.
+pub fn Holds.still_held_near(self, line: Str, near: Span, decided: Decisions) -> List<Span> {
   claim every serial: Serial {
-    spans.is_covered(result, serial)
-      == (notice.previous_span is some(span)
-        and span.covers(serial)
-        and not @is_held(notice.hold.subject.line, serial))
+    if near.covers(serial) {
+      spans.is_covered(result, serial) == @is_still_held(line, serial, decided)
+    }
   }
 
-  previous = notice.previous_span else return []
-  previous.without(@spans_on(notice.hold.subject.line))
-}
+  var held = List<Span>()
+  for _, hold in @in_force {
+    if hold.span.overlaps(near) and hold.subject.line == line {
+      held.append(hold.still_held(decided))
+    }
+  }
 
-fn Holds.spans_on(self, line: Str) -> List<Span> {
-  claim every serial: Serial { spans.is_covered(result, serial) == @is_held(line, serial) }
-
-  @in_force.filter_map((_, hold) => if hold.subject.line == line { hold.span } else { none })
+  held
 }
 
 // A subject's holds never overlap, so in production order each ends before the next begins.

@@ -1,3 +1,5 @@
+import ./fixtures { decided }
+
 fn span(first: Serial, last: Serial?) -> Span { Span { first, last } }
 
 fn evidence(feature: Str, suspect: [Span], line: Str = "A") -> Evidence {
@@ -8,8 +10,12 @@ fn evidence(feature: Str, suspect: [Span], line: Str = "A") -> Evidence {
 }
 
 // Sums up each notice as its hold's number and revision, its action and what it releases.
-fn Holds.told(edit self, all_evidence: [Evidence]) -> List<Text> {
-  @update(all_evidence).map(notice => {
+fn Holds.told(
+  edit self,
+  all_evidence: [Evidence],
+  made: Decisions = Decisions.new(),
+) -> List<Text> {
+  @update(all_evidence, made).map(notice => {
     released = notice.released.map(each => " {each.first}-{each.last.map(n => "{n}") else ""}")
     "{notice.hold.number}.{notice.hold.revision} {notice.action}{released.join("")}"
   })
@@ -43,6 +49,20 @@ test "a part stays held for another feature, but not for another line" {
   expect holds.covering("A", 21).map(hold => hold.number) == [3]
 }
 
+test "no scrapped part is released, and a part that another feature has accepted is" {
+  var holds = Holds.new()
+  _ = holds.told([evidence("bore", [span(11, 39)]), evidence("length", [span(11, 39)])])
+  made = decided([(:accepted, "length", span(11, 29)), (:scrapped, "length", span(20, 20))])
+  expect holds.told([evidence("bore", [])], made) == ["1.2 withdrawn 11-19 21-29"]
+}
+
+test "accepted parts aren't released again as their holds grow and merge" {
+  var holds = Holds.new()
+  _ = holds.told([evidence("bore", [span(11, 29), span(31, 59)])])
+  made = decided([(:accepted, "bore", span(11, 19)), (:accepted, "bore", span(31, 39))])
+  expect holds.told([evidence("bore", [span(11, 59)])], made) == ["1.2 revised", "2.2 merged(1)"]
+}
+
 // Each run of set bits is a span, and one that reaches the top bit is open.
 fn spans_of(bits: u16) -> List<Span> {
   List.filled_by(16, i => i).split_where(i => (bits >> i) & 1 == 0).filter_map(run => {
@@ -59,7 +79,7 @@ test "holds are numbered as NOTES.md says, however they split and merge" (steps:
   var holds = Holds.new(), numbers_used = 0
   for bits in steps {
     before = holds.list().sorted_by(hold => hold.number)
-    notices = holds.update([evidence("bore", spans_of(bits))])
+    notices = holds.update([evidence("bore", spans_of(bits))], Decisions.new())
     after = holds.list()
     expect after.map(hold => hold.span) == spans_of(bits)
 

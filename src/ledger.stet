@@ -3,6 +3,7 @@ part proofs/ledger
 
 import bytes { Bytes }
 import ./assessment
+import ./decisions { Decisions }
 import ./history { History, Sample }
 import ./holds { Evidence, Holds, Notice }
 import ./measurement { Measurement, Serial }
@@ -27,6 +28,7 @@ pub type Ledger {
   pub readonly rules: Rules,
   pub readonly history: History,
   pub readonly holds: Holds,
+  pub readonly decisions: Decisions = Decisions.new(),
   pub readonly unpublished: List<Issued> = [],
   pub readonly notice_count: Int = 0,
 }
@@ -169,7 +171,7 @@ pub fn Ledger.take_in(edit self, current: Rules, arrivals: [Arrival], now: Momen
 
   // The batch has all that changed, and none of its notices releases a part that's still held.
   claim if result is some(saved) {
-    @follows(old self, saved) and @holds.allows_releases(saved.notices)
+    @follows(old self, saved) and @holds.allows_releases(saved.notices, @decisions)
   } else {
     @knows_the_same_as(old self)
   }
@@ -237,7 +239,7 @@ pub fn Ledger.judge_all(edit self, now: Moment) -> Batch? {
   }
 
   claim if result is some(saved) {
-    @follows(old self, saved) and @holds.allows_releases(saved.notices)
+    @follows(old self, saved) and @holds.allows_releases(saved.notices, @decisions)
   } else {
     @knows_the_same_as(old self)
   }
@@ -269,10 +271,10 @@ fn Ledger.judge(edit self, affected: Set<Subject>, current: Rules) -> List<Notic
     }
   }
 
-  claim @holds.follows((old self).holds, result) and @holds.allows_releases(result)
+  claim @holds.follows((old self).holds, result) and @holds.allows_releases(result, @decisions)
 
   evidence = affected.filter_map(subject => @evidence(subject, current))
-  notices = @holds.update(evidence)
+  notices = @holds.update(evidence, @decisions)
   prove every found in evidence {
     current.get(found.subject) is some(rule) and is_judged(@holds, @history, found.subject, rule)
   } by {

@@ -11,7 +11,7 @@ import ./wording
 pub fn list_holds(known: Ledger) -> Text {
   in_force = known.holds.list()
   if in_force.is_empty() { return "No holds are in force.\n" }
-  in_force.map(wording.hold_text).join("\n")
+  in_force.map(hold => wording.hold_text(hold, known.decisions)).join("\n")
 }
 
 pub fn is_known_line(known: Ledger, surveyed: Survey, line: Str) -> Bool {
@@ -61,7 +61,7 @@ pub fn report_part(
     text += "It can't be cleared, since {printf.replace_control_chars(reason)}.\n"
   }
 
-  for hold in covering { text += "\n{wording.hold_text(hold)}" }
+  for hold in covering { text += "\n{wording.hold_text(hold, known.decisions)}" }
   for subject in known.history.measured_subjects() {
     if subject.line == line { text += readings_text(known, subject, serial, local) }
   }

@@ -1,6 +1,7 @@
 // The text that people read. Times are in the plant's own time zone.
 import zone { Zone }
 import ./assessment { Fault, Finding }
+import ./decisions { Breakdown, Decisions }
 import ./history { Sample }
 import ./holds { Hold, Notice }
 import ./ledger { Issued }
@@ -61,9 +62,9 @@ pub fn notice_text(issued: Issued, local: Zone) -> Text {
   text += field("Date", time_text(issued.at, local))
   if issued.follows_new_rules { text += field("Note", "the plant's rules have just changed") }
 
-  var accounted_for = copy notice.released
+  var accounted_for = notice.released + notice.settled
   if notice.action is :issued | :revised {
-    text += hold_fields(hold)
+    text += hold_fields(hold, notice.breakdown)
     accounted_for.push(hold.span)
   }
 
@@ -71,17 +72,23 @@ pub fn notice_text(issued: Issued, local: Zone) -> Text {
   text += field("Was", span_text(previous))
   text += spans_field("Added", hold.span.without([previous]))
   text += spans_field("Keep for other holds", previous.without(accounted_for))
-  released = if notice.released.is_empty() { "nothing" } else { spans_text(notice.released) }
-  text + field("Release", released)
+  text + field("Release", spans_text(notice.released))
 }
 
-pub fn hold_text(hold: Hold) -> Text {
-  "{title(hold)}, revision {hold.revision}\n{hold_fields(hold)}"
+pub fn hold_text(hold: Hold, decided: Decisions) -> Text {
+  fields = hold_fields(hold, decided.breakdown(hold.subject, hold.span))
+  "{title(hold)}, revision {hold.revision}\n{fields}"
 }
 
-fn hold_fields(hold: Hold) -> Text {
+fn hold_fields(hold: Hold, breakdown: Breakdown?) -> Text {
   Span { first, last } = hold.span
   var text = field("Hold", span_text(hold.span))
+  if breakdown is some(shares) {
+    text += field("Accepted", spans_text(shares.accepted))
+    text += field("Scrapped", spans_text(shares.scrapped))
+    text += field("Still held", spans_text(shares.still_held))
+  }
+
   text += field("Good sample before", if first == 0 { "none" } else { "{first - 1}" })
   text += field("Good sample after", last.map(serial => "{serial + 1}") else "none yet")
   for finding in hold.findings { text += field("Reason", finding_text(finding)) }
@@ -113,7 +120,9 @@ fn span_text(span: Span) -> Text {
   if span.first == 0 { "every part up to {last}" } else { "{span.first} to {last}" }
 }
 
-fn spans_text(parts: [Span]) -> Text { parts.map(span_text).join(", ") }
+fn spans_text(parts: [Span]) -> Text {
+  if parts.is_empty() { "nothing" } else { parts.map(span_text).join(", ") }
+}
 
 fn spans_field(label: Str, parts: [Span]) -> Text {
   if parts.is_empty() { "" } else { field(label, spans_text(parts)) }

@@ -68,6 +68,34 @@ test "a withdrawal names the parts that other holds still cover" {
     """
 }
 
+test "a revision shares out decided parts, and doesn't ask for scrapped ones to be kept" {
+  notice = Notice {
+    hold: Hold { ..hold_on(span(21, 39)), findings: [] },
+    action: :revised,
+    previous_span: span(11, 39),
+    released: [span(11, 15)],
+    settled: [span(16, 17), span(21, 29)],
+    breakdown: Breakdown { accepted: [span(21, 29)], scrapped: [], still_held: [span(30, 39)] },
+  }
+
+  expect text_in_japan(notice, false) == """
+    Hold 3 (line A, 内径) revised: 21 to 39
+
+    Notice:               7, revision 2 of this hold
+    Date:                 1970-01-01 09:00:00 JST
+    Hold:                 21 to 39
+    Accepted:             21 to 29
+    Scrapped:             nothing
+    Still held:           30 to 39
+    Good sample before:   20
+    Good sample after:    40
+    Was:                  11 to 39
+    Keep for other holds: 18 to 20
+    Release:              11 to 15
+
+    """
+}
+
 test "a merge names the hold that takes over, and releases nothing" {
   parts = span(31, 59)
   notice = Notice { hold: hold_on(parts), action: :merged(2), previous_span: parts }

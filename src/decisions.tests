@@ -1,0 +1,31 @@
+import ./fixtures { decided }
+
+fn span(first: Serial, last: Serial?) -> Span { Span { first, last } }
+
+const bore = Subject { line: "A", feature: "bore" }
+
+test "a hold's parts are shared out in order, and scrapping wins over accepting" {
+  made = decided([
+    (:accepted, "bore", span(20, 39)),
+    (:accepted, "bore", span(5, 19)),
+    (:scrapped, "length", span(31, 35)),
+    (:scrapped, "bore", span(30, 30)),
+  ])
+  expect made.breakdown(bore, span(11, none)) == Breakdown {
+    accepted: [span(11, 29), span(36, 39)],
+    scrapped: [span(30, 35)],
+    still_held: [span(40, none)],
+  }
+
+  expect made.breakdown(bore, span(40, none)) is none
+  expect made.breakdown(Subject { ..bore, line: "B" }, span(11, none)) is none
+}
+
+test "an acceptance counts only for its feature, and not while it's suspended" {
+  parts = span(11, 29)
+  expect decided([(:accepted, "length", parts)]).breakdown(bore, parts) is none
+  expect decided([(:suspended, "bore", parts)]).breakdown(bore, parts)
+    == Breakdown { accepted: [], scrapped: [], still_held: [parts] }
+  expect decided([(:restored, "bore", parts)]).breakdown(bore, parts)
+    == Breakdown { accepted: [parts], scrapped: [], still_held: [] }
+}
