@@ -25,10 +25,33 @@ fn Decision.accepts_for(self, subject: Subject) -> Bool {
   @status is :accepted | :restored and @subject == subject
 }
 
+// Gives a decision's new status. Scrapping releases nothing.
+pub data DecisionNotice {
+  decision: Decision,
+  released: List<Span> = [],
+  held_again: List<Span> = [],  // by a suspension
+}
+
 pub type Decisions { made: Map<Int, Decision>, pub readonly last_number: Int }
   claim every number, decision in @made { decision.number == number and number <= @last_number }
 
 pub fn Decisions.new() -> Decisions { Decisions { made: Map(), last_number: 0 } }
+
+pub spec fn Decisions.numbered(self, number: Int) -> Decision? { @made.get(number) }
+
+// The decision with this number, given what it was before these notices.
+pub spec fn outcome(was: Decision?, number: Int, notices: [DecisionNotice]) -> Decision? {
+  last = notices.last() else return was
+  if last.decision.number == number { return last.decision }
+  outcome(was, number, notices[..notices.size - 1])
+}
+
+// Whether the notices say all that has changed.
+pub spec fn Decisions.follows(self, earlier: Decisions, notices: [DecisionNotice]) -> Bool {
+  every number: Int {
+    @numbered(number) == outcome(earlier.numbered(number), number, notices)
+  }
+}
 
 // Adds a decision, or gives one its new status.
 pub fn Decisions.apply(edit self, decision: Decision) {
@@ -104,9 +127,7 @@ pub fn Decisions.breakdown(self, subject: Subject, span: Span) -> Breakdown? {
 
   decided = @parts_near(span, each => each.scraps_on(subject.line) or each.subject == subject)
   if decided.is_empty() { return none }
-
-  // Taking the rest away puts the ranges in order, and joins those that touch.
-  scrapped = span.without(span.without(@scrapped_near(subject.line, span)))
+  scrapped = span.shared_with(@scrapped_near(subject.line, span))
   still_held = span.without(@exempt_near(subject, span))
   Breakdown { accepted: span.without(scrapped + still_held), scrapped, still_held }
 }

@@ -121,17 +121,16 @@ pub fn Holds.apply(edit self, notice: Notice) {
   }
 }
 
-pub spec fn Holds.allows_release(self, parts: [Span], line: Str, decided: Decisions) -> Bool {
-  every serial: Serial {
-    if spans.is_covered(parts, serial) {
-      not @is_still_held(line, serial, decided) and not decided.is_scrapped(line, serial)
-    }
-  }
+pub spec fn Holds.is_free(self, line: Str, serial: Int, decided: Decisions) -> Bool {
+  not @is_still_held(line, serial, decided) and not decided.is_scrapped(line, serial)
 }
 
 pub spec fn Holds.allows_releases(self, notices: [Notice], decided: Decisions) -> Bool {
   every notice in notices {
-    @allows_release(notice.released, notice.hold.subject.line, decided)
+    every serial: Serial {
+      not spans.is_covered(notice.released, serial)
+        or @is_free(notice.hold.subject.line, serial, decided)
+    }
   }
 }
 
@@ -170,7 +169,13 @@ pub fn Holds.update(edit self, all_evidence: [Evidence], decided: Decisions) -> 
 // Fills in what a notice means for the parts themselves.
 fn Holds.complete(self, notice: Notice, decided: Decisions) -> Notice {
   claim result.hold == notice.hold and result.action == notice.action
-  claim @allows_release(result.released, notice.hold.subject.line, decided)
+  claim every serial: Serial {
+    spans.is_covered(result.released, serial)
+      == (notice.previous_span is some(was)
+        and was.covers(serial)
+        and not @is_held_for(notice.hold.subject, serial)
+        and @is_free(notice.hold.subject.line, serial, decided))
+  }
 
   Hold { subject, span, .. } = notice.hold
   is_in_force = notice.action is :issued | :revised

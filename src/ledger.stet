@@ -3,18 +3,36 @@ part proofs/ledger
 
 import bytes { Bytes }
 import ./assessment
-import ./decisions { Decisions }
+import ./decisions { Decision, DecisionNotice, Decisions }
 import ./history { History, Sample }
 import ./holds { Evidence, Holds, Notice }
 import ./measurement { Measurement, Serial }
 import ./readings { Reading }
 import ./rules { Rule, Rules, Subject }
+import ./spans
 
 pub data Arrival { file: Text, measurement: Measurement }
 
 // What was new at one moment, and the notices that it led to. They're saved as one entry, so that a
 // crash can't keep a failing reading and lose its hold.
-pub data Batch { at: Moment, rules: Rules?, arrivals: List<Arrival>, notices: List<Notice> }
+pub data Batch {
+  at: Moment,
+  rules: Rules?,
+  arrivals: List<Arrival>,
+  notices: List<Notice>,
+  decided: List<DecisionNotice> = [],
+}
+
+pub type AnyNotice = hold(Notice) | decision(DecisionNotice)
+
+fn Batch.notice_count(self) -> Int { @notices.size + @decided.size }
+
+// The holds' notices are issued first.
+fn Batch.notice(self, at: Int) -> AnyNotice {
+  require 0 <= at < @notice_count()
+
+  if at < @notices.size { :hold(@notices[at]) } else { :decision(@decided[at - @notices.size]) }
+}
 
 // :published says that every notice so far has been written out.
 pub type Entry = batch(Batch) | published
@@ -22,7 +40,7 @@ pub type Entry = batch(Batch) | published
 pub Entry is Bytes { is_saved = true }
 
 // A notice, with its place among all of the plant's notices.
-pub data Issued { sequence: Int, at: Moment, follows_new_rules: Bool, notice: Notice }
+pub data Issued { sequence: Int, at: Moment, follows_new_rules: Bool, notice: AnyNotice }
 
 pub type Ledger {
   pub readonly rules: Rules,
@@ -106,17 +124,18 @@ spec fn has_recorded(history: History, earlier: History, arrivals: [Arrival], no
 spec fn Ledger.follows(self, earlier: Ledger, batch: Batch) -> Bool {
   has_recorded(@history, earlier.history, batch.arrivals, batch.at)
     and @holds.follows(earlier.holds, batch.notices)
+    and @decisions.follows(earlier.decisions, batch.decided)
     and identical(@rules, batch.rules else earlier.rules)
-    and @has_queued(earlier, batch.notices)
+    and @has_queued(earlier, batch)
 }
 
-spec fn Ledger.has_queued(self, earlier: Ledger, notices: [Notice]) -> Bool {
+spec fn Ledger.has_queued(self, earlier: Ledger, batch: Batch) -> Bool {
   waiting = earlier.unpublished.size
-  @notice_count == earlier.notice_count + notices.size
-    and @unpublished.size == waiting + notices.size
+  @notice_count == earlier.notice_count + batch.notice_count()
+    and @unpublished.size == waiting + batch.notice_count()
     and @unpublished[..waiting] == earlier.unpublished
-    and every i, notice in notices {
-      @unpublished[waiting + i].notice == notice
+    and every i in 0..batch.notice_count() {
+      @unpublished[waiting + i].notice == batch.notice(i)
         and @unpublished[waiting + i].sequence == earlier.notice_count + i + 1
     }
 }
@@ -128,6 +147,9 @@ spec fn Ledger.knows_the_same_as(self, other: Ledger) -> Bool {
     }
   })
     and (every number: Int { @holds.numbered(number) == other.holds.numbered(number) })
+    and (every number: Int {
+      @decisions.numbered(number) == other.decisions.numbered(number)
+    })
     and @notice_count == other.notice_count
 }
 
@@ -284,6 +306,50 @@ fn Ledger.judge(edit self, affected: Set<Subject>, current: Rules) -> List<Notic
   notices
 }
 
+// Records a new decision, and returns what has to be saved.
+pub fn Ledger.decide(edit self, decision: Decision) -> Batch {
+  claim @follows(old self, result)
+
+  @decisions.apply(decision)
+  decided: List<DecisionNotice> = [@notice_of(decision)]
+  batch = Batch { at: decision.at, rules: none, arrivals: [], notices: [], decided }
+  @finish(batch)
+  batch
+}
+
+// Says what a decision's new status means for its parts, once all other changes have been made.
+fn Ledger.notice_of(self, decision: Decision) -> DecisionNotice {
+  claim result.decision == decision
+  claim every serial: Serial {
+    spans.is_covered(result.released, serial)
+      == (decision.status is :accepted | :restored
+        and decision.covers(serial)
+        and @holds.is_free(decision.subject.line, serial, @decisions))
+  }
+
+  claim every serial: Serial {
+    spans.is_covered(result.held_again, serial)
+      == (decision.status is :suspended
+        and decision.covers(serial)
+        and @holds.is_still_held(decision.subject.line, serial, @decisions))
+  }
+
+  line = decision.subject.line
+  var notice = DecisionNotice { decision }
+  for span in decision.parts {
+    held = @holds.still_held_near(line, span, @decisions)
+    match decision.status {
+      :scrapped => {}
+      :suspended => notice.held_again.append(span.shared_with(held))
+      :accepted | :restored => {
+        notice.released.append(span.without(held + @decisions.scrapped_near(line, span)))
+      }
+    }
+  }
+
+  notice
+}
+
 pub fn Ledger.apply(edit self, entry: Entry) {
   claim if entry is :batch(saved) {
     @follows(old self, saved)
@@ -303,6 +369,12 @@ pub fn Ledger.apply(edit self, entry: Entry) {
         invariant @holds.follows((old self).holds, batch.notices[..at])
 
         @holds.apply(notice)
+      }
+
+      for at, notice in batch.decided {
+        invariant @decisions.follows((old self).decisions, batch.decided[..at])
+
+        @decisions.apply(notice.decision)
       }
 
       @finish(batch)
@@ -372,10 +444,11 @@ fn Ledger.evidence(self, subject: Subject, current: Rules) -> Evidence? {
 // Queues the batch's notices, and adopts its rules.
 fn Ledger.finish(edit self, batch: Batch) {
   claim identical(@rules, batch.rules else (old self).rules)
-  claim @has_queued(old self, batch.notices)
+  claim @has_queued(old self, batch)
 
   follows_new_rules = batch.rules is not none and not @rules.lines.is_empty()
-  for notice in batch.notices {
+  for at in 0..batch.notice_count() {
+    notice = batch.notice(at)
     @notice_count += 1
     @unpublished.push(Issued { sequence: @notice_count, at: batch.at, follows_new_rules, notice })
   }

@@ -103,7 +103,7 @@ fn expect_notices_can_be_obeyed(steps: [Step]) {
   for step in steps {
     _ = pair.take_step(step)
     for issued in pair.ledger.unpublished {
-      Notice { hold, action, released, .. } = issued.notice
+      :hold(Notice { hold, action, released, .. }) = issued.notice else panic("nothing was decided")
       text = wording.notice_text(issued, japan)
       for serial in parts_to_check {
         part: (Text, Int) = (hold.subject.line, serial)

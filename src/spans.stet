@@ -116,6 +116,15 @@ pub fn Span.without(self, others: [Span]) -> List<Span> {
   pieces
 }
 
+// Returns the parts of this span that any of the others covers, in order and in the fewest ranges.
+pub fn Span.shared_with(self, others: [Span]) -> List<Span> {
+  claim every serial: Serial {
+    is_covered(result, serial) == (@covers(serial) and is_covered(others, serial))
+  }
+
+  @without(@without(others))
+}
+
 fn cut_out(pieces: [Span], hole: Span) -> List<Span> {
   claim every serial: Serial {
     is_covered(result, serial) == (is_covered(pieces, serial) and not hole.covers(serial))

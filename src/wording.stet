@@ -1,17 +1,21 @@
 // The text that people read. Times are in the plant's own time zone.
 import zone { Zone }
 import ./assessment { Fault, Finding }
-import ./decisions { Breakdown, Decisions }
+import ./decisions { Breakdown, Decision, DecisionNotice, Decisions }
 import ./history { Sample }
 import ./holds { Hold, Notice }
-import ./ledger { Issued }
+import ./ledger { AnyNotice, Issued }
 import ./measurement { Value }
 import ./spans { Span }
 
 // The names sort in the order that the notices were issued.
 pub fn notice_file_name(issued: Issued) -> Text {
-  Notice { hold, action, .. } = issued.notice
-  "{issued.sequence.zero_pad(8)}-hold-{hold.number}-{action_word(action)}.txt"
+  topic = match issued.notice {
+    :hold(notice) => "hold-{notice.hold.number}-{action_word(notice.action)}"
+    :decision(notice) => "decision-{notice.decision.number}-{notice.decision.status.name}"
+  }
+
+  "{issued.sequence.zero_pad(8)}-{topic}.txt"
 }
 
 // Returns how many notices a file shows there to have been. People rename notices, so the name only
@@ -21,17 +25,24 @@ pub fn notices_shown_by(name: Str, contents: [u8]) -> Int {
 }
 
 fn sequence_in_line(line: [u8]) -> Int? {
-  (sequence, some(_)) = (try line.strip_prefix("Notice:")).cut_bytes(", revision ") else return none
+  (sequence, some(rest)) = (try line.strip_prefix("Notice:")).cut(',') else return none
+  if not rest.starts_with(" revision ") and not rest.starts_with(" decision ") { return none }
   sequence.trim().to_int()
 }
 
 // Only our padding tells a notice's number from a date. Without it, a name that's like a notice's
 // still shows that there was one.
 fn sequence_in_name(name: Str) -> Int {
-  (sequence, some(rest)) = name.cut_text("-hold-") else return 0
+  is_of_hold = name.contains("-hold-")
+  topic = if is_of_hold { "-hold-" } else { "-decision-" }
+  (sequence, some(rest)) = name.cut_text(topic) else return 0
   (number, _) = rest.cut('-')
+  if number.parse_digits(10) is none {
+    return if is_of_hold { 1 } else { 0 }
+  }
+
   is_padded = sequence.size == 8 and sequence.starts_with("0")
-  if not is_padded or number.parse_digits(10) is none { 1 } else { sequence.to_int() else 1 }
+  if is_padded { sequence.to_int() else 1 } else { 1 }
 }
 
 table action_word(action: holds.Action) -> Str {
@@ -45,7 +56,21 @@ fn title(hold: Hold) -> Text {
   "Hold {hold.number} (line {hold.subject.line}, {hold.subject.feature})"
 }
 
-pub fn headline(notice: Notice) -> Text {
+fn decision_title(decision: Decision) -> Text {
+  feature = if decision.status is :scrapped { "" } else { ", {decision.subject.feature}" }
+  "Decision {decision.number} (line {decision.subject.line}{feature})"
+}
+
+pub fn headline(notice: AnyNotice) -> Text {
+  match notice {
+    :hold(about_hold) => hold_headline(about_hold)
+    :decision(DecisionNotice { decision, .. }) => {
+      "{decision_title(decision)} {decision.status.name}: {spans_text(decision.parts)}"
+    }
+  }
+}
+
+fn hold_headline(notice: Notice) -> Text {
   start = "{title(notice.hold)} {action_word(notice.action)}"
   match notice.action {
     :issued | :revised => "{start}: {span_text(notice.hold.span)}"
@@ -55,14 +80,35 @@ pub fn headline(notice: Notice) -> Text {
 }
 
 pub fn notice_text(issued: Issued, local: Zone) -> Text {
-  notice = issued.notice
-  hold = notice.hold
-  var text = "{headline(notice)}\n\n"
-  text += field("Notice", "{issued.sequence}, revision {hold.revision} of this hold")
+  (topic, fields) = match issued.notice {
+    :hold(notice) => ("revision {notice.hold.revision} of this hold", hold_notice_fields(notice))
+    :decision(notice) => ("decision {notice.decision.number}", decision_notice_fields(notice))
+  }
+
+  var text = "{headline(issued.notice)}\n\n"
+  text += field("Notice", "{issued.sequence}, {topic}")
   text += field("Date", time_text(issued.at, local))
   if issued.follows_new_rules { text += field("Note", "the plant's rules have just changed") }
+  text + fields
+}
 
-  var accounted_for = notice.released + notice.settled
+fn decision_notice_fields(notice: DecisionNotice) -> Text {
+  instruction = if notice.decision.status is :suspended {
+    field("Hold again", spans_text(notice.held_again))
+  } else {
+    field("Release", spans_text(notice.released))
+  }
+
+  decision_fields(notice.decision) + instruction
+}
+
+fn decision_fields(decision: Decision) -> Text {
+  field("Parts", spans_text(decision.parts)) + field("By", decision.by) + field("Why", decision.why)
+}
+
+fn hold_notice_fields(notice: Notice) -> Text {
+  hold = notice.hold
+  var text = "", accounted_for = notice.released + notice.settled
   if notice.action is :issued | :revised {
     text += hold_fields(hold, notice.breakdown)
     accounted_for.push(hold.span)

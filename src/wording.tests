@@ -1,3 +1,4 @@
+import ./decisions { Status }
 import ./rules { Subject }
 
 fn span(first: Int, last: measurement.Serial?) -> Span { Span { first, last } }
@@ -19,7 +20,10 @@ fn hold_on(parts: Span) -> Hold {
 
 fn text_in_japan(notice: Notice, follows_new_rules: Bool) -> Text {
   japan = zone.parse_posix("JST-9") else panic("that's a zone")
-  notice_text(Issued { sequence: 7, at: Moment.epoch(), follows_new_rules, notice }, japan)
+  notice_text(
+    Issued { sequence: 7, at: Moment.epoch(), follows_new_rules, notice: :hold(notice) },
+    japan,
+  )
 }
 
 test "a revision says what to hold, why, and what has changed" {
@@ -111,6 +115,43 @@ test "a merge names the hold that takes over, and releases nothing" {
     """
 }
 
+fn decision_notice(status: Status) -> AnyNotice {
+  decision = Decision {
+    number: 2,
+    status,
+    subject: Subject { line: "A", feature: "内径" },
+    parts: [span(11, 19), span(21, 29)],
+    at: Moment.epoch(),
+    by: "品質保証",
+    why: "Notice: 99, revision 1",
+  }
+
+  :decision(DecisionNotice { decision, released: [span(11, 19)], held_again: [span(21, 29)] })
+}
+
+test "a decision's notice has its own date, and ends with what to do" {
+  (status, start, end) = each(
+    (Status.scrapped, "(line A) scrapped", "Release:              11 to 19"),
+    (Status.accepted, "(line A, 内径) accepted", "Release:              11 to 19"),
+    (Status.suspended, "(line A, 内径) suspended", "Hold again:           21 to 29"),
+    (Status.restored, "(line A, 内径) restored", "Release:              11 to 19"),
+  )
+  notice = decision_notice(status)
+  issued = Issued { sequence: 7, at: Moment.epoch() + 1h, follows_new_rules: false, notice }
+  expect notice_file_name(issued) == "00000007-decision-2-{status.name}.txt"
+  expect notice_text(issued, zone.parse_posix("JST-9") else panic("that's a zone")) == """
+    Decision 2 {start}: 11 to 19, 21 to 29
+
+    Notice:               7, decision 2
+    Date:                 1970-01-01 10:00:00 JST
+    Parts:                11 to 19, 21 to 29
+    By:                   品質保証
+    Why:                  Notice: 99, revision 1
+    {end}
+
+    """
+}
+
 test "a reason says which way a sample is wrong" {
   sample = Sample { serial: 20, value: 9 }
   reasons =
@@ -121,7 +162,8 @@ test "a reason says which way a sample is wrong" {
 
 test "a notice gives back its place among the notices, by its text or else by a padded name" {
   sequence = each(1, 10, 9_999_999, 123_456_789)
-  notice = Notice { hold: hold_on(span(0, none)), action: :merged(2), previous_span: none }
+  merge = Notice { hold: hold_on(span(0, none)), action: :merged(2), previous_span: none }
+  notice = each(AnyNotice.hold(merge), decision_notice(:scrapped))
   issued = Issued { sequence, at: Moment.epoch(), follows_new_rules: false, notice }
   name = notice_file_name(issued)
   text = notice_text(issued, zone.parse_posix("JST-9") else panic("that's a zone"))
@@ -135,4 +177,5 @@ test notices_shown_by {
   "copy of 00000007-hold-3-issued.txt", "" => 1
   "20270107-hold-meeting.txt", ""          => 1
   "20270108-hold-3-issued.pdf", "%PDF"     => 1
+  "20270107-decision-meeting.txt", ""      => 0
 }
