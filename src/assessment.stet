@@ -71,6 +71,11 @@ pub fn assess(samples: [Sample], rule: Rule) -> List<Suspicion> {
   suspect.map(span => Suspicion { span, findings: findings_in(span, samples, faults) })
 }
 
+// Returns the parts that are out of range, in the samples' order.
+pub fn failures(samples: [Sample], rule: Rule) -> List<Serial> {
+  samples.filter(sample => not rule.allows(sample.value)).map(sample => sample.serial)
+}
+
 // Returns each sample's faults. A good sample has none.
 fn find_faults(samples: [Sample], rule: Rule) -> List<List<Fault>> {
   claim result.size == samples.size

@@ -19,6 +19,20 @@ pub data Decision {
 
 pub fn Decision.covers(self, serial: Int) -> Bool { @parts.any(span => span.covers(serial)) }
 
+// Takes some parts in production order, and returns one that this decision covers, if there is one.
+pub fn Decision.first_of(self, serials: [Serial]) -> Serial? {
+  proved require serials.is_sorted()
+
+  claim (result is none) == not serials.any(serial => @covers(serial))
+
+  for span in @parts {
+    next = serials.get(serials.partition_point(serial => serial < span.first)) else continue
+    if span.covers(next) { return next }
+  }
+
+  none
+}
+
 fn Decision.scraps_on(self, line: Str) -> Bool { @status is :scrapped and @subject.line == line }
 
 fn Decision.accepts_for(self, subject: Subject) -> Bool {

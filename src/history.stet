@@ -34,6 +34,16 @@ pub fn History.of_part(self, subject: Subject, serial: Serial) -> [Reading] {
   parts.get(serial) else return []
 }
 
+// Whether this part of a line, or any later one, has been measured.
+pub fn History.has_reached(self, line: Str, serial: Serial) -> Bool {
+  claim result == any subject: Subject {
+    subject.line == line
+      and any part: Serial { part >= serial and not @of_part(subject, part).is_empty() }
+  }
+
+  @subjects.any((subject, parts) => subject.line == line and parts.any((part, _) => part >= serial))
+}
+
 // Returns false if the same value and time are on record already, as when a file is sent twice.
 pub fn History.add(edit self, subject: Subject, serial: Serial, reading: Reading) -> Bool {
   claim @of_part(subject, serial).any(kept => is_repeat(kept, reading))

@@ -37,7 +37,7 @@ pub data Notice {
 // All that is now suspect about one subject.
 pub data Evidence { subject: Subject, suspicions: List<Suspicion> }
 
-pub type Holds { in_force: Map<Int, Hold>, last_number: Int }
+pub type Holds { in_force: Map<Int, Hold>, pub readonly last_number: Int }
   claim every number, hold in @in_force { hold.number == number and number <= @last_number }
 
 pub fn Holds.new() -> Holds { Holds { in_force: Map(), last_number: 0 } }
@@ -70,7 +70,7 @@ pub spec fn outcome(was: Hold?, number: Int, notices: [Notice]) -> Hold? {
   if last.action is :issued | :revised { last.hold } else { none }
 }
 
-pub spec fn Holds.numbered(self, number: Int) -> Hold? { @in_force.get(number) }
+pub fn Holds.numbered(self, number: Int) -> Hold? { @in_force.get(number) }
 
 // Whether the notices say all that has changed.
 pub spec fn Holds.follows(self, earlier: Holds, notices: [Notice]) -> Bool {

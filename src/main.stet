@@ -7,9 +7,10 @@ import io
 import sockets
 import system
 import zone
+import ./closeout { Choice, Request }
 import ./event_loop
 import ./inbox
-import ./measurement { Serial }
+import ./measurement { Name, Serial }
 import ./plant { Plant }
 import ./queries
 import ./watcher { Watcher }
@@ -20,15 +21,28 @@ type Command =
   | scan(plant: cli.File)                               // read the inbox once, and issue notices
   | holds(plant: cli.File)                              // list the holds in force
   | check(plant: cli.File, line: Text, serial: Serial)  // say whether a part is held, and why
+  // release parts
+  | accept(plant: cli.File, hold: Int, first: Serial, last: Serial, DecisionOptions)
+  | scrap(plant: cli.File, hold: Int, first: Serial, last: Serial, DecisionOptions)  // scrap parts
 
 data WatchOptions {
   sweep: SweepInterval = 10s,  // how often to look for files that the kernel didn't report
+}
+
+data DecisionOptions {
+  revision: Int,  // the hold's current revision
+  by: Name,       // who decided
+  why: Name,      // the reason
 }
 
 type SweepInterval = Duration where it >= 1s
 
 Command is cli.Cli
 WatchOptions is cli.Cli { sweep as "--sweep DURATION" }
+
+DecisionOptions is cli.Cli {
+  revision as "--revision N", by as "--by NAME", why as "--why TEXT"
+}
 
 const needs_attention: u8 = 1
 const failed: u8 = 2
@@ -69,12 +83,35 @@ fn check_part(site: Plant, line: Str, serial: Serial) -> u8 {
   if report.is_cleared { 0 } else { needs_attention }
 }
 
+fn decide(
+  site: Plant,
+  choice: Choice,
+  hold: Int,
+  first: Serial,
+  last: Serial,
+  options: DecisionOptions,
+) -> u8 {
+  DecisionOptions { revision, by, why } = options
+  site.check_record_is_ours()
+  var state = Watcher.resume(site)
+  match state.decide(Request { choice, hold, revision, first, last, by, why }) {
+    :decided(notice) => io.write_stdout(notice)
+    :refused(reason) => fail error.other("refused, since {system.unquoted_line(reason)}")
+  }
+
+  0
+}
+
 fn run(command: Command) -> u8 {
   match command {
     :watch(folder, options) => watch(Plant { top: folder.path() }, options)
     :scan(folder) => scan(Plant { top: folder.path() })
     :holds(folder) => list_holds(Plant { top: folder.path() })
     :check(folder, line, serial) => check_part(Plant { top: folder.path() }, line, serial)
+    :accept(folder, hold, first, last, options) =>
+      decide(Plant { top: folder.path() }, :accept, hold, first, last, options)
+    :scrap(folder, hold, first, last, options) =>
+      decide(Plant { top: folder.path() }, :scrap, hold, first, last, options)
   }
 }
 

@@ -1,7 +1,9 @@
 // The plant's folder, which has the rules, the inbox and all that we write.
 import bytes
 import error
+import file_details
 import io
+import unix
 import server/wal
 import ./ledger { Entry, Ledger }
 import ./rules { Rules }
@@ -53,15 +55,24 @@ pub fn Plant.read_record(self) -> Ledger {
     wal.read(@record(), log_name, saved => replay(edit known, saved)) catch e {
       // :busy means that a watcher changed what we were reading.
       if e.cause is :busy and attempts < max_read_attempts { continue }
-      if e.cause is :missing {
-        fail error.other("there is no record in {@top.display()} yet, so run watch or scan first")
-      }
-
+      if e.cause is :missing { fail @no_record() }
       fail e
     }
 
     refuse_if_behind(known, sent)
     return known
+  }
+}
+
+fn Plant.no_record(self) -> error.Error {
+  error.other("there is no record in {@top.display()} yet, so run watch or scan first")
+}
+
+// Permissions don't keep root out, and it would leave files that the watcher couldn't replace.
+pub fn Plant.check_record_is_ours(self) {
+  log = file_details.metadata("{@record()}/{log_name}.0", follow: true) else fail @no_record()
+  if log.user != Process.user() {
+    fail error.other("only the user who owns {@record().display()} may accept or scrap parts")
   }
 }
 

@@ -84,13 +84,13 @@ fn missing_rule(known: Ledger, line: Str, serial: Serial) -> Text? {
   "line {line} has no rule for {unjudged.feature}"
 }
 
-fn unseen_name(surveyed: Survey) -> Text? {
+pub fn unseen_name(surveyed: Survey) -> Text? {
   unseen = try surveyed.unseen.first()
   place = if unseen.name == "" { "the inbox" } else { "inbox/{unseen.name}" }
   "{place} can't be read: {unseen.reason}"
 }
 
-fn unread_file(known: Ledger, surveyed: Survey, line: Str) -> Text? {
+pub fn unread_file(known: Ledger, surveyed: Survey, line: Str) -> Text? {
   unread = try surveyed.arrivals.first_where(arrival => {
     arrival.measurement.line == line and not known.has_on_record(arrival.measurement)
   })

@@ -1,6 +1,6 @@
 // A simulated plant for the tests to share, in the folder p. Lines A and B each have a bore of
 // 24.95 to 25.05 and a length of 9 to 11.
-import server/scenarios { run_command, write_file }
+import server/scenarios { CommandResult, main_host, read_file, run_command, write_file }
 import ./main
 
 const features = `
@@ -55,4 +55,68 @@ pub fn held(line: Str = "A") -> List<Text> {
     feature = (try title.cut_text("(line {line}, ").1).cut(')').0
     "{feature} {span.trim_prefix("Hold:").trim()}"
   })
+}
+
+pub fn scan_part(serial: Int, bore: Str, length: Str = "10", minute: Int = 0) {
+  save_part(serial, bore, length, minute)
+  expect run_command("scan p").exit_code == 0
+}
+
+// Part 1050 of line A has failed too, so notice 1 has issued hold 1 on the bores of 1001 to 1099.
+pub fn with_one_hold(scene: fn()) {
+  with_two_lines(() => {
+    scan_part(1050, "25.08")
+    scene()
+  })
+}
+
+// Spells out a decision such as "accept 1 1001 1099".
+pub fn in_full(decision: Str, revision: Int = 1) -> Text {
+  (verb, some(operands)) = decision.cut(' ') else panic("a decision has operands")
+  "{verb} p {operands} --revision {revision} --by 品質保証 --why 'sorted by gauge'"
+}
+
+pub fn notice_names() -> List<Text> {
+  names = main_host().edit_disk(disk => disk.files.keys())
+  names
+    .filter(name => name.starts_with("p/notices/0"))
+    .map(name => Text(name.trim_prefix("p/notices/")))
+    .sorted()
+}
+
+pub fn notice(name: Str) -> Text {
+  read_file("p/notices/{name}") else panic("a notice is missing")
+}
+
+// Returns the value of each field with this label.
+pub fn fields(text: Str, label: Str) -> List<Text> {
+  text.lines().filter_map(line => Text((try line.strip_prefix("{label}:")).trim()))
+}
+
+// Returns the notice, which has to be both printed and saved under this name.
+pub fn expect_decided(decision: Str, name: Str, revision: Int = 1) -> Text {
+  result = run_command(in_full(decision, revision))
+  expect result.exit_code == 0
+  expect result.stdout == notice(name)
+  result.stdout
+}
+
+pub fn expect_refused(decision: Str, why: Str, revision: Int = 1) {
+  before = (notice_names(), run_command("holds p"))
+  expect run_command(in_full(decision, revision))
+    == CommandResult { exit_code: 2, stderr: "holdwatch: refused, since {why}\n" }
+  expect (notice_names(), run_command("holds p")) == before
+}
+
+// Scraps 1050, and accepts the rest of hold 1.
+pub fn close_out() {
+  expect_refused("accept 1 1001 1099", "part 1050 is out of range on bore")
+  scrapped = expect_decided("scrap 1 1050 1050", "00000002-decision-1-scrapped.txt")
+  expect fields(scrapped, "Release") == ["nothing"]
+  accepted = expect_decided("accept 1 1001 1099", "00000003-decision-2-accepted.txt")
+  for label in ["Parts", "Release"] {
+    expect fields(accepted, label) == ["1001 to 1049, 1051 to 1099"]
+  }
+
+  expect_refused("accept 1 1001 1099", "every part in the range is already accepted or scrapped")
 }

@@ -5,7 +5,8 @@ import io
 import system
 import zone { Zone }
 import server/wal
-import ./inbox { Inbox }
+import ./closeout { Request }
+import ./inbox { Inbox, Survey }
 import ./ledger { Arrival, Entry, Ledger }
 import ./plant { Plant }
 import ./rules { Rules }
@@ -21,13 +22,22 @@ pub type Watcher {
   reported: List<Text>? = none,  // the problems as we last saved them
 }
 
-// Loads the record, and writes out any notices that an earlier run didn't get to.
+// Carries on from the record, and judges the next files by rules.json.
 pub fn Watcher.open(site: Plant) -> Watcher {
   // The holds are right for the readings, whichever version wrote the record.
   claim if succeeds { result.ledger.has_judged_all() }
 
-  local = zone.local(system.time_zone())
   current = site.read_rules()
+  var watcher = Watcher.resume(site)
+  watcher.rules = current
+  watcher
+}
+
+// Loads the record, and writes out any notices that an earlier run didn't get to.
+pub fn Watcher.resume(site: Plant) -> Watcher {
+  claim if succeeds { result.ledger.has_judged_all() }
+
+  local = zone.local(system.time_zone())
   var known = Ledger.new()
   var record = site.open_record(edit known)
   if known.judge_all(Clock.now()) is some(batch) { record.append(bytes.encode(Entry.batch(batch))) }
@@ -36,7 +46,7 @@ pub fn Watcher.open(site: Plant) -> Watcher {
   var watcher = Watcher {
     site,
     local,
-    rules: current,
+    rules: known.rules,
     ledger: known,
     record,
     inbox: Inbox.new(site.inbox()),
@@ -69,6 +79,21 @@ pub fn Watcher.reload_rules(edit self) {
   Log.line("reloaded the rules")
   @inbox = Inbox.new(@site.inbox())  // Which files are problems depends on the rules.
   @sweep()
+}
+
+pub type Answer = decided(notice: Text) | refused(reason: Text)
+
+// Only answers with a decision once it's on record and in notices/.
+pub fn Watcher.decide(edit self, request: Request) -> Answer {
+  surveyed = if request.choice is :accept { inbox.survey(@site.inbox()) } else { Survey {} }
+  batch = closeout.decide(edit @ledger, request, surveyed, Clock.now()) catch refusal {
+    return :refused(refusal.reason)
+  }
+
+  @record.append(bytes.encode(Entry.batch(batch)))
+  issued = @ledger.unpublished.last() else panic("a decision has a notice")
+  @publish()
+  :decided(wording.notice_text(issued, @local))
 }
 
 pub fn Watcher.has_problems(self) -> Bool { not @inbox.problem_lines().is_empty() }

@@ -157,7 +157,7 @@ fn finding_text(finding: Finding) -> Text {
 
 fn sample_text(sample: Sample) -> Text { "{sample.serial} ({value_text(sample.value)})" }
 
-fn span_text(span: Span) -> Text {
+pub fn span_text(span: Span) -> Text {
   last = span.last else {
     return if span.first == 0 { "every part" } else { "{span.first} and every later part" }
   }

@@ -1,0 +1,97 @@
+// These tests run `accept` and `scrap` on a simulated machine, with no watcher.
+import server/scenarios { main_host, read_file, remove_file, run_command, write_file }
+import ./two_lines {
+  close_out, expect_decided, expect_refused, fields, in_full, notice, notice_names, part_file,
+  save_part, scan_part, with_one_hold,
+}
+
+fn rules_text() -> Text { read_file("p/rules.json") else panic("there are rules") }
+
+fn scan_under(rules: Str) {
+  write_file("p/rules.json", rules)
+  _ = run_command("scan p")
+}
+
+test "a later pass releases no scrapped part" with scenarios {
+  with_one_hold(() => {
+    _ = expect_decided("scrap 1 1040 1060", "00000002-decision-1-scrapped.txt")
+    scan_part(1050, "25", minute: 1)
+    withdrawal = notice("00000003-hold-1-withdrawn.txt")
+    expect fields(withdrawal, "Release") == ["1001 to 1039, 1061 to 1099"]
+    expect fields(withdrawal, "Keep for other holds").is_empty()
+    expect_refused("scrap 1 1001 1010", "hold 1 was withdrawn or merged", revision: 2)
+  })
+}
+
+test "scrapping takes accepted parts, and no part twice" with scenarios {
+  with_one_hold(() => {
+    close_out()
+    scrapped = expect_decided("scrap 1 1049 1051", "00000004-decision-3-scrapped.txt")
+    expect fields(scrapped, "Parts") == ["1049, 1051"]
+    expect_refused("scrap 1 1049 1051", "every part in the range is already scrapped")
+  })
+}
+
+test "a decision needs its hold's revision, and a range inside that hold" with scenarios {
+  verb = each("accept", "scrap")
+  with_one_hold(() => {
+    expect_refused("{verb} 9 1001 1010", "hold 9 doesn't exist")
+    expect_refused("{verb} 1 1001 1010", "hold 1 is at revision 1, not 2", revision: 2)
+    expect_refused("{verb} 1 1010 1001", "the range 1010 to 1001 is backwards")
+    for range in ["1000 1010", "1090 1100"] {
+      expect_refused(
+        "{verb} 1 {range}",
+        "the range reaches outside hold 1, which is on 1001 to 1099",
+      )
+    }
+  })
+}
+
+test "a decision needs one printable line for who made it, and one for why" with scenarios {
+  (option, value) = each(("--by", "品質保証"), ("--why", "'sorted by gauge'"))
+  with_one_hold(() => {
+    for given in ["", "OPTION ''", "OPTION ' \u{3000}'", "OPTION 'a\nb'", "OPTION 'a\u{1b}b'"] {
+      command =
+        in_full("scrap 1 1001 1010").replace("{option} {value}", given.replace("OPTION", option))
+      result = run_command(command)
+      expect result.exit_code == 2 and result.stderr.lines()[0].contains(option)
+    }
+
+    expect notice_names().size == 1
+  })
+}
+
+test "an unread file of the line, or a folder that can't be listed, stops only accept"
+    with scenarios {
+  with_one_hold(() => {
+    save_part(1020, "25.07", minute: 1)
+    expect_refused("accept 1 1001 1010", "inbox/A-1020.json has a reading that isn't on record yet")
+    _ = expect_decided("scrap 1 1050 1050", "00000002-decision-1-scrapped.txt")
+    remove_file("p/inbox/A-1020.json")
+
+    write_file("p/inbox/cmm/b", part_file("B", 1020, "25.07"))
+    main_host().edit_disk((edit disk) => disk.denied = ["p/inbox/cmm"])
+    expect_refused("accept 1 1001 1010", "inbox/cmm can't be read: access is denied")
+    main_host().edit_disk((edit disk) => disk.denied = [])
+    _ = expect_decided("accept 1 1001 1010", "00000003-decision-2-accepted.txt")
+  })
+}
+
+test "a decision goes by the rules on record, and only accept needs one" with scenarios {
+  with_one_hold(() => {
+    rules = rules_text()
+    write_file("p/rules.json", "oops")
+    _ = expect_decided("accept 1 1001 1010", "00000002-decision-1-accepted.txt")
+    scan_under(rules.replace("bore", "depth"))
+    expect_refused("accept 1 1011 1020", "line A has no rule for bore")
+    _ = expect_decided("scrap 1 1011 1020", "00000003-decision-2-scrapped.txt")
+  })
+}
+
+test "a decision makes no record where there is none" with scenarios {
+  with_one_hold(() => {
+    result = run_command(in_full("scrap 1 1001 1010").replace(" p ", " q "))
+    expect result.exit_code == 2 and result.stderr.contains("there is no record in q yet")
+    expect run_command("holds q").stderr == result.stderr
+  })
+}
