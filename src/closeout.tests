@@ -1,8 +1,8 @@
 // These tests run `accept` and `scrap` on a simulated machine, with no watcher.
 import server/scenarios { main_host, read_file, remove_file, run_command, write_file }
 import ./two_lines {
-  close_out, expect_decided, expect_refused, fields, in_full, notice, notice_names, part_file,
-  save_part, scan_part, with_one_hold,
+  close_out, expect_cleared, expect_closed_out, expect_decided, expect_not_cleared, expect_refused,
+  fields, in_full, notice, notice_names, part_file, save_part, scan_part, with_one_hold,
 }
 
 fn rules_text() -> Text { read_file("p/rules.json") else panic("there are rules") }
@@ -12,6 +12,62 @@ fn scan_under(rules: Str) {
   _ = run_command("scan p")
 }
 
+test "a hold is closed out by scrapping its bad part and accepting the rest" with scenarios {
+  with_one_hold(() => {
+    close_out()
+    expect_closed_out()
+    date = fields(notice("00000003-decision-2-accepted.txt"), "Date")[0]
+    expect run_command("check p A 1020").stdout == """
+      Part 1020 of line A is not held.
+
+      Decision 2 (line A, bore) accepted
+      Date:                 {date}
+      Parts:                1001 to 1049, 1051 to 1099
+      By:                   品質保証
+      Why:                  sorted by gauge
+
+      """
+    save_part(1200, "25")
+    expect_not_cleared("A 1020", "inbox/A-1200.json has a reading that isn't on record yet")
+  })
+}
+
+test "a part that two features hold is released once both have accepted it" with scenarios {
+  with_one_hold(() => {
+    scan_part(1050, "25.08", "12", minute: 1)
+    first = expect_decided("accept 1 1001 1049", "00000003-decision-1-accepted.txt")
+    expect fields(first, "Release") == ["nothing"]
+    expect_not_cleared("A 1020", "is HELD")
+    second = expect_decided("accept 2 1001 1049", "00000004-decision-2-accepted.txt")
+    expect fields(second, "Release") == ["1001 to 1049"]
+    expect fields(run_command("holds p").stdout, "Still held") == ["1050 to 1099", "1050 to 1099"]
+  })
+}
+
+test "a hold that was closed out is listed again when it grows" with scenarios {
+  with_one_hold(() => {
+    close_out()
+    write_file("p/inbox/b", part_file("B", 1200, "25"))
+    scan_part(1100, "25.09", minute: 1)
+    listed = run_command("holds p").stdout
+    expect listed.starts_with("Hold 1 (line A, bore), revision 2\n")
+    for text in [listed, notice("00000004-hold-1-revised.txt")] {
+      expect fields(text, "Hold") == ["1001 and every later part"]
+      expect fields(text, "Still held") == ["1100 and every later part"]
+    }
+
+    expect_cleared("A 1020")
+    expect_refused("scrap 1 1100 1100", "hold 1 is at revision 2, not 1")
+    expect_refused(
+      "scrap 1 1100 1101",
+      "1101 is past the highest serial that line A has measured",
+      revision: 2,
+    )
+    _ = expect_decided("scrap 1 1100 1100", "00000005-decision-3-scrapped.txt", revision: 2)
+    expect fields(run_command("holds p").stdout, "Still held") == ["1101 and every later part"]
+  })
+}
+
 test "a later pass releases no scrapped part" with scenarios {
   with_one_hold(() => {
     _ = expect_decided("scrap 1 1040 1060", "00000002-decision-1-scrapped.txt")
@@ -19,6 +75,7 @@ test "a later pass releases no scrapped part" with scenarios {
     withdrawal = notice("00000003-hold-1-withdrawn.txt")
     expect fields(withdrawal, "Release") == ["1001 to 1039, 1061 to 1099"]
     expect fields(withdrawal, "Keep for other holds").is_empty()
+    expect_not_cleared("A 1050", "is SCRAPPED")
     expect_refused("scrap 1 1001 1010", "hold 1 was withdrawn or merged", revision: 2)
   })
 }

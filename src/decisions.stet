@@ -73,13 +73,18 @@ pub fn Decisions.apply(edit self, decision: Decision) {
   @made[decision.number] = decision
 }
 
+// Returns them in the order that they were made.
+pub fn Decisions.on_part(self, line: Str, serial: Serial) -> List<Decision> {
+  @made.values().filter(decision => decision.subject.line == line and decision.covers(serial))
+}
+
 pub fn Decisions.is_scrapped(self, line: Str, serial: Int) -> Bool {
   any _, decision in @made {
     decision.status is :scrapped and decision.subject.line == line and decision.covers(serial)
   }
 }
 
-pub spec fn Decisions.is_accepted(self, subject: Subject, serial: Int) -> Bool {
+pub fn Decisions.is_accepted(self, subject: Subject, serial: Int) -> Bool {
   any _, decision in @made {
     decision.status is not :scrapped | :suspended
       and decision.subject == subject

@@ -8,7 +8,7 @@ import ./spans { Span }
 // A hold keeps its number for as long as it's in force, however its span changes.
 pub data Hold { number: Int, revision: Int, subject: Subject, span: Span, findings: List<Finding> }
 
-pub spec fn Hold.still_holds(self, serial: Int, decided: Decisions) -> Bool {
+pub fn Hold.still_holds(self, serial: Int, decided: Decisions) -> Bool {
   @span.covers(serial)
     and not decided.is_scrapped(@subject.line, serial)
     and not decided.is_accepted(@subject, serial)

@@ -19,7 +19,7 @@ import ./watcher { Watcher }
 type Command =
   | watch(plant: cli.File, WatchOptions)                // issue notices as files arrive
   | scan(plant: cli.File)                               // read the inbox once, and issue notices
-  | holds(plant: cli.File)                              // list the holds in force
+  | holds(plant: cli.File, HoldsOptions)                // list the holds in force
   | check(plant: cli.File, line: Text, serial: Serial)  // say whether a part is held, and why
   // release parts
   | accept(plant: cli.File, hold: Int, first: Serial, last: Serial, DecisionOptions)
@@ -27,6 +27,10 @@ type Command =
 
 data WatchOptions {
   sweep: SweepInterval = 10s,  // how often to look for files that the kernel didn't report
+}
+
+data HoldsOptions {
+  all: Bool,  // include holds whose parts are all accepted or scrapped
 }
 
 data DecisionOptions {
@@ -39,6 +43,8 @@ type SweepInterval = Duration where it >= 1s
 
 Command is cli.Cli
 WatchOptions is cli.Cli { sweep as "--sweep DURATION" }
+
+HoldsOptions is cli.Cli
 
 DecisionOptions is cli.Cli {
   revision as "--revision N", by as "--by NAME", why as "--why TEXT"
@@ -61,8 +67,8 @@ fn scan(site: Plant) -> u8 {
   if state.has_problems() { needs_attention } else { 0 }
 }
 
-fn list_holds(site: Plant) -> u8 {
-  io.write_stdout(queries.list_holds(site.read_record()))
+fn list_holds(site: Plant, options: HoldsOptions) -> u8 {
+  io.write_stdout(queries.list_holds(site.read_record(), options.all))
   site.warn_of_problems()
   0
 }
@@ -106,7 +112,7 @@ fn run(command: Command) -> u8 {
   match command {
     :watch(folder, options) => watch(Plant { top: folder.path() }, options)
     :scan(folder) => scan(Plant { top: folder.path() })
-    :holds(folder) => list_holds(Plant { top: folder.path() })
+    :holds(folder, options) => list_holds(Plant { top: folder.path() }, options)
     :check(folder, line, serial) => check_part(Plant { top: folder.path() }, line, serial)
     :accept(folder, hold, first, last, options) =>
       decide(Plant { top: folder.path() }, :accept, hold, first, last, options)

@@ -8,8 +8,9 @@ import ./readings
 import ./rules { Subject }
 import ./wording
 
-pub fn list_holds(known: Ledger) -> Text {
-  in_force = known.holds.list()
+pub fn list_holds(known: Ledger, includes_closed_out: Bool) -> Text {
+  var in_force = known.holds.list()
+  in_force.retain(hold => includes_closed_out or not hold.still_held(known.decisions).is_empty())
   if in_force.is_empty() { return "No holds are in force.\n" }
   in_force.map(hold => wording.hold_text(hold, known.decisions)).join("\n")
 }
@@ -23,7 +24,7 @@ pub fn is_known_line(known: Ledger, surveyed: Survey, line: Str) -> Bool {
 
 pub data PartReport { is_cleared: Bool, text: Text }
 
-// Gives the holds that cover a part, and every reading that it has had.
+// Gives the holds that still hold a part, and every decision and reading that it has had.
 pub fn report_part(
   known: Ledger,
   surveyed: Survey,
@@ -31,10 +32,10 @@ pub fn report_part(
   serial: Serial,
   local: Zone,
 ) -> PartReport {
-  // A part is free to ship just when nothing holds it, and that isn't for want of a rule or a
-  // reading.
+  // A part is free to ship just when it isn't scrapped and nothing still holds it, and that isn't
+  // for want of a rule or a reading.
   claim result.is_cleared
-    == (not known.holds.is_held(line, serial)
+    == (known.holds.is_free(line, serial, known.decisions)
       and (any name, features in known.rules.lines { name == line and not features.is_empty() })
       and surveyed.unseen.is_empty()
       and known.is_up_to_date(line, surveyed.arrivals)
@@ -47,9 +48,12 @@ pub fn report_part(
         }
       })
 
-  covering = known.holds.covering(line, serial)
-  is_held = not covering.is_empty()
-  var text = "Part {serial} of line {line} is {if is_held { "HELD" } else { "not held" }}.\n"
+  holding =
+    known.holds.covering(line, serial).filter(hold => hold.still_holds(serial, known.decisions))
+  is_held = not holding.is_empty()
+  is_scrapped = known.decisions.is_scrapped(line, serial)
+  state = if is_scrapped { "SCRAPPED" } else if is_held { "HELD" } else { "not held" }
+  var text = "Part {serial} of line {line} is {state}.\n"
   doubts = [
     missing_rule(known, line, serial),
     unseen_name(surveyed),
@@ -61,12 +65,19 @@ pub fn report_part(
     text += "It can't be cleared, since {printf.replace_control_chars(reason)}.\n"
   }
 
-  for hold in covering { text += "\n{wording.hold_text(hold, known.decisions)}" }
+  for hold in holding { text += "\n{wording.hold_text(hold, known.decisions)}" }
+  for decision in known.decisions.on_part(line, serial) {
+    text += "\n{wording.decision_text(decision, local)}"
+  }
+
   for subject in known.history.measured_subjects() {
     if subject.line == line { text += readings_text(known, subject, serial, local) }
   }
 
-  PartReport { is_cleared: not is_held and doubts.all(doubt => doubt is none), text }
+  PartReport {
+    is_cleared: not is_scrapped and not is_held and doubts.all(doubt => doubt is none),
+    text,
+  }
 }
 
 fn missing_rule(known: Ledger, line: Str, serial: Serial) -> Text? {

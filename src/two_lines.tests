@@ -120,3 +120,15 @@ pub fn close_out() {
 
   expect_refused("accept 1 1001 1099", "every part in the range is already accepted or scrapped")
 }
+
+pub fn expect_closed_out() {
+  report = run_command("check p A 1020")
+  expect report.exit_code == 0 and report.stdout.contains("Decision 2 (line A, bore) accepted\n")
+  expect_not_cleared("A 1050", "Part 1050 of line A is SCRAPPED.\n")
+  expect run_command("check p B 1050")
+    == CommandResult { stdout: "Part 1050 of line B is not held.\n" }
+  expect run_command("holds p").stdout == "No holds are in force.\n"
+  listed = run_command("holds p --all").stdout
+  expect listed.starts_with("Hold 1 ")
+  expect fields(listed, "Scrapped") == ["1050"] and fields(listed, "Still held") == ["nothing"]
+}

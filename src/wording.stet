@@ -102,6 +102,17 @@ fn decision_notice_fields(notice: DecisionNotice) -> Text {
   decision_fields(notice.decision) + instruction
 }
 
+pub fn decision_text(decision: Decision, local: Zone) -> Text {
+  standing = match decision.status {
+    :scrapped => "scrapped"
+    :accepted | :restored => "accepted"
+    :suspended => "accepted, but suspended"
+  }
+
+  date = field("Date", time_text(decision.at, local))
+  "{decision_title(decision)} {standing}\n{date}{decision_fields(decision)}"
+}
+
 fn decision_fields(decision: Decision) -> Text {
   field("Parts", spans_text(decision.parts)) + field("By", decision.by) + field("Why", decision.why)
 }
