@@ -80,6 +80,69 @@ test "a later pass releases no scrapped part" with scenarios {
   })
 }
 
+test "a failure suspends a whole acceptance, until a pass restores it" with scenarios {
+  with_one_hold(() => {
+    close_out()
+    scan_part(1020, "25.07", minute: 1)
+    expect fields(notice("00000005-decision-2-suspended.txt"), "Hold again")
+      == ["1001 to 1049, 1051 to 1099"]
+    expect_not_cleared("A 1080", "is HELD")
+    remove_file("p/inbox/A-1020.json")
+    expect run_command("scan p").stderr == ""
+    expect_not_cleared("A 1080", "is HELD")
+
+    scan_part(1020, "25", minute: 2)
+    revision = notice("00000006-hold-1-revised.txt")
+    expect fields(revision, "Hold") == ["1021 to 1099"]
+    expect fields(revision, "Release") == ["1001 to 1020"]
+    expect fields(notice("00000007-decision-2-restored.txt"), "Release")
+      == ["1001 to 1049, 1051 to 1099"]
+    expect notice_names().size == 7
+    expect_closed_out()
+  })
+}
+
+test "scrapping the failure lifts no suspension, but the rest may be accepted anew" with scenarios {
+  with_one_hold(() => {
+    close_out()
+    scan_part(1020, "25.07", minute: 1)
+    _ = expect_decided("scrap 1 1020 1020", "00000006-decision-3-scrapped.txt", revision: 2)
+    expect_not_cleared("A 1080", "is HELD")
+    anew = expect_decided("accept 1 1001 1099", "00000007-decision-4-accepted.txt", revision: 2)
+    expect fields(anew, "Release") == ["1001 to 1019, 1021 to 1049, 1051 to 1099"]
+    report = run_command("check p A 1080")
+    expect report.exit_code == 0
+    expect report.stdout.lines().filter(line => line.starts_with("Decision"))
+      == ["Decision 2 (line A, bore) accepted, but suspended", "Decision 4 (line A, bore) accepted"]
+  })
+}
+
+test "new limits suspend and restore an acceptance, and deleting its rule does neither"
+    with scenarios {
+  with_one_hold(() => {
+    for at, bore in ["25.01", "25.02", "25.03", "25.04", "25.045", "25"] {
+      write_file("p/inbox/drift-{at}", part_file("B", 1200 + 100 * at, bore))
+    }
+
+    rules = rules_text()
+    scan_under(rules)
+    accepted = expect_decided("accept 2 1001 1699", "00000003-decision-1-accepted.txt")
+    expect fields(accepted, "Release") == ["1001 to 1699"]
+    scan_under(rules.replace("bore", "depth"))
+    expect_cleared("B 1250")
+    scan_under(rules.replace("25.05", "25.04"))
+    expect_not_cleared("B 1250", "is HELD")
+    scan_under(rules.replace("bore", "depth"))
+    expect_not_cleared("B 1250", "is HELD")
+    scan_under(rules)
+    expect_cleared("B 1250")
+    expect notice_names()[3..] == [
+      "00000004-hold-2-revised.txt", "00000005-decision-1-suspended.txt",
+      "00000006-hold-2-revised.txt", "00000007-decision-1-restored.txt",
+    ]
+  })
+}
+
 test "scrapping takes accepted parts, and no part twice" with scenarios {
   with_one_hold(() => {
     close_out()

@@ -73,6 +73,23 @@ pub fn Decisions.apply(edit self, decision: Decision) {
   @made[decision.number] = decision
 }
 
+// Suspends each of a subject's acceptances that has one of these parts, and restores the others.
+// Returns those that have changed.
+pub fn Decisions.review(edit self, subject: Subject, failures: [Serial]) -> List<Decision> {
+  proved require failures.is_sorted()
+
+  changed = @made.filter_map((_, decision) => {
+    if decision.status is :scrapped or decision.subject != subject { return none }
+    has_failure = decision.first_of(failures) is not none
+    if has_failure == (decision.status is :suspended) { return none }
+    Decision { ..decision, status: if has_failure { :suspended } else { :restored } }
+  })
+
+  for decision in changed { @apply(decision) }
+
+  changed
+}
+
 // Returns them in the order that they were made.
 pub fn Decisions.on_part(self, line: Str, serial: Serial) -> List<Decision> {
   @made.values().filter(decision => decision.subject.line == line and decision.covers(serial))

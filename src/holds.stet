@@ -35,7 +35,11 @@ pub data Notice {
 }
 
 // All that is now suspect about one subject.
-pub data Evidence { subject: Subject, suspicions: List<Suspicion> }
+pub data Evidence {
+  subject: Subject,
+  suspicions: List<Suspicion>,
+  failures: List<Serial> = [],  // the parts that are out of range, in production order
+}
 
 pub type Holds { in_force: Map<Int, Hold>, pub readonly last_number: Int }
   claim every number, hold in @in_force { hold.number == number and number <= @last_number }
@@ -85,7 +89,7 @@ spec fn stands_for(hold: Hold, subject: Subject, suspicion: Suspicion) -> Bool {
 
 // Whether the subject has one hold for each suspicion, and no other.
 pub spec fn Holds.agrees_with(self, evidence: Evidence) -> Bool {
-  Evidence { subject, suspicions } = evidence
+  Evidence { subject, suspicions, .. } = evidence
   (every suspicion in suspicions {
     any _, hold in @in_force { stands_for(hold, subject, suspicion) }
   })
@@ -255,7 +259,7 @@ fn Holds.revise(edit self, evidence: Evidence) -> List<Notice> {
 
   claim @follows(old self, result)
 
-  Evidence { subject, suspicions } = evidence
+  Evidence { subject, suspicions, .. } = evidence
   before: InOrder = @of_subject(subject)  // This is checked, since the holds come from the record.
 
   var notices = List<Notice>(), continued = Set<Int>(), absorbed_by = Map<Int, Int>()

@@ -231,7 +231,9 @@ pub fn Ledger.take_in(edit self, current: Rules, arrivals: [Arrival], now: Momen
     return none
   }
 
-  batch.notices = @judge(affected, current)
+  (notices, decided) = @judge(affected, current)
+  batch.notices = notices
+  batch.decided = decided
   @finish(batch)
   prove every subject: Subject {
     if (old self).is_right_about(subject) { @is_right_about(subject) }
@@ -249,7 +251,7 @@ pub fn Ledger.take_in(edit self, current: Rules, arrivals: [Arrival], now: Momen
 }
 
 // Judges every subject afresh, since the version that wrote the record may have judged otherwise.
-// Returns what has to be saved, if any hold has changed.
+// Returns what has to be saved, if any hold or acceptance has changed.
 pub fn Ledger.judge_all(edit self, now: Moment) -> Batch? {
   claim @has_judged_all()
   claim every subject: Subject {
@@ -267,8 +269,8 @@ pub fn Ledger.judge_all(edit self, now: Moment) -> Batch? {
   }
 
   measured = Set.of(@history.measured_subjects())
-  notices = @judge(measured, @rules)
-  batch = Batch { at: now, rules: none, arrivals: [], notices }
+  (notices, decided) = @judge(measured, @rules)
+  batch = Batch { at: now, rules: none, arrivals: [], notices, decided }
   @finish(batch)
   prove every subject: Subject {
     if (old self).is_right_about(subject) { @is_right_about(subject) }
@@ -280,11 +282,15 @@ pub fn Ledger.judge_all(edit self, now: Moment) -> Batch? {
     }
   }
 
-  if batch.notices.is_empty() { none } else { batch }
+  if batch.notice_count() == 0 { none } else { batch }
 }
 
-// Brings the holds of these subjects into line with their readings.
-fn Ledger.judge(edit self, affected: Set<Subject>, current: Rules) -> List<Notice> {
+// Brings the holds and acceptances of these subjects into line with their readings.
+fn Ledger.judge(
+  edit self,
+  affected: Set<Subject>,
+  current: Rules,
+) -> (List<Notice>, List<DecisionNotice>) {
   claim every subject: Subject {
     if affected.has(subject) and current.get(subject) is some(rule) {
       is_judged(@holds, @history, subject, rule) and @holds.has_no_overlap(subject)
@@ -293,9 +299,16 @@ fn Ledger.judge(edit self, affected: Set<Subject>, current: Rules) -> List<Notic
     }
   }
 
-  claim @holds.follows((old self).holds, result) and @holds.allows_releases(result, @decisions)
+  claim @holds.follows((old self).holds, result.0) and @holds.allows_releases(result.0, @decisions)
 
   evidence = affected.filter_map(subject => @evidence(subject, current))
+
+  // Each notice is worked out after both kinds of change, so that none undoes another's.
+  var reviewed = List<Decision>()
+  for found in evidence {
+    reviewed.append(@decisions.review(found.subject, found.failures))
+  }
+
   notices = @holds.update(evidence, @decisions)
   prove every found in evidence {
     current.get(found.subject) is some(rule) and is_judged(@holds, @history, found.subject, rule)
@@ -303,7 +316,7 @@ fn Ledger.judge(edit self, affected: Set<Subject>, current: Rules) -> List<Notic
     if current.get(found.subject) is some(rule) { is_judged_by(@holds, @history, found, rule) }
   }
 
-  notices
+  (notices, reviewed.map(decision => @notice_of(decision)))
 }
 
 // Records a new decision, and returns what has to be saved.
@@ -430,7 +443,7 @@ spec fn is_evidence(found: Evidence, history: History, rule: Rule) -> Bool {
   }
 }
 
-// A subject with no rule isn't judged, so deleting a rule leaves its holds in force.
+// A subject with no rule isn't judged, so deleting a rule leaves its holds and acceptances alone.
 fn Ledger.evidence(self, subject: Subject, current: Rules) -> Evidence? {
   claim (result is none) == (current.get(subject) is none)
   claim if result is some(found) and current.get(subject) is some(rule) {
@@ -438,7 +451,12 @@ fn Ledger.evidence(self, subject: Subject, current: Rules) -> Evidence? {
   }
 
   rule = try current.get(subject)
-  Evidence { subject, suspicions: assessment.assess(@history.samples(subject, rule), rule) }
+  samples = @history.samples(subject, rule)
+  Evidence {
+    subject,
+    suspicions: assessment.assess(samples, rule),
+    failures: assessment.failures(samples, rule),
+  }
 }
 
 // Queues the batch's notices, and adopts its rules.
