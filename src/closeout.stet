@@ -1,4 +1,5 @@
 // Turns an inspector's request into a decision, or says why it can't be one.
+import bytes { Bytes }
 import ./assessment
 import ./decisions { Decision }
 import ./holds { Hold }
@@ -20,6 +21,8 @@ pub data Request {
   by: Name,
   why: Name,
 }
+
+pub Request is Bytes
 
 pub data Refusal { reason: Text }
 

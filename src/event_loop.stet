@@ -5,9 +5,10 @@ import system
 import tasks
 import unix
 import ./plant { Plant }
+import ./requests
 import ./watcher { Watcher }
 
-// How soon we go back to a file that was still open, or couldn't be read.
+// How soon we go back to a file that was still open, or couldn't be read, and look for a decision.
 const retry_interval = 1s
 
 type EventLoop {
@@ -33,6 +34,8 @@ pub fn run(site: Plant, sweep_interval: Duration, signals: SignalQueue) {
       some(:hup) => running.state.reload_rules()
       some(_) => return
     }
+
+    requests.serve(site, edit running.state)
   }
 }
 

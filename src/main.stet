@@ -13,6 +13,7 @@ import ./inbox
 import ./measurement { Name, Serial }
 import ./plant { Plant }
 import ./queries
+import ./requests
 import ./watcher { Watcher }
 
 // Says which parts to hold, from the measurements of samples.
@@ -98,9 +99,7 @@ fn decide(
   options: DecisionOptions,
 ) -> u8 {
   DecisionOptions { revision, by, why } = options
-  site.check_record_is_ours()
-  var state = Watcher.resume(site)
-  match state.decide(Request { choice, hold, revision, first, last, by, why }) {
+  match requests.submit(site, Request { choice, hold, revision, first, last, by, why }) {
     :decided(notice) => io.write_stdout(notice)
     :refused(reason) => fail error.other("refused, since {system.unquoted_line(reason)}")
   }

@@ -20,6 +20,7 @@ pub data Plant { top: Path }
 pub fn Plant.inbox(self) -> Path { "{@top}/inbox" }
 pub fn Plant.notices(self) -> Path { "{@top}/notices" }
 fn Plant.record(self) -> Path { "{@top}/record" }
+pub fn Plant.requests(self) -> Path { "{@record()}/requests" }
 fn Plant.status(self) -> Path { "{@top}/status" }
 fn Plant.problems(self) -> Path { "{@status()}/problems.txt" }
 fn Plant.latest_notice(self) -> Path { "{@status()}/latest-notice.txt" }
@@ -30,12 +31,26 @@ pub fn Plant.read_rules(self) -> Rules {
   rules.parse(contents) catch e { fail error.other("{path.display()}: {e}") }
 }
 
+// Decisions are made one at a time.
+pub fn Plant.take_turn_to_decide(self) -> io.Lock { io.lock("{@record()}/") }
+
+// A scan or a watcher waits for a decision, which it would otherwise take for another watcher.
+pub fn Plant.take_turn_to_start(self) -> io.Lock? {
+  io.lock("{@record()}/", shared: true) catch io.Error { reason: :missing, .. } { return none }
+}
+
+pub data InUse { message: LogLine }
+
+pub InUse is Shown {
+  fn text(self) -> LogLine { @message }
+}
+
 // Replays the record into `into`, and locks it against other watchers until the process ends.
 pub fn Plant.open_record(self, edit into: Ledger) -> wal.BlockingLog {
   sent = @notices_sent()
   record = wal.open_blocking(@record(), log_name, saved => replay(edit into, saved)) catch e {
     if e.cause is :busy {
-      fail error.other("another process is watching {@top.display()}")
+      fail InUse { message: "another process is watching {@top.display()}" }
     }
 
     fail e

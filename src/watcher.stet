@@ -1,6 +1,6 @@
 // Takes measurements from the inbox to the record, and from there to the notices. Any failure to
 // save ends the program, and the next start carries on from the record.
-import bytes
+import bytes { Bytes }
 import io
 import system
 import zone { Zone }
@@ -28,6 +28,7 @@ pub fn Watcher.open(site: Plant) -> Watcher {
   claim if succeeds { result.ledger.has_judged_all() }
 
   current = site.read_rules()
+  _turn = site.take_turn_to_start()
   var watcher = Watcher.resume(site)
   watcher.rules = current
   watcher
@@ -82,6 +83,8 @@ pub fn Watcher.reload_rules(edit self) {
 }
 
 pub type Answer = decided(notice: Text) | refused(reason: Text)
+
+pub Answer is Bytes
 
 // Only answers with a decision once it's on record and in notices/.
 pub fn Watcher.decide(edit self, request: Request) -> Answer {

@@ -47,6 +47,11 @@ class Plant:
         command = [PROGRAM, "check", self.top, "A", str(serial)]
         return subprocess.run(command, capture_output=True, timeout=30).returncode
 
+    def start_decision(self, verb, first, last):
+        command = [PROGRAM, verb, self.top, "1", str(first), str(last), "--revision", "1"]
+        command += ["--by", "品質保証", "--why", "sorted by gauge"]
+        return subprocess.Popen(command, stdout=subprocess.PIPE, text=True)
+
     def held(self):
         result = self.run("holds")
         if result.returncode != 0:
@@ -183,6 +188,34 @@ def machines_can_remeasure_at_the_same_time(plant):
         wait_until(lambda: plant.problems() == "")
 
 
+def decisions_reach_a_watcher_and_outlast_it(plant):
+    plant.save("20", 20, 25)
+    plant.save("30", 30, 15)
+    with watching(plant) as process:
+        process.send_signal(signal.SIGSTOP)
+        abandoned = plant.start_decision("scrap", 11, 29)
+        try:
+            wait_until(lambda: any(plant.top.glob("record/requests/*.request")))
+        finally:
+            abandoned.kill()
+            abandoned.wait()
+        process.send_signal(signal.SIGCONT)
+
+        wanted = [("accept", 11, 19), ("scrap", 20, 20), ("accept", 21, 29), ("accept", 21, 29)]
+        commands = [plant.start_decision(*decision) for decision in wanted]
+        printed = [command.communicate(timeout=30)[0] for command in commands]
+        assert sorted(command.returncode for command in commands) == [0, 0, 0, 2]
+        saved = [notice.read_text() for notice in plant.top.glob("notices/*-decision-*")]
+        assert sorted(printed) == sorted(["", *saved])
+    assert plant.held() == []
+    assert [plant.check(serial) for serial in [15, 20, 25]] == [0, 1, 0]
+    assert plant.start_decision("scrap", 15, 15).wait(30) == 0
+    with watching(plant):
+        plant.save("25", 25, 25)
+        plant.expect_held("11 to 29")
+        assert [plant.check(serial) for serial in [14, 15, 26]] == [0, 1, 1]
+
+
 for case in [
     each_way_of_saving_is_noticed,
     a_file_is_left_alone_while_it_is_open,
@@ -192,5 +225,6 @@ for case in [
     a_hold_outlasts_its_inbox_and_a_kill,
     nothing_is_lost_when_the_event_queue_overflows,
     machines_can_remeasure_at_the_same_time,
+    decisions_reach_a_watcher_and_outlast_it,
 ]:
     case(Plant(case.__name__))

@@ -1,0 +1,128 @@
+// These tests make decisions beside a watcher, beside other commands, and through crashes.
+import sim
+import tasks
+import server/scenarios {
+  HostProcess, check_concurrent, power_loss, run_command, start_command, wait,
+}
+import ./two_lines {
+  close_out, expect_closed_out, expect_decided, fields, in_full, notice, notice_names, save_part,
+  with_one_hold,
+}
+
+const first_notices: List<Text> = ["00000001-hold-1-issued.txt", "00000002-decision-1-accepted.txt"]
+
+fn start_watcher() -> HostProcess {
+  process = start_command("watch p --sweep 1h")
+  wait(1s)
+  process
+}
+
+test "a close-out is the same with a watcher, and outlasts it" with scenarios {
+  with_one_hold(() => {
+    process = start_watcher()
+    close_out()
+    expect_closed_out()
+    expect process.stderr().contains("Decision 2 (line A, bore) accepted")
+    process.signal(:kill)
+    restarted = start_watcher()
+    expect_closed_out()
+    save_part(1020, "25.07", minute: 1)
+    wait(1s)
+    expect restarted.stderr().contains("Decision 2 (line A, bore) suspended")
+  })
+}
+
+test "of several decisions at once, each gets its own answer, and no part is taken twice"
+    with scenarios {
+  has_watcher = each(true, false)
+  with_one_hold(() => {
+    if has_watcher { _ = start_watcher() }
+    (first, repeat, other) = simulate(
+      only: [],
+      () => tasks.all(
+        () => run_command(in_full("accept 1 1001 1010")),
+        () => run_command(in_full("accept 1 1001 1010")),
+        () => run_command(in_full("scrap 1 1050 1050")),
+      ),
+    )
+    expect [first.exit_code, repeat.exit_code].sorted() == [0, 2] and other.exit_code == 0
+    expect fields(first.stdout + repeat.stdout, "Parts") == ["1001 to 1010"]
+    expect fields(other.stdout, "Parts") == ["1050"]
+    expect notice_names().size == 3
+  })
+}
+
+test "a decision and a scan wait for each other" with scenarios {
+  set_time_limit(120s)
+  decision = in_full("scrap 1 1050 1050")
+  is_scan_first = each(true, false)
+  with_one_hold(() => {
+    save_part(1200, "25")
+    reads: List<Text> = ["holds p", "check p A 1200"]
+    if is_scan_first {
+      check_concurrent("scan p", decision, reads)
+    } else {
+      check_concurrent(decision, "scan p", reads)
+    }
+  })
+}
+
+test "a request is dropped if its command is killed before the watcher gets to it" with scenarios {
+  with_one_hold(() => {
+    _ = start_watcher()
+    wait(300ms)  // The watcher looks once a second.
+    command = start_command(in_full("scrap 1 1001 1099"))
+    wait(100ms)
+    command.signal(:kill)
+    _ = expect_decided("accept 1 1001 1010", first_notices[1])
+    wait(1m)
+    expect notice_names() == first_notices
+  })
+}
+
+// Cuts the power, and then expects the decision to be on record and in notices/, or in neither.
+fn expect_whole_or_absent(exit_code: Int) {
+  power_loss()
+  had_notice = notice_names() == first_notices
+  expect had_notice or exit_code != 0
+  expect run_command("scan p").exit_code == 0
+  report = run_command("check p A 1005")
+  count = report.stdout.count("Decision ")
+  expect count == 1 or (count == 0 and not had_notice)
+  expect report.exit_code == 1 - count and notice_names() == first_notices[..1 + count]
+
+  expect run_command(in_full("accept 1 1001 1010")).exit_code == 2 * count
+  expect notice_names() == first_notices
+  expect fields(notice(first_notices[1]), "Release") == ["1001 to 1010"]
+}
+
+test "whatever fails, a decision is wholly on record, once, or not at all" with scenarios {
+  has_watcher = each(true, false)
+  with_one_hold(() => {
+    result = simulate(() => {
+      if has_watcher { _ = start_watcher() }
+      run_command(in_full("accept 1 1001 1010"))
+    })
+
+    expect_whole_or_absent(result.exit_code)
+  })
+}
+
+test "wherever the watcher is killed, the command ends, and says if it doesn't know"
+    with scenarios {
+  set_time_limit(120s)
+  operation = each(1..=400)
+  with_one_hold(() => {
+    process = start_watcher()
+    wait(980ms)
+    (result, killed) = sim.pause_at_file_operation(
+      operation,
+      1m,
+      () => run_command(in_full("accept 1 1001 1010")),
+      _ => process.signal(:kill),
+    )
+    expect result.exit_code == 0 or result.stderr.contains("the watcher stopped before it answered")
+    if operation == 400 { expect killed is none }  // So no operation was left out.
+    expect_whole_or_absent(result.exit_code)
+  })
+}
