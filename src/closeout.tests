@@ -1,4 +1,5 @@
 // These tests run `accept` and `scrap` on a simulated machine, with no watcher.
+import file_details
 import server/scenarios { main_host, read_file, remove_file, run_command, write_file }
 import ./two_lines {
   close_out, expect_cleared, expect_closed_out, expect_decided, expect_not_cleared, expect_refused,
@@ -205,6 +206,15 @@ test "a decision goes by the rules on record, and only accept needs one" with sc
     scan_under(rules.replace("bore", "depth"))
     expect_refused("accept 1 1011 1020", "line A has no rule for bore")
     _ = expect_decided("scrap 1 1011 1020", "00000003-decision-2-scrapped.txt")
+  })
+}
+
+test "only the record's user may decide" with scenarios {
+  with_one_hold(() => {
+    file_details.chown("p/record/ledger.0", 1000, 1000)
+    result = run_command(in_full("scrap 1 1001 1010"))
+    expect result.exit_code == 2 and result.stderr.contains("only the user who owns p/record")
+    expect notice_names().size == 1
   })
 }
 

@@ -1,6 +1,11 @@
 import zone
+import ./closeout { Request }
+import ./inbox { Survey }
 import ./measurement { Name, NinePlaces, Value }
-import ./model { Digit, Feature, Limits, Line, Model, Shot, Step, busy_steps, parts_to_check }
+import ./model {
+  Digit, Feature, Limits, Line, Model, Order, Shot, Step, busy_steps, busy_steps_with_orders,
+  parts_to_check,
+}
 import ./rules { Rule }
 import ./wording
 
@@ -40,15 +45,35 @@ fn Pair.take_step(edit self, step: Step) -> Batch? {
   @ledger.take_in(rules_of(@expected), step.shots.map(arrival_of), time_of(step.minute))
 }
 
+fn Pair.take_order(edit self, order: Order) -> Batch? {
+  covering = @ledger.holds.covering(order.line.name, order.first)
+  hold = covering.first_where(each => each.subject.feature == order.feature.name)
+  request = Request {
+    choice: if order.is_scrap { :scrap } else { :accept },
+    hold: hold?.number else 0,
+    revision: hold?.revision else 0,
+    first: order.first,
+    last: order.last,
+    by: "Sato",
+    why: "sorted",
+  }
+
+  batch = some(closeout.decide(edit @ledger, request, Survey {}, time_of(0))) catch _ { none }
+  is_allowed = @expected.take_order(order)
+  expect (batch is not none) == is_allowed
+  batch
+}
+
 fn expect_same_holds(ledger: Ledger, expected: Model) {
   for line in Line.all {
     for part in parts_to_check {
       found = ledger.holds.covering(line.name, part).map(hold => "{hold.subject.feature}")
-      held_for = Feature.all.filter(feature => {
-        expected.held.get((line, feature)) is some(parts) and parts.has(part)
-      })
-
+      held_for = Feature.all.filter(feature => expected.covers(line, feature, part))
       expect found.sorted() == held_for.map(feature => "{feature.name}").sorted()
+
+      decided = ledger.decisions.on_part(line.name, part)
+      expect decided.map(each => (each.status is :scrapped, each.status is :suspended))
+        == expected.rulings_on(line, part).map(each => (each.order.is_scrap, each.is_suspended))
     }
   }
 }
@@ -57,6 +82,7 @@ fn expect_matches_model(steps: [Step]) {
   var pair = Pair {}
   for step in steps {
     _ = pair.take_step(step)
+    for order in step.orders { _ = pair.take_order(order) }
     expect_same_holds(pair.ledger, pair.expected)
   }
 
@@ -97,31 +123,57 @@ fn names_part(notice: Str, label: Str, serial: Int) -> Bool {
 
 fn number_in(word: Str) -> Int { word.to_int() else panic("expected a serial number") }
 
+// Says whether a notice's text has a part put on hold, and whether it has it taken off.
+fn instructions(notice: AnyNotice, text: Str, serial: Int) -> (Bool, Bool) {
+  is_to_release = names_part(text, "Release:", serial)
+  :hold(Notice { hold, action, released, .. }) = notice else {
+    is_to_scrap = text.contains(") scrapped: ") and names_part(text, "Parts:", serial)
+    return (names_part(text, "Hold again:", serial), is_to_release or is_to_scrap)
+  }
+
+  expect names_part(text, "Hold:", serial)
+    == (action is :issued | :revised and hold.span.covers(serial))
+  expect is_to_release == released.any(span => span.covers(serial))
+  label = if text.contains("Still held:") { "Still held:" } else { "Hold:" }
+  (names_part(text, label, serial), is_to_release)
+}
+
 fn expect_notices_can_be_obeyed(steps: [Step]) {
   japan = zone.parse_posix("JST-9") else panic("that's a zone")
-  var pair = Pair {}, tagged = Set<(Text, Int)>()
+  var pair = Pair {}, tagged = Set<(Line, Int)>()
   for step in steps {
     _ = pair.take_step(step)
-    for issued in pair.ledger.unpublished {
-      :hold(Notice { hold, action, released, .. }) = issued.notice else panic("nothing was decided")
-      text = wording.notice_text(issued, japan)
-      for serial in parts_to_check {
-        part: (Text, Int) = (hold.subject.line, serial)
-        is_to_hold = names_part(text, "Hold:", serial)
-        is_to_release = names_part(text, "Release:", serial)
-        expect is_to_hold == (action is :issued | :revised and hold.span.covers(serial))
-        expect is_to_release == released.any(span => span.covers(serial))
-        if is_to_hold { tagged.add(part) }
-        if is_to_release { tagged.swap_remove(part) }
+    expect_obeyed(edit pair, edit tagged, japan)
+    for order in step.orders {
+      if pair.take_order(order) is not none { expect_obeyed(edit pair, edit tagged, japan) }
+    }
+  }
+}
+
+fn expect_obeyed(edit pair: Pair, edit tagged: Set<(Line, Int)>, local: zone.Zone) {
+  expected = pair.expected
+  for issued in pair.ledger.unpublished {
+    text = wording.notice_text(issued, local)
+    line: Line = if text.contains("(line a") { :a } else { :b }
+    for serial in parts_to_check {
+      (is_to_hold, is_to_untag) = instructions(issued.notice, text, serial)
+      if is_to_hold { tagged.add((line, serial)) }
+      if is_to_untag { tagged.swap_remove((line, serial)) }
+      if is_to_hold or names_part(text, "Keep for other holds:", serial) {
+        expect expected.is_still_held(line, serial)
+      }
+
+      if names_part(text, "Release:", serial) {
+        expect not expected.is_scrapped(line, serial) and not expected.is_still_held(line, serial)
+        expect not Feature.all.any(feature => expected.is_out_of_range(line, feature, serial))
       }
     }
+  }
 
-    pair.ledger.apply(:published)
-    for line in Line.all {
-      for serial in parts_to_check {
-        expect tagged.has((line.name, serial))
-          != pair.ledger.holds.covering(line.name, serial).is_empty()
-      }
+  pair.ledger.apply(:published)
+  for line in Line.all {
+    for serial in parts_to_check {
+      expect tagged.has((line, serial)) == expected.is_still_held(line, serial)
     }
   }
 }
@@ -129,9 +181,12 @@ fn expect_notices_can_be_obeyed(steps: [Step]) {
 fn expect_replay_rebuilds(steps: [Step]) {
   var pair = Pair {}, replayed = Ledger.new()
   for step in steps {
-    batch = pair.take_step(step) else continue
-    saved = bytes.encode(Entry.batch(batch))
-    replayed.apply(bytes.try_decode<Entry>(saved) else panic("an entry reads back"))
+    var batches: List<Batch?> = [pair.take_step(step)]
+    for order in step.orders { batches.push(pair.take_order(order)) }
+    for batch in batches {
+      saved = bytes.encode(Entry.batch(batch else continue))
+      replayed.apply(bytes.try_decode<Entry>(saved) else panic("an entry reads back"))
+    }
   }
 
   expect replayed == pair.ledger
@@ -156,6 +211,30 @@ test "all of that is also true of a busy line with long trends" {
   expect_order_is_ignored(steps)
   expect_notices_can_be_obeyed(steps)
   expect_replay_rebuilds(steps)
+}
+
+test "and of one whose parts are being accepted and scrapped" {
+  steps = busy_steps_with_orders(each(0..100))
+  expect_matches_model(steps)
+  expect_notices_can_be_obeyed(steps)
+  expect_replay_rebuilds(steps)
+}
+
+test "that line has many notices of each kind" {
+  var counts = Map<decisions.Status, Int>()
+  for seed in 0..100 {
+    var pair = Pair {}
+    for step in busy_steps_with_orders(seed) {
+      _ = pair.take_step(step)
+      for order in step.orders { _ = pair.take_order(order) }
+    }
+
+    for issued in pair.ledger.unpublished {
+      if issued.notice is :decision(notice) { counts.increment(notice.decision.status) }
+    }
+  }
+
+  expect counts.size == 4 and counts.all((_, count) => count >= 10)
 }
 
 const failure = Shot { part: 2, values: Map.of_pairs([(Feature.bore, 7)]) }

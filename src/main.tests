@@ -5,7 +5,8 @@ import server/scenarios {
 }
 import ./fixtures { bore_file, rules_file }
 import ./two_lines {
-  expect_cleared, expect_not_cleared, held, part_file, save_part, with_two_lines,
+  expect_cleared, expect_decided, expect_not_cleared, held, part_file, save_part, with_one_hold,
+  with_two_lines,
 }
 
 const first_notice = "p/notices/00000001-hold-1-issued.txt"
@@ -514,6 +515,18 @@ test "a renamed notice stops nothing, and still shows up a record that lacks it"
       expect result.exit_code == 2
       expect result.stderr.contains("notice 2 has gone out but isn't on record")
     }
+  })
+}
+
+test "a decision's notice shows up a record that lacks it" with scenarios {
+  with_one_hold(() => {
+    older = back_up_record()
+    _ = expect_decided("scrap 1 1050 1050", "00000002-decision-1-scrapped.txt")
+    rename("p/notices/00000002-decision-1-scrapped.txt", "p/notices/done")
+    restore(older)
+    remove_file(latest_notice)
+    result = run_command("check p A 1050")
+    expect result.exit_code == 2 and result.stderr.contains("notice 2 has gone out")
   })
 }
 

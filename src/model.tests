@@ -18,15 +18,26 @@ pub data Limits { low: Digit, high: Digit, run: Run } where low <= high
 pub data Shot { line: Line = :a, part: Part, values: Map<Feature, Digit>, minute: Minute = 0 }
   where not values.is_empty()
 
-// What the watcher finds at `minute`. Limits of none delete a rule.
-pub data Step { minute: Minute, new_limits: List<(Line, Feature, Limits?)>, shots: List<Shot> }
+// An inspector's request, under whichever of the feature's holds covers `first`.
+pub data Order { is_scrap: Bool, line: Line, feature: Feature, first: Part, last: Part }
+
+// What the watcher finds at `minute`, and is then asked to do. Limits of none delete a rule.
+pub data Step {
+  minute: Minute,
+  new_limits: List<(Line, Feature, Limits?)>,
+  shots: List<Shot>,
+  orders: List<Order> = [],
+}
 
 pub data Seen { value: Digit, measured: Minute, received: Minute }
+
+pub data Ruling { order: Order, parts: List<Int>, is_suspended: Bool = false }
 
 pub data Model {
   limits: Map<(Line, Feature), Limits>,
   seen: Map<(Line, Feature, Int), List<Seen>> = Map(),
   held: Map<(Line, Feature), List<Int>> = Map(),
+  rulings: List<Ruling> = [],
 }
 
 pub fn Model.new() -> Model {
@@ -61,6 +72,61 @@ pub fn Model.take_step(edit self, step: Step) {
   for (line, feature), limits in @limits {
     @held[(line, feature)] = @suspect_parts(line, feature, limits)
   }
+
+  @rulings = @rulings.map(ruling => {
+    Order { is_scrap, line, feature, .. } = ruling.order
+    if is_scrap or not @limits.has((line, feature)) { return ruling }
+    Ruling {
+      ..ruling,
+      is_suspended: ruling.parts.any(part => @is_out_of_range(line, feature, part)),
+    }
+  })
+}
+
+// Returns false if it's refused.
+pub fn Model.take_order(edit self, order: Order) -> Bool {
+  Order { is_scrap, line, feature, first, last } = order
+  range = parts_to_check.filter(part => first <= part <= last)
+  parts = range.filter(part => {
+    if is_scrap { not @is_scrapped(line, part) } else { @still_holds(line, feature, part) }
+  })
+
+  is_acceptable =
+    @limits.has((line, feature)) and not parts.any(part => @is_out_of_range(line, feature, part))
+  is_allowed = not parts.is_empty()
+    and range.all(part => @covers(line, feature, part))
+    and @seen.keys().any(((its_line, _, part)) => its_line == line and part >= last)
+    and (is_scrap or is_acceptable)
+  if is_allowed { @rulings.push(Ruling { order, parts }) }
+  is_allowed
+}
+
+pub fn Model.covers(self, line: Line, feature: Feature, part: Int) -> Bool {
+  @held.get((line, feature)) is some(parts) and parts.has(part)
+}
+
+pub fn Model.rulings_on(self, line: Line, part: Int) -> List<Ruling> {
+  @rulings.filter(ruling => ruling.order.line == line and ruling.parts.has(part))
+}
+
+pub fn Model.is_scrapped(self, line: Line, part: Int) -> Bool {
+  @rulings_on(line, part).any(ruling => ruling.order.is_scrap)
+}
+
+fn Model.still_holds(self, line: Line, feature: Feature, part: Int) -> Bool {
+  @covers(line, feature, part) and @rulings_on(line, part).all(ruling => {
+    not ruling.order.is_scrap and (ruling.is_suspended or ruling.order.feature != feature)
+  })
+}
+
+pub fn Model.is_still_held(self, line: Line, part: Int) -> Bool {
+  Feature.all.any(feature => @still_holds(line, feature, part))
+}
+
+pub fn Model.is_out_of_range(self, line: Line, feature: Feature, part: Int) -> Bool {
+  limits = @limits.get((line, feature)) else return false
+  all = @seen.get((line, feature, part)) else return false
+  counted_value(all, limits) is some(value) and not limits.passes(value)
 }
 
 fn Limits.passes(self, value: Int) -> Bool { @low <= value <= @high }
@@ -135,6 +201,26 @@ pub fn busy_steps(seed: Int) -> List<Step> {
     shots = List.filled_by(rng.below(4), _ => busy_shot(edit rng))
     Step { minute: rng.below(21), new_limits, shots }
   })
+}
+
+// Twice as many steps, so that acceptances have time to be suspended and restored.
+pub fn busy_steps_with_orders(seed: Int) -> List<Step> {
+  var rng = random.new(-seed)
+  (busy_steps(seed) + busy_steps(seed + 1000)).map(step => Step {
+    ..step,
+    orders: List.filled_by(4, _ => busy_order(edit rng)),
+  })
+}
+
+fn busy_order(edit rng: random.Rng) -> Order {
+  first = rng.below(16)
+  Order {
+    is_scrap: rng.below(6) == 0,
+    line: if rng.below(5) == 0 { :b } else { :a },
+    feature: Feature.all[rng.below(3)],
+    first,
+    last: first + rng.below(min(5, 16 - first)),
+  }
 }
 
 fn busy_shot(edit rng: random.Rng) -> Shot {
