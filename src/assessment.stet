@@ -71,8 +71,15 @@ pub fn assess(samples: [Sample], rule: Rule) -> List<Suspicion> {
   suspect.map(span => Suspicion { span, findings: findings_in(span, samples, faults) })
 }
 
-// Returns the parts that are out of range, in the samples' order.
+// Returns the parts that are out of range, in production order.
 pub fn failures(samples: [Sample], rule: Rule) -> List<Serial> {
+  proved require every i in 1..samples.size { samples[i - 1].serial < samples[i].serial }
+
+  claim result.is_sorted()
+  claim every serial: Serial {
+    result.has(serial) == samples.any(each => each.serial == serial and not rule.allows(each.value))
+  }
+
   samples.filter(sample => not rule.allows(sample.value)).map(sample => sample.serial)
 }
 

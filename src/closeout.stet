@@ -7,6 +7,7 @@ import ./inbox { Survey }
 import ./ledger { Batch, Ledger }
 import ./measurement { Name, Serial }
 import ./queries
+import ./rules { Subject }
 import ./spans { Span }
 import ./wording
 
@@ -26,8 +27,66 @@ pub Request is Bytes
 
 pub data Refusal { reason: Text }
 
+spec fn would_take(known: Ledger, hold: Hold, request: Request, serial: Int) -> Bool {
+  request.first <= serial <= request.last and match request.choice {
+    :accept => hold.still_holds(serial, known.decisions)
+    :scrap => not known.decisions.is_scrapped(hold.subject.line, serial)
+  }
+}
+
+spec fn has_sound_range(known: Ledger, hold: Hold, request: Request) -> Bool {
+  hold.span.covers(request.first)
+    and hold.span.covers(request.last)
+    and known.history.has_reached(hold.subject.line, request.last)
+    and any serial: Serial { would_take(known, hold, request, serial) }
+}
+
+spec fn is_acceptable(known: Ledger, hold: Hold, request: Request, surveyed: Survey) -> Bool {
+  known.rules.get(hold.subject) is some(rule)
+    and surveyed.unseen.is_empty()
+    and known.is_up_to_date(hold.subject.line, surveyed.arrivals)
+    and every serial: Serial {
+      not (would_take(known, hold, request, serial)
+        and known.history.is_out_of_range(hold.subject, rule, serial))
+    }
+}
+
 // Returns what has to be saved. Only an acceptance looks at `surveyed`.
 pub fn decide(edit known: Ledger, request: Request, surveyed: Survey, now: Moment) -> Batch {
+  spec was = old known
+  claim succeeds
+    == (was.holds.numbered(request.hold) is some(named)
+      and named.revision == request.revision
+      and has_sound_range(was, named, request)
+      and (request.choice is :scrap or is_acceptable(was, named, request, surveyed)))
+  claim if fails { identical(known, was) }
+
+  // It adds one decision, on just the parts that were asked for, and changes nothing else.
+  spec number = was.decisions.last_number + 1
+  claim if succeeds and was.holds.numbered(request.hold) is some(named) {
+    known.decisions.numbered(number) is some(made)
+      and made.subject == named.subject
+      and made.status == (if request.choice is :accept { :accepted } else { :scrapped })
+      and every serial: Serial {
+        made.covers(serial) == would_take(was, named, request, serial)
+      }
+  }
+
+  claim every other: Int {
+    other == number or known.decisions.numbered(other) == was.decisions.numbered(other)
+  }
+
+  claim identical(known.holds, was.holds)
+    and identical(known.history, was.history)
+    and identical(known.rules, was.rules)
+  claim every subject: Subject {
+    if was.has_reviewed(subject) { known.has_reviewed(subject) }
+  }
+
+  claim if succeeds {
+    known.follows(was, result) and known.allows_releases(result.notices, result.decided)
+  }
+
   hold = find_hold(known, request)
   decision = Decision {
     number: known.decisions.last_number + 1,
@@ -59,6 +118,13 @@ fn find_hold(known: Ledger, request: Request) -> Hold {
 }
 
 fn parts_to_take(known: Ledger, hold: Hold, request: Request) -> List<Span> {
+  claim succeeds == has_sound_range(known, hold, request)
+  claim if succeeds {
+    every serial: Serial {
+      spans.is_covered(result, serial) == would_take(known, hold, request, serial)
+    }
+  }
+
   Request { first, last, .. } = request
   line = hold.subject.line
   if first > last {
@@ -85,6 +151,7 @@ fn parts_to_take(known: Ledger, hold: Hold, request: Request) -> List<Span> {
     fail Refusal { reason: "every part in the range is already {verb}" }
   }
 
+  prove spans.is_covered(parts, parts[0].first) and would_take(known, hold, request, parts[0].first)
   parts
 }
 

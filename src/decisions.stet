@@ -1,5 +1,6 @@
 // What inspectors have decided about held parts. A decision stays with its parts, whatever becomes
 // of the hold that it was made under.
+import ./holds { Evidence }
 import ./measurement { Name, Serial }
 import ./rules { Subject }
 import ./spans { Span }
@@ -31,6 +32,15 @@ pub fn Decision.first_of(self, serials: [Serial]) -> Serial? {
   }
 
   none
+}
+
+// Whether these failures call for it to be suspended or restored.
+fn Decision.is_stale(self, subject: Subject, failures: [Serial]) -> Bool {
+  proved require failures.is_sorted()
+
+  @subject == subject
+    and @status is not :scrapped
+    and (@status is :suspended) == (@first_of(failures) is none)
 }
 
 fn Decision.scraps_on(self, line: Str) -> Bool { @status is :scrapped and @subject.line == line }
@@ -73,21 +83,125 @@ pub fn Decisions.apply(edit self, decision: Decision) {
   @made[decision.number] = decision
 }
 
+pub spec fn Decisions.is_unchanged_for(self, subject: Subject, earlier: Decisions) -> Bool {
+  every number: Int {
+    @numbered(number) == earlier.numbered(number)
+      or (@numbered(number)?.subject != subject and earlier.numbered(number)?.subject != subject)
+  }
+}
+
+spec fn Decision.is_same_but_for_status(self, other: Decision) -> Bool {
+  @number == other.number
+    and @subject == other.subject
+    and @parts == other.parts
+    and @at == other.at
+    and @by == other.by
+    and @why == other.why
+}
+
+// Whether all that has changed is that acceptances have been suspended or restored.
+pub spec fn Decisions.keeps(self, earlier: Decisions) -> Bool {
+  every number: Int {
+    if earlier.numbered(number) is some(was) {
+      @numbered(number) is some(now)
+        and now.is_same_but_for_status(was)
+        and (now.status is :scrapped) == (was.status is :scrapped)
+    } else {
+      @numbered(number) is none
+    }
+  }
+}
+
+// Whether a subject's suspended acceptances are just those that have one of these parts.
+pub spec fn Decisions.agrees_with(self, subject: Subject, failures: [Serial]) -> Bool {
+  every number: Int {
+    if @numbered(number) is some(each)
+        and each.subject == subject
+        and each.status is not :scrapped {
+      (each.status is :suspended) == failures.any(serial => each.covers(serial))
+    }
+  }
+}
+
+// Reviews the acceptances of these subjects. The notices don't yet say what to hold or release.
+pub fn Decisions.update(edit self, all_evidence: [Evidence]) -> List<DecisionNotice> {
+  proved require all_evidence.all_distinct(evidence => evidence.subject)
+  proved require every evidence in all_evidence { evidence.failures.is_sorted() }
+
+  claim every evidence in all_evidence { @agrees_with(evidence.subject, evidence.failures) }
+  claim every subject: Subject {
+    all_evidence.any(evidence => evidence.subject == subject)
+      or @is_unchanged_for(subject, old self)
+  }
+
+  claim @keeps(old self) and @follows(old self, result)
+
+  var notices = List<DecisionNotice>()
+  for at, evidence in all_evidence {
+    invariant @keeps(old self) and @follows(old self, notices)
+    invariant every i in 0..at {
+      @agrees_with(all_evidence[i].subject, all_evidence[i].failures)
+    }
+
+    invariant every subject: Subject {
+      (any i in 0..at { all_evidence[i].subject == subject })
+        or @is_unchanged_for(subject, old self)
+    }
+
+    notices.append(@review(evidence.subject, evidence.failures))
+  }
+
+  notices
+}
+
 // Suspends each of a subject's acceptances that has one of these parts, and restores the others.
-// Returns those that have changed.
-pub fn Decisions.review(edit self, subject: Subject, failures: [Serial]) -> List<Decision> {
+fn Decisions.review(edit self, subject: Subject, failures: [Serial]) -> List<DecisionNotice> {
   proved require failures.is_sorted()
 
-  changed = @made.filter_map((_, decision) => {
-    if decision.status is :scrapped or decision.subject != subject { return none }
-    has_failure = decision.first_of(failures) is not none
-    if has_failure == (decision.status is :suspended) { return none }
-    Decision { ..decision, status: if has_failure { :suspended } else { :restored } }
-  })
+  claim @agrees_with(subject, failures) and @keeps(old self) and @follows(old self, result)
+  claim every other: Subject { other == subject or @is_unchanged_for(other, old self) }
 
-  for decision in changed { @apply(decision) }
+  stale =
+    @made.filter_map((number, each) => if each.is_stale(subject, failures) { number } else { none })
+  prove stale.all_distinct(number => number)
+  prove every number: Int {
+    stale.has(number) == (@numbered(number) is some(each) and each.is_stale(subject, failures))
+  }
 
-  changed
+  var notices = List<DecisionNotice>()
+  for at, next in stale {
+    invariant @follows(old self, notices)
+    invariant every i in 0..at {
+      is_toggled(@numbered(stale[i]), (old self).numbered(stale[i]))
+    }
+
+    invariant every number: Int {
+      (any i in 0..at { stale[i] == number }) or @numbered(number) == (old self).numbered(number)
+    }
+
+    notices.push(DecisionNotice { decision: @toggle(next) })
+  }
+
+  notices
+}
+
+spec fn is_toggled(after: Decision?, before: Decision?) -> Bool {
+  after is some(now)
+    and before is some(was)
+    and now.is_same_but_for_status(was)
+    and now.status == if was.status is :suspended { :restored } else { :suspended }
+}
+
+// Suspends an acceptance, or restores one that's suspended.
+fn Decisions.toggle(edit self, number: Int) -> Decision {
+  claim @numbered(number) == result and is_toggled(result, (old self).numbered(number))
+  claim every other: Int {
+    other == number or @numbered(other) == (old self).numbered(other)
+  }
+
+  edit decision = @made[number]
+  decision.status = if decision.status is :suspended { :restored } else { :suspended }
+  decision
 }
 
 // Returns them in the order that they were made.
@@ -109,12 +223,19 @@ pub fn Decisions.is_accepted(self, subject: Subject, serial: Int) -> Bool {
   }
 }
 
-// Returns the parts of the chosen decisions, leaving out ranges that don't touch `near`.
+// Returns the parts of the chosen decisions that touch `near`.
 fn Decisions.parts_near(self, near: Span, is_chosen: fn(Decision) -> Bool) -> List<Span> {
+  claim every serial: Serial {
+    if near.covers(serial) {
+      spans.is_covered(result, serial)
+        == any _, each in @made { is_chosen(each) and each.covers(serial) }
+    }
+  }
+
   var found = List<Span>()
   for _, decision in @made {
-    for span in decision.parts {
-      if span.overlaps(near) and is_chosen(decision) { found.push(span) }
+    if decision.parts.any(span => span.overlaps(near)) and is_chosen(decision) {
+      found.extend(decision.parts)
     }
   }
 

@@ -88,8 +88,19 @@ pub spec fn History.has_samples(self, subject: Subject, rule: Rule, samples: [Sa
     })
 }
 
+pub spec fn History.is_out_of_range(self, subject: Subject, rule: Rule, serial: Serial) -> Bool {
+  any value: Value {
+    readings.counts(value, @of_part(subject, serial), rule)
+      and (value < rule.min or value > rule.max)
+  }
+}
+
 pub fn History.samples(self, subject: Subject, rule: Rule) -> List<Sample> {
   claim @has_samples(subject, rule, result)
+  claim every serial: Serial {
+    @is_out_of_range(subject, rule, serial)
+      == result.any(each => each.serial == serial and not rule.allows(each.value))
+  }
 
   parts = @subjects.get(subject) else return []
   parts.keys().sorted().map(serial => Sample { serial, value: counted_value(parts[serial], rule) })

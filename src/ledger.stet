@@ -69,16 +69,49 @@ spec fn Ledger.is_right_about(self, subject: Subject) -> Bool {
       or every serial: Serial { not @holds.is_held_for(subject, serial) })
 }
 
+// An acceptance is suspended just while the reading that counts for one of its parts is out of
+// range.
+spec fn is_reviewed(decided: Decisions, history: History, subject: Subject, rule: Rule) -> Bool {
+  every number: Int {
+    if decided.numbered(number) is some(each)
+        and each.subject == subject
+        and each.status is not :scrapped {
+      (each.status is :suspended) == any serial: Serial {
+        each.covers(serial) and history.is_out_of_range(subject, rule, serial)
+      }
+    }
+  }
+}
+
+// And none is suspended until its subject has been measured.
+pub spec fn Ledger.has_reviewed(self, subject: Subject) -> Bool {
+  (if @rules.get(subject) is some(rule) { is_reviewed(@decisions, @history, subject, rule) })
+    and (@history.has_measured(subject) or @decisions.agrees_with(subject, []))
+}
+
+// Whether all that these notices release is neither scrapped nor still held.
+pub spec fn Ledger.allows_releases(self, notices: [Notice], decided: [DecisionNotice]) -> Bool {
+  @holds.allows_releases(notices, @decisions) and every notice in decided {
+    every serial: Serial {
+      not spans.is_covered(notice.released, serial)
+        or @holds.is_free(notice.decision.subject.line, serial, @decisions)
+    }
+  }
+}
+
 pub spec fn Ledger.has_judged_all(self) -> Bool {
   every subject: Subject {
     if @history.has_measured(subject) and @rules.get(subject) is some(rule) {
       is_judged(@holds, @history, subject, rule)
+        and is_reviewed(@decisions, @history, subject, rule)
     }
   }
 }
 
 pub fn Ledger.new() -> Ledger {
-  claim every subject: Subject { result.is_right_about(subject) }
+  claim every subject: Subject {
+    result.is_right_about(subject) and result.has_reviewed(subject)
+  }
 
   Ledger { rules: Rules { lines: Map() }, history: History.new(), holds: Holds.new() }
 }
@@ -121,7 +154,7 @@ spec fn has_recorded(history: History, earlier: History, arrivals: [Arrival], no
 }
 
 // Whether this ledger is the earlier one with just the batch's changes, and has its notices queued.
-spec fn Ledger.follows(self, earlier: Ledger, batch: Batch) -> Bool {
+pub spec fn Ledger.follows(self, earlier: Ledger, batch: Batch) -> Bool {
   has_recorded(@history, earlier.history, batch.arrivals, batch.at)
     and @holds.follows(earlier.holds, batch.notices)
     and @decisions.follows(earlier.decisions, batch.decided)
@@ -138,6 +171,11 @@ spec fn Ledger.has_queued(self, earlier: Ledger, batch: Batch) -> Bool {
       @unpublished[waiting + i].notice == batch.notice(i)
         and @unpublished[waiting + i].sequence == earlier.notice_count + i + 1
     }
+}
+
+spec fn Ledger.is_unchanged_for(self, subject: Subject, earlier: Ledger) -> Bool {
+  @holds.is_unchanged_for(subject, earlier.holds)
+    and @decisions.is_unchanged_for(subject, earlier.decisions)
 }
 
 spec fn Ledger.knows_the_same_as(self, other: Ledger) -> Bool {
@@ -176,9 +214,15 @@ pub fn Ledger.take_in(edit self, current: Rules, arrivals: [Arrival], now: Momen
     if (old self).is_right_about(subject) { @is_right_about(subject) }
   }
 
+  claim every subject: Subject {
+    if (old self).has_reviewed(subject) { @has_reviewed(subject) }
+  }
+
+  claim @decisions.keeps((old self).decisions)
+
   // Deleting a rule releases nothing.
   claim every subject: Subject {
-    if current.get(subject) is none { @holds.is_unchanged_for(subject, (old self).holds) }
+    if current.get(subject) is none { @is_unchanged_for(subject, old self) }
   }
 
   // A file that's been deleted or damaged gives no arrival, and so changes nothing.
@@ -187,13 +231,13 @@ pub fn Ledger.take_in(edit self, current: Rules, arrivals: [Arrival], now: Momen
   // So once `check` has cleared a part, a scan of the same files doesn't go on to hold it.
   claim every subject: Subject {
     if current == (old self).rules and (old self).is_up_to_date(subject.line, arrivals) {
-      @holds.is_unchanged_for(subject, (old self).holds)
+      @is_unchanged_for(subject, old self)
     }
   }
 
-  // The batch has all that changed, and none of its notices releases a part that's still held.
+  // The batch has all that changed, and releases no part that's scrapped or still held.
   claim if result is some(saved) {
-    @follows(old self, saved) and @holds.allows_releases(saved.notices, @decisions)
+    @follows(old self, saved) and @allows_releases(saved.notices, saved.decided)
   } else {
     @knows_the_same_as(old self)
   }
@@ -259,11 +303,16 @@ pub fn Ledger.judge_all(edit self, now: Moment) -> Batch? {
   }
 
   claim every subject: Subject {
-    if @rules.get(subject) is none { @holds.is_unchanged_for(subject, (old self).holds) }
+    if (old self).has_reviewed(subject) { @has_reviewed(subject) }
+  }
+
+  claim @decisions.keeps((old self).decisions)
+  claim every subject: Subject {
+    if @rules.get(subject) is none { @is_unchanged_for(subject, old self) }
   }
 
   claim if result is some(saved) {
-    @follows(old self, saved) and @holds.allows_releases(saved.notices, @decisions)
+    @follows(old self, saved) and @allows_releases(saved.notices, saved.decided)
   } else {
     @knows_the_same_as(old self)
   }
@@ -293,22 +342,22 @@ fn Ledger.judge(
 ) -> (List<Notice>, List<DecisionNotice>) {
   claim every subject: Subject {
     if affected.has(subject) and current.get(subject) is some(rule) {
-      is_judged(@holds, @history, subject, rule) and @holds.has_no_overlap(subject)
+      is_judged(@holds, @history, subject, rule)
+        and @holds.has_no_overlap(subject)
+        and is_reviewed(@decisions, @history, subject, rule)
     } else {
-      @holds.is_unchanged_for(subject, (old self).holds)
+      @is_unchanged_for(subject, old self)
     }
   }
 
-  claim @holds.follows((old self).holds, result.0) and @holds.allows_releases(result.0, @decisions)
+  claim @holds.follows((old self).holds, result.0) and @allows_releases(result.0, result.1)
+  claim @decisions.follows((old self).decisions, result.1)
+    and @decisions.keeps((old self).decisions)
 
   evidence = affected.filter_map(subject => @evidence(subject, current))
 
   // Each notice is worked out after both kinds of change, so that none undoes another's.
-  var reviewed = List<Decision>()
-  for found in evidence {
-    reviewed.append(@decisions.review(found.subject, found.failures))
-  }
-
+  reviewed = @decisions.update(evidence)
   notices = @holds.update(evidence, @decisions)
   prove every found in evidence {
     current.get(found.subject) is some(rule) and is_judged(@holds, @history, found.subject, rule)
@@ -316,12 +365,33 @@ fn Ledger.judge(
     if current.get(found.subject) is some(rule) { is_judged_by(@holds, @history, found, rule) }
   }
 
-  (notices, reviewed.map(decision => @notice_of(decision)))
+  prove every found in evidence {
+    current.get(found.subject) is some(rule)
+      and is_reviewed(@decisions, @history, found.subject, rule)
+  } by {
+    if current.get(found.subject) is some(rule) {
+      is_reviewed_by(@decisions, @history, found, rule)
+    }
+  }
+
+  decided = reviewed.map(notice => @notice_of(notice.decision))
+  prove every number: Int {
+    @decisions.numbered(number)
+      == decisions.outcome((old self).decisions.numbered(number), number, decided)
+  } by {
+    same_outcome((old self).decisions.numbered(number), number, reviewed, decided)
+  }
+
+  (notices, decided)
 }
 
 // Records a new decision, and returns what has to be saved.
 pub fn Ledger.decide(edit self, decision: Decision) -> Batch {
-  claim @follows(old self, result)
+  claim @follows(old self, result) and @allows_releases(result.notices, result.decided)
+  claim every number: Int {
+    @decisions.numbered(number)
+      == if number == decision.number { decision } else { (old self).decisions.numbered(number) }
+  }
 
   @decisions.apply(decision)
   decided: List<DecisionNotice> = [@notice_of(decision)]
@@ -447,7 +517,13 @@ spec fn is_evidence(found: Evidence, history: History, rule: Rule) -> Bool {
 fn Ledger.evidence(self, subject: Subject, current: Rules) -> Evidence? {
   claim (result is none) == (current.get(subject) is none)
   claim if result is some(found) and current.get(subject) is some(rule) {
-    found.subject == subject and found.is_in_order() and is_evidence(found, @history, rule)
+    found.subject == subject
+      and found.is_in_order()
+      and is_evidence(found, @history, rule)
+      and found.failures.is_sorted()
+      and every serial: Serial {
+        found.failures.has(serial) == @history.is_out_of_range(subject, rule, serial)
+      }
   }
 
   rule = try current.get(subject)

@@ -47,6 +47,25 @@ proof fn is_judged_by(holds: Holds, history: History, found: Evidence, rule: Rul
   claim is_judged(holds, history, found.subject, rule)
 }
 
+proof fn is_reviewed_by(decided: Decisions, history: History, found: Evidence, rule: Rule) {
+  require decided.agrees_with(found.subject, found.failures)
+  require every serial: Serial {
+    found.failures.has(serial) == history.is_out_of_range(found.subject, rule, serial)
+  }
+
+  claim is_reviewed(decided, history, found.subject, rule)
+}
+
+proof fn same_outcome(was: Decision?, number: Int, one: [DecisionNotice], other: [DecisionNotice]) {
+  require one.size == other.size, every i in 0..one.size { one[i].decision == other[i].decision }
+
+  claim decisions.outcome(was, number, one) == decisions.outcome(was, number, other)
+
+  if one.size > 0 {
+    same_outcome(was, number, one[..one.size - 1], other[..other.size - 1])
+  }
+}
+
 // A part has failed, and each of its passes can't be believed or came no later than the failure. A
 // pass's own time can show that, and so can its having been on record already.
 spec fn has_standing_failure(readings: [Reading], rule: Rule) -> Bool {
@@ -63,8 +82,9 @@ spec fn has_standing_failure(readings: [Reading], rule: Rule) -> Bool {
   }
 }
 
-// The harm that matters most. A failed part is never free to ship, and nor is any part that was
-// made between it and the next sample on either side, or after it if there's no later sample.
+// The harm that matters most. A hold covers a failed part, and any part that was made between it
+// and the next sample on either side, or after it if there's no later sample. Only an acceptance
+// for that feature can free one of them to ship.
 pub proof fn a_failure_holds_its_unmeasured_neighbors(
   known: Ledger,
   subject: Subject,
@@ -81,6 +101,8 @@ pub proof fn a_failure_holds_its_unmeasured_neighbors(
   }
 
   claim not known.holds.covering(subject.line, part).is_empty()
+  claim known.decisions.is_accepted(subject, part)
+    or not known.holds.is_free(subject.line, part, known.decisions)
 
   prove every samples: List<Sample> {
     if known.history.has_samples(subject, rule, samples) {
@@ -98,8 +120,36 @@ pub proof fn a_failure_holds_its_unmeasured_neighbors(
   prove known.holds.is_held_for(subject, part)
 }
 
-// take_in and apply both claim `follows`, so replaying each batch keeps up with the watcher that
-// made it.
+// Rule 12. Whatever has been decided, a part that's out of range isn't free, and only a free part
+// is ever released or cleared.
+pub proof fn no_decision_frees_a_failed_part(
+  known: Ledger,
+  subject: Subject,
+  rule: Rule,
+  part: Serial,
+) {
+  require known.is_right_about(subject),
+    known.has_reviewed(subject),
+    known.rules.get(subject) == rule
+  require known.history.is_out_of_range(subject, rule, part)
+
+  claim not known.holds.is_free(subject.line, part, known.decisions)
+
+  prove every samples: List<Sample> {
+    if known.history.has_samples(subject, rule, samples) {
+      assessment.is_suspect(samples, rule, part)
+    }
+  } by {
+    prove samples.any(sample => sample.serial == part)
+    prove every sample in samples { sample.serial != part or not rule.allows(sample.value) }
+  }
+
+  prove known.holds.is_held_for(subject, part)
+  prove not known.decisions.is_accepted(subject, part)
+}
+
+// take_in, decide and apply all claim `follows`, so replaying each batch keeps up with the watcher
+// that made it.
 pub proof fn replay_keeps_up(
   live_before: Ledger,
   live: Ledger,
@@ -117,6 +167,7 @@ pub proof fn a_restart_keeps_the_holds_right(replayed: Ledger, live: Ledger, sub
   require replayed.knows_the_same_as(live), live.is_right_about(subject)
 
   claim replayed.is_right_about(subject)
+  claim if live.has_reviewed(subject) { replayed.has_reviewed(subject) }
 
   stays_right(replayed, live, subject)
 }
