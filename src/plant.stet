@@ -35,8 +35,11 @@ pub fn Plant.read_rules(self) -> Rules {
 pub fn Plant.take_turn_to_decide(self) -> io.Lock { io.lock("{@record()}/") }
 
 // A scan or a watcher waits for a decision, which it would otherwise take for another watcher.
+// None can be under way if there's no record, or its disk can't lock a folder.
 pub fn Plant.take_turn_to_start(self) -> io.Lock? {
-  io.lock("{@record()}/", shared: true) catch io.Error { reason: :missing, .. } { return none }
+  io.lock("{@record()}/", shared: true) catch io.Error { reason: :missing | :unsupported, .. } {
+    return none
+  }
 }
 
 pub data InUse { message: LogLine }

@@ -2,7 +2,7 @@
 import sim
 import tasks
 import server/scenarios {
-  HostProcess, check_concurrent, power_loss, run_command, start_command, wait,
+  HostProcess, check_concurrent, main_host, power_loss, run_command, start_command, wait,
 }
 import ./two_lines {
   close_out, expect_closed_out, expect_decided, fields, in_full, notice, notice_names, save_part,
@@ -64,6 +64,13 @@ test "a decision and a scan wait for each other" with scenarios {
     } else {
       check_concurrent(decision, "scan p", reads)
     }
+  })
+}
+
+test "a scan still works on a disk that can't lock a folder" with scenarios {
+  with_one_hold(() => {
+    main_host().edit_disk((edit disk) => disk.has_flock = false)
+    expect run_command("scan p").exit_code == 0
   })
 }
 
