@@ -137,16 +137,8 @@ pub fn Decisions.update(edit self, all_evidence: [Evidence]) -> List<DecisionNot
   claim @keeps(old self) and @follows(old self, result)
 
   var notices = List<DecisionNotice>()
-  for at, evidence in all_evidence {
+  for evidence in all_evidence {
     invariant @keeps(old self) and @follows(old self, notices)
-    invariant every i in 0..at {
-      @agrees_with(all_evidence[i].subject, all_evidence[i].failures)
-    }
-
-    invariant every subject: Subject {
-      (any i in 0..at { all_evidence[i].subject == subject })
-        or @is_unchanged_for(subject, old self)
-    }
 
     notices.append(@review(evidence.subject, evidence.failures))
   }
