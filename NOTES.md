@@ -88,4 +88,5 @@ None.
 - When a feature's holds stop covering an accepted part, the notice releases it again.
 - Only the user who owns the record may decide, so root may not decide on another user's.
 - A decision waits for as long as a scan, another decision or a busy watcher takes. If the command is
-  killed before the watcher gets to it, it's dropped.
+  killed before the watcher gets to it, it's dropped. A `scan` or `watch` that starts during a decision
+  waits for it.

@@ -3,7 +3,8 @@
 Watches the folder where measuring machines save their files, and says which parts to hold. It puts
 each line's samples in production order, finds values that are out of range or drifting steadily,
 and holds every serial number between the good samples on either side. As late files and
-remeasurements arrive, it revises the hold and says which parts can be released. It runs on Linux.
+remeasurements arrive, it revises the hold and says which parts can be released. Inspectors can close out a hold by
+accepting or scrapping its parts. It runs on Linux.
 
 ## Try it
 Build it with `stet build`, and put tmp/main on your PATH as `holdwatch`.
@@ -33,20 +34,70 @@ kill $!
 |-|-|-|
 | `watch PLANT` | Issues notices as files arrive. SIGHUP reloads the rules, and SIGTERM or Ctrl-C stops it | |
 | `scan PLANT` | Reads the inbox once, and issues notices | if a file needs attention |
-| `holds PLANT` | Lists the holds in force | |
-| `check PLANT LINE SERIAL` | Shows a part's holds and all of its readings | if the part isn't cleared |
+| `holds PLANT` | Lists the holds that still hold a part. `--all` adds those that are closed out | |
+| `check PLANT LINE SERIAL` | Shows a part's holds, decisions and readings | if the part isn't cleared |
+| `accept PLANT HOLD FIRST LAST --revision N --by NAME --why TEXT` | Accepts the parts in that range that the hold still holds, for its feature | |
+| `scrap`, with the same arguments | Scraps the parts in that range, for good and for every feature | |
 
 Any failure exits with 2. That includes a watcher that can't save, so have your service manager
 restart it. `holds` answers from the record, so it's only as fresh as the watcher is.
 
 `check` also reads the whole inbox, so it takes about as long as a `scan`. It writes nothing, and
 works with or without a watcher. It doesn't clear a part, and says why, if:
-- the part is held
+- the part is scrapped, or a hold still holds it
 - it has a reading with no rule, or its line has no rules
 - the inbox has a usable reading of its line that isn't on record yet
 - a file in the inbox has an unusable value for that part, such as null or "ERR", even if the part
   has been measured again. Replace the file, or remove it once it has been read
 - the inbox or a folder in it can't be listed, or the disk fails while they're read
+
+## Closing out a hold
+Say that hold 1 is on 1001 to 1099, at revision 2, as it is above until 1050 is measured again. The
+inspectors sort its parts, and find that only 1050 is bad.
+
+```sh
+holdwatch scrap  plant 1 1050 1050 --revision 2 --by 品質保証 --why "bore is oversize"
+holdwatch accept plant 1 1001 1099 --revision 2 --by 品質保証 --why "sorted by gauge"
+holdwatch check plant A 1020  # It's not held, and decision 2 is shown.
+holdwatch check plant A 1050  # Part 1050 of line A is SCRAPPED.
+holdwatch holds plant         # No holds are in force.
+holdwatch holds plant --all   # Hold 1, with what's accepted, scrapped and still held.
+```
+
+Each decision prints its notice, and exits with 0 once it's on record and in notices/.
+
+```text
+Decision 2 (line A, bore) accepted: 1001 to 1049, 1051 to 1099
+
+Notice:               4, decision 2
+Date:                 2024-12-01 13:00:00 JST
+Parts:                1001 to 1049, 1051 to 1099
+By:                   品質保証
+Why:                  sorted by gauge
+Release:              1001 to 1049, 1051 to 1099
+```
+
+Release only what `Release` names, since another feature may still hold an accepted part. Where a
+hold's notice has `Still held`, hold those parts, and not all that `Hold` or `Added` names.
+
+If any accepted part turns out to be out of range on that feature, through a new file or new limits,
+the whole acceptance is suspended, and a notice says what to `Hold again`. It's restored once no such
+reading counts. Scrapping that part doesn't restore it, but the rest may be accepted anew.
+
+A decision is refused, with exit code 2 and the reason, if:
+- the hold isn't in force, or N isn't its current revision
+- the range is backwards, leaves the hold, goes past the line's highest measured serial, or has no
+  part to take
+- NAME or TEXT isn't one line of printable text, or you aren't the record's user
+- for `accept`, a part is out of range, the feature has no rule, or the inbox has an unread reading of
+  that line or can't be read
+
+With a watcher running, the command hands the decision to it, which takes up to a second. `accept`
+reads the whole inbox as `check` does, and the watcher reads no new file meanwhile. After a crash or
+any failure other than a refusal, the decision may be on record. `check` shows whether it is.
+
+After upgrading, restart the watcher, since an older one never answers. An older build can't read a
+record that has a decision.
 
 ## The plant's folder
 | Name | What's in it |
@@ -56,7 +107,7 @@ works with or without a watcher. It doesn't clear a part, and says why, if:
 | notices/ | A numbered text file for each notice, in local time. You may rename them, or take them away |
 | status/problems.txt | Files that can't be read, have an unusable value or no rule, or are dated in the future. It's absent if there are none |
 | status/latest-notice.txt | The latest notice's number, which shows up an older record even if the notices have been taken away. Don't restore it from a backup |
-| record/ | Every reading, set of rules and notice. Back it up. Only the watcher's user can read it, so run `holds` and `check` as that user |
+| record/ | Every reading, set of rules, decision and notice. Back it up. Only the watcher's user can read it, so run every command as that user |
 
 The watcher reads a file as soon as inotify says that it's been closed or moved in. It also sweeps
 the inbox every 10 seconds (`--sweep 1m` changes that), to find files on a network disk.
@@ -86,7 +137,7 @@ later backup:
    and measure it again. Notices and holds after the backup are numbered anew, so tell their readers.
 
 ## What's proved
-The proofs start from files and rules whose JSON has been parsed, and stop at the holds and
+The proofs start from files and rules whose JSON has been parsed, and stop at the holds, decisions and
 notices in memory. They cover every run that doesn't panic.
 - Each of a file's values either gives a reading or is listed as unusable, whatever its other values
   are. Which values are usable, and how they're rounded, is only tested.
@@ -96,32 +147,43 @@ notices in memory. They cover every run that doesn't panic.
   read, the latest counts, in whatever order they're listed. Only a later, believable pass clears a
   failure, and never one that was on record before the failure was measured and read.
 - A sample is good exactly when it's in range and in no long enough run that keeps rising or falling.
-- For each feature that has a rule, a part is held exactly when no good sample separates it from a
-  bad one. That includes parts that are yet to be made. It's true of a new record, and stays true
+- For each feature that has a rule, a hold covers a part exactly when no good sample separates it from
+  a bad one. That includes parts that are yet to be made. It's true of a new record, and stays true
   whatever files arrive and however the rules change. Each start of `watch` or `scan` makes it true
   of every measured feature, whichever version wrote the record. One feature's holds never overlap.
-- So a part that has failed with no later, believable pass is held, and so are the unmeasured parts
-  on both sides of it, for as long as the feature has a rule.
-- Deleting a rule changes none of its holds. With no file to read and the same rules, nothing changes.
-- Every change to a hold has a notice. The parts that a notice releases aren't covered by any hold
-  on that line when it's issued.
+- So a part that has failed with no later, believable pass is covered, and so are the unmeasured parts
+  on both sides of it, for as long as the feature has a rule. None of them is free to ship unless
+  it's accepted for that feature.
+- A decision is refused exactly when one of the reasons above applies, and then changes nothing. NAME,
+  TEXT, the user and finding the inbox's files are only tested. Otherwise it takes just the parts that
+  it should, and changes no hold, reading or other decision. Files and rules never change its parts,
+  or undo a scrapping.
+- While its feature has a rule, an acceptance is suspended exactly when the reading that counts for one
+  of its parts is out of range. So such a part is scrapped or still held, whatever has been decided.
+- Deleting a rule changes none of its holds or acceptances. With no file to read and the same rules,
+  nothing changes.
+- Every change to a hold or a decision has a notice. The parts that a notice releases aren't scrapped,
+  or still held by any hold on that line, when it's issued.
 - `check` decides to clear a part exactly when none of the reasons above applies to the record and to
   what it found in the inbox. Taking in the files that it found, under the rules on record, then
-  changes no hold on that line. Finding the files, and the text and exit code, are only tested.
-- Replaying what was handed over to be saved gives the same readings, rules and holds.
+  changes no hold or decision on that line. Finding the files, and the text and exit code, are only
+  tested.
+- Replaying what was handed over to be saved gives the same readings, rules, holds and decisions.
 
 ## What's only tested
 - That the order in which files arrive doesn't change the holds, and how ties and wrong clocks are
   ranked beyond what's said above. Generated cases compare these, and the holds themselves, with a
-  slow model, on files of several features and rules that change.
+  slow model, on files of several features, with decisions and rules that change.
 - That a notice releases all that it can, so that someone who obeys the notices' text holds just the
-  right parts.
+  parts that are still held.
 - Reading files, rules and renamed notices, the numbering of holds, their reasons, and all that's
   printed.
 - That a deleted or damaged file, or an unusable value, brings no reading, and so releases nothing.
 - That a file which is being overwritten isn't read halfway, and that sweeps put back status/.
 - That entries read back as they were saved, and that the record and the notices survive kills,
   power cuts and a failing disk, in simulation.
+- That a decision is on record once or not at all after any of those, and always if it exited with 0,
+  with or without a watcher. That decisions which are made at the same time each get their own answer.
 - inotify, open files, links, locks and signals, on a real kernel. No network disk has been tried.
 
 ## What's checked as it runs
