@@ -198,7 +198,8 @@ fn Holds.spans_near(self, subject: Subject, near: Span) -> List<Span> {
   })
 }
 
-// Returns the parts that are still held by those of a line's holds that touch `near`.
+// Returns a line's parts that are still held. It's only right within `near`, since a long hold may
+// have thousands of decisions elsewhere.
 pub fn Holds.still_held_near(self, line: Str, near: Span, decided: Decisions) -> List<Span> {
   claim every serial: Serial {
     if near.covers(serial) {
@@ -209,7 +210,7 @@ pub fn Holds.still_held_near(self, line: Str, near: Span, decided: Decisions) ->
   var held = List<Span>()
   for _, hold in @in_force {
     if hold.span.overlaps(near) and hold.subject.line == line {
-      held.append(hold.still_held(decided))
+      held.append(hold.span.without(decided.exempt_near(hold.subject, near)))
     }
   }
 
