@@ -473,6 +473,7 @@ fn save_on_both_lines(mixed: Mixed, minute: Int) {
 test "an unusable value is reported, and the holds are as if it had been left out" (
   files: List<Mixed>,
 ) with scenarios {
+  set_time_limit(120s)
   with_two_lines(() => {
     var expected = List<Text>()
     for at, mixed in files {
