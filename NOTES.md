@@ -1,7 +1,8 @@
 # Notes
 
 ## Open questions for the owner
-None.
+- Should `accept` also refuse a part that's out of range on another feature? For now it doesn't, and
+  that feature's hold keeps the part held.
 
 ## Rules that must always hold
 1. Every part between the good samples on either side of a bad one is held, and no other part is. The one
