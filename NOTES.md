@@ -1,12 +1,13 @@
 # Notes
 
 ## Open questions for the owner
-- Should `accept` also refuse a part that's out of range on another feature? For now it doesn't, and
-  that feature's hold keeps the part held.
+- Should `revoke` take back a scrapping too? For now it refuses, since scrapping is permanent (rule
+  15). The floor may already have thrown those parts out, and `check` could go on to clear them.
 
 ## Rules that must always hold
 1. Every part between the good samples on either side of a bad one is held, and no other part is. The one
-   exception is a part that's scrapped, or has an unsuspended acceptance for that feature.
+   exception is a part that's scrapped, or has an acceptance for that feature that's neither suspended
+   nor revoked.
 2. A hold with no later good sample stays open, and covers parts that haven't been made yet.
 3. Trends follow production order. The order in which files arrive doesn't change what is held, unless
    a machine's clock is ahead of the watcher's.
@@ -22,10 +23,12 @@
 11. An unusable value never releases a hold.
 12. No part is released or cleared if it's scrapped, or if its own reading that counts is out of range.
 13. Someone who obeys the notices holds exactly the parts that are still held.
-14. After any crash, a decision is wholly on record, once, or not at all. One that exited with 0 is on
-    record.
+14. After any crash, a decision or a revocation is wholly on record, once, or not at all. One that
+    exited with 0 is on record.
 15. A decision changes no hold's span, number or revision, and makes no sample good. Scrapping is
     permanent, and an acceptance never spreads to other parts or features.
+16. A revoked decision stays on record, and never counts again, whatever files or rules come later.
+    Revoking takes no decision number, and changes no hold's span, number or revision.
 
 ## Other rules that a user would notice
 - Files are UTF-8 JSON, so one with Shift_JIS anywhere in it is refused. Half of a JSON file is never
@@ -78,16 +81,22 @@
   file that belongs to the watcher's user.
 - A file that the watcher ignores, waits for or refuses whole doesn't stop `check` from clearing a
   part, and nor does one that we have no permission to read. The last sweep's age doesn't matter.
-- A decision takes in no files, and goes by the rules on record, as `check` does.
+- A decision or a revocation takes in no files, and goes by the rules on record, as `check` does.
 - `accept` looks for parts that are out of range on its own feature. One that fails on another
   feature can be accepted, and stays held for that one.
 - The line's highest measured serial is that of any reading on record, even one with no rule.
 - `Accepted`, `Scrapped` and `Still held` share out a hold's parts, each to one of them. They're shown
   if it covers a part that's scrapped, or that has an acceptance for its feature, even a suspended one.
+  `holds` and later hold notices take no account of a revoked one.
 - `Hold again` names those of the acceptance's parts that any hold still holds. A suspension or a
   restoration has its own date and the acceptance's `By` and `Why`, and follows its scan's hold notices.
+- A revocation takes back a whole acceptance, even one that's suspended or whose hold has ended.
+  Neither the inbox nor a missing rule stops it. Its notice has its own `Date`, `By` and `Why`, and
+  ends with `Hold again`, which may be "nothing".
+- A revocation changes no other decision. A part that another acceptance took stays accepted, and one
+  that a later `accept` passed over, as already accepted, is held again.
 - When a feature's holds stop covering an accepted part, the notice releases it again.
-- Only the user who owns the record may decide, so root may not decide on another user's.
+- Only the user who owns the record may decide or revoke, so root may not on another user's.
 - A decision waits for as long as a scan, another decision or a busy watcher takes. If the command is
   killed before the watcher gets to it, it's dropped. A `scan` or `watch` that starts during a decision
-  waits for it.
+  waits for it. All of that goes for a revocation too.
