@@ -5,8 +5,11 @@ import ./measurement { Name, Serial }
 import ./rules { Subject }
 import ./spans { Span }
 
-// Scrapping is permanent. An acceptance may be suspended and restored any number of times.
-pub type Status = scrapped | accepted | suspended | restored
+// Scrapping is permanent. An acceptance may be suspended and restored any number of times, until
+// it's revoked, which is permanent too.
+pub type Status = scrapped | accepted | suspended | restored | revoked(Revocation)
+
+pub data Revocation { at: Moment, by: Name, why: Name }
 
 pub data Decision {
   number: Int,
@@ -39,7 +42,7 @@ fn Decision.is_stale(self, subject: Subject, failures: [Serial]) -> Bool {
   proved require failures.is_sorted()
 
   @subject == subject
-    and @status is not :scrapped
+    and @status is not :scrapped | :revoked(_)
     and (@status is :suspended) == (@first_of(failures) is none)
 }
 
@@ -49,11 +52,16 @@ fn Decision.accepts_for(self, subject: Subject) -> Bool {
   @status is :accepted | :restored and @subject == subject
 }
 
+// Whether a hold of this subject has to account for it, as it does even for a suspended acceptance.
+fn Decision.bears_on(self, subject: Subject) -> Bool {
+  @scraps_on(subject.line) or (@subject == subject and @status is not :revoked(_))
+}
+
 // Gives a decision's new status. Scrapping releases nothing.
 pub data DecisionNotice {
   decision: Decision,
   released: List<Span> = [],
-  held_again: List<Span> = [],  // by a suspension
+  held_again: List<Span> = [],  // by a suspension or a revocation
 }
 
 pub type Decisions { made: Map<Int, Decision>, pub readonly last_number: Int }
@@ -61,7 +69,7 @@ pub type Decisions { made: Map<Int, Decision>, pub readonly last_number: Int }
 
 pub fn Decisions.new() -> Decisions { Decisions { made: Map(), last_number: 0 } }
 
-pub spec fn Decisions.numbered(self, number: Int) -> Decision? { @made.get(number) }
+pub fn Decisions.numbered(self, number: Int) -> Decision? { @made.get(number) }
 
 // The decision with this number, given what it was before these notices.
 pub spec fn outcome(was: Decision?, number: Int, notices: [DecisionNotice]) -> Decision? {
@@ -99,13 +107,16 @@ spec fn Decision.is_same_but_for_status(self, other: Decision) -> Bool {
     and @why == other.why
 }
 
+// Whether readings and rules can suspend or restore it.
+pub spec fn Decision.is_under_review(self) -> Bool { @status is :accepted | :suspended | :restored }
+
 // Whether all that has changed is that acceptances have been suspended or restored.
 pub spec fn Decisions.keeps(self, earlier: Decisions) -> Bool {
   every number: Int {
     if earlier.numbered(number) is some(was) {
       @numbered(number) is some(now)
         and now.is_same_but_for_status(was)
-        and (now.status is :scrapped) == (was.status is :scrapped)
+        and (now.status == was.status or (was.is_under_review() and now.is_under_review()))
     } else {
       @numbered(number) is none
     }
@@ -115,9 +126,7 @@ pub spec fn Decisions.keeps(self, earlier: Decisions) -> Bool {
 // Whether a subject's suspended acceptances are just those that have one of these parts.
 pub spec fn Decisions.agrees_with(self, subject: Subject, failures: [Serial]) -> Bool {
   every number: Int {
-    if @numbered(number) is some(each)
-        and each.subject == subject
-        and each.status is not :scrapped {
+    if @numbered(number) is some(each) and each.subject == subject and each.is_under_review() {
       (each.status is :suspended) == failures.any(serial => each.covers(serial))
     }
   }
@@ -209,7 +218,7 @@ pub fn Decisions.is_scrapped(self, line: Str, serial: Int) -> Bool {
 
 pub fn Decisions.is_accepted(self, subject: Subject, serial: Int) -> Bool {
   any _, decision in @made {
-    decision.status is not :scrapped | :suspended
+    decision.status is not :scrapped | :suspended | :revoked(_)
       and decision.subject == subject
       and decision.covers(serial)
   }
@@ -259,7 +268,7 @@ pub fn Decisions.exempt_near(self, subject: Subject, near: Span) -> List<Span> {
 // Each of a hold's parts is in just one of these.
 pub data Breakdown { accepted: List<Span>, scrapped: List<Span>, still_held: List<Span> }
 
-// Returns none if no decision bears on these parts. A suspended acceptance does.
+// Returns none if no decision bears on these parts.
 pub fn Decisions.breakdown(self, subject: Subject, span: Span) -> Breakdown? {
   claim every serial: Serial {
     is_scrapped = span.covers(serial) and @is_scrapped(subject.line, serial)
@@ -274,7 +283,7 @@ pub fn Decisions.breakdown(self, subject: Subject, span: Span) -> Breakdown? {
     }
   }
 
-  decided = @parts_near(span, each => each.scraps_on(subject.line) or each.subject == subject)
+  decided = @parts_near(span, each => each.bears_on(subject))
   if decided.is_empty() { return none }
   scrapped = span.shared_with(@scrapped_near(subject.line, span))
   still_held = span.without(@exempt_near(subject, span))

@@ -1,4 +1,4 @@
-import ./fixtures { decided }
+import ./fixtures { decided, revoked }
 
 fn span(first: Serial, last: Serial?) -> Span { Span { first, last } }
 
@@ -28,4 +28,13 @@ test "an acceptance counts only for its feature, and not while it's suspended" {
     == Breakdown { accepted: [], scrapped: [], still_held: [parts] }
   expect decided([(:restored, "bore", parts)]).breakdown(bore, parts)
     == Breakdown { accepted: [parts], scrapped: [], still_held: [] }
+}
+
+test "a revoked acceptance bears on no hold, and is neither suspended nor restored" {
+  parts = span(11, 29)
+  var made = decided([(revoked, "bore", parts)])
+  failures: List<Serial> = if each(true, false) { [20] } else { [] }
+  expect made.update([Evidence { subject: bore, suspicions: [], failures }]).is_empty()
+  expect made.breakdown(bore, parts) is none and not made.is_accepted(bore, 20)
+  expect made.on_part("A", 20).map(decision => decision.status) == [revoked]
 }

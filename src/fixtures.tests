@@ -1,5 +1,5 @@
 // Files and decisions for the tests to share.
-import ./decisions { Decision, Decisions, Status }
+import ./decisions { Decision, Decisions, Revocation, Status }
 import ./rules { Subject }
 import ./spans { Span }
 
@@ -12,6 +12,9 @@ pub fn bore_file(serial: Int, value: Int, minute: Int = 0) -> Text {
     .replace("MINUTE", minute.zero_pad(2))
     .replace("VALUE", "{value}")
 }
+
+pub const revoked: Status =
+  :revoked(Revocation { at: Moment.epoch() + 1h, by: "検査課", why: "wrong range" })
 
 // Takes decisions on line A, each as its status, its hold's feature and its parts.
 pub fn decided(all: [(Status, Str, Span)]) -> Decisions {

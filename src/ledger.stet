@@ -69,13 +69,13 @@ spec fn Ledger.is_right_about(self, subject: Subject) -> Bool {
       or every serial: Serial { not @holds.is_held_for(subject, serial) })
 }
 
-// An acceptance is suspended just while the reading that counts for one of its parts is out of
-// range.
+// Until it's revoked, an acceptance is suspended just while the reading that counts for one of its
+// parts is out of range.
 spec fn is_reviewed(decided: Decisions, history: History, subject: Subject, rule: Rule) -> Bool {
   every number: Int {
     if decided.numbered(number) is some(each)
         and each.subject == subject
-        and each.status is not :scrapped {
+        and each.is_under_review() {
       (each.status is :suspended) == any serial: Serial {
         each.covers(serial) and history.is_out_of_range(subject, rule, serial)
       }
@@ -412,7 +412,7 @@ fn Ledger.notice_of(self, decision: Decision) -> DecisionNotice {
 
   claim every serial: Serial {
     spans.is_covered(result.held_again, serial)
-      == (decision.status is :suspended
+      == (decision.status is :suspended | :revoked(_)
         and decision.covers(serial)
         and @holds.is_still_held(decision.subject.line, serial, @decisions))
   }
@@ -423,7 +423,7 @@ fn Ledger.notice_of(self, decision: Decision) -> DecisionNotice {
     held = @holds.still_held_near(line, span, @decisions)
     match decision.status {
       :scrapped => {}
-      :suspended => notice.held_again.append(span.shared_with(held))
+      :suspended | :revoked(_) => notice.held_again.append(span.shared_with(held))
       :accepted | :restored => {
         notice.released.append(span.without(held + @decisions.scrapped_near(line, span)))
       }

@@ -1,7 +1,7 @@
 // The text that people read. Times are in the plant's own time zone.
 import zone { Zone }
 import ./assessment { Fault, Finding }
-import ./decisions { Breakdown, Decision, DecisionNotice, Decisions }
+import ./decisions { Breakdown, Decision, DecisionNotice, Decisions, Status }
 import ./history { Sample }
 import ./holds { Hold, Notice }
 import ./ledger { AnyNotice, Issued }
@@ -12,7 +12,7 @@ import ./spans { Span }
 pub fn notice_file_name(issued: Issued) -> Text {
   topic = match issued.notice {
     :hold(notice) => "hold-{notice.hold.number}-{action_word(notice.action)}"
-    :decision(notice) => "decision-{notice.decision.number}-{notice.decision.status.name}"
+    :decision(notice) => "decision-{notice.decision.number}-{status_word(notice.decision.status)}"
   }
 
   "{issued.sequence.zero_pad(8)}-{topic}.txt"
@@ -52,6 +52,14 @@ table action_word(action: holds.Action) -> Str {
   :withdrawn => "withdrawn"
 }
 
+table status_word(status: Status) -> Str {
+  :scrapped   => "scrapped"
+  :accepted   => "accepted"
+  :suspended  => "suspended"
+  :restored   => "restored"
+  :revoked(_) => "revoked"
+}
+
 fn title(hold: Hold) -> Text {
   "Hold {hold.number} (line {hold.subject.line}, {hold.subject.feature})"
 }
@@ -65,7 +73,7 @@ pub fn headline(notice: AnyNotice) -> Text {
   match notice {
     :hold(about_hold) => hold_headline(about_hold)
     :decision(DecisionNotice { decision, .. }) => {
-      "{decision_title(decision)} {decision.status.name}: {spans_text(decision.parts)}"
+      "{decision_title(decision)} {status_word(decision.status)}: {spans_text(decision.parts)}"
     }
   }
 }
@@ -93,13 +101,14 @@ pub fn notice_text(issued: Issued, local: Zone) -> Text {
 }
 
 fn decision_notice_fields(notice: DecisionNotice) -> Text {
-  instruction = if notice.decision.status is :suspended {
-    field("Hold again", spans_text(notice.held_again))
-  } else {
-    field("Release", spans_text(notice.released))
+  Decision { status, parts, by, why, .. } = notice.decision
+  release = field("Release", spans_text(notice.released))
+  hold_again = field("Hold again", spans_text(notice.held_again))
+  match status {
+    :scrapped | :accepted | :restored => decision_fields(parts, by, why) + release
+    :suspended => decision_fields(parts, by, why) + hold_again
+    :revoked(revocation) => decision_fields(parts, revocation.by, revocation.why) + hold_again
   }
-
-  decision_fields(notice.decision) + instruction
 }
 
 pub fn decision_text(decision: Decision, local: Zone) -> Text {
@@ -107,14 +116,23 @@ pub fn decision_text(decision: Decision, local: Zone) -> Text {
     :scrapped => "scrapped"
     :accepted | :restored => "accepted"
     :suspended => "accepted, but suspended"
+    :revoked(_) => "accepted, but revoked"
   }
 
-  date = field("Date", time_text(decision.at, local))
-  "{decision_title(decision)} {standing}\n{date}{decision_fields(decision)}"
+  var text = "{decision_title(decision)} {standing}\n"
+  text += field("Date", time_text(decision.at, local))
+  text += decision_fields(decision.parts, decision.by, decision.why)
+  if decision.status is :revoked(revocation) {
+    text += field("Revoked on", time_text(revocation.at, local))
+    text += field("Revoked by", revocation.by)
+    text += field("Why revoked", revocation.why)
+  }
+
+  text
 }
 
-fn decision_fields(decision: Decision) -> Text {
-  field("Parts", spans_text(decision.parts)) + field("By", decision.by) + field("Why", decision.why)
+fn decision_fields(parts: [Span], by: Str, why: Str) -> Text {
+  field("Parts", spans_text(parts)) + field("By", by) + field("Why", why)
 }
 
 fn hold_notice_fields(notice: Notice) -> Text {

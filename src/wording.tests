@@ -1,4 +1,5 @@
 import ./decisions { Status }
+import ./fixtures
 import ./rules { Subject }
 
 fn span(first: Int, last: measurement.Serial?) -> Span { Span { first, last } }
@@ -130,17 +131,17 @@ fn decision_notice(status: Status) -> AnyNotice {
 }
 
 test "a decision's notice has its own date, and ends with what to do" {
-  (status, start, end) = each(
-    (Status.scrapped, "(line A) scrapped", "Release:              11 to 19"),
-    (Status.accepted, "(line A, 内径) accepted", "Release:              11 to 19"),
-    (Status.suspended, "(line A, 内径) suspended", "Hold again:           21 to 29"),
-    (Status.restored, "(line A, 内径) restored", "Release:              11 to 19"),
+  (status, subject, word, end) = each(
+    (Status.scrapped, "(line A)", "scrapped", "Release:              11 to 19"),
+    (Status.accepted, "(line A, 内径)", "accepted", "Release:              11 to 19"),
+    (Status.suspended, "(line A, 内径)", "suspended", "Hold again:           21 to 29"),
+    (Status.restored, "(line A, 内径)", "restored", "Release:              11 to 19"),
   )
   notice = decision_notice(status)
   issued = Issued { sequence: 7, at: Moment.epoch() + 1h, follows_new_rules: false, notice }
-  expect notice_file_name(issued) == "00000007-decision-2-{status.name}.txt"
+  expect notice_file_name(issued) == "00000007-decision-2-{word}.txt"
   expect notice_text(issued, zone.parse_posix("JST-9") else panic("that's a zone")) == """
-    Decision 2 {start}: 11 to 19, 21 to 29
+    Decision 2 {subject} {word}: 11 to 19, 21 to 29
 
     Notice:               7, decision 2
     Date:                 1970-01-01 10:00:00 JST
@@ -148,6 +149,36 @@ test "a decision's notice has its own date, and ends with what to do" {
     By:                   品質保証
     Why:                  Notice: 99, revision 1
     {end}
+
+    """
+}
+
+test "a revocation's notice has its own name and reason, and the decision keeps both" {
+  japan = zone.parse_posix("JST-9") else panic("that's a zone")
+  notice = decision_notice(fixtures.revoked)
+  issued = Issued { sequence: 7, at: Moment.epoch() + 1h, follows_new_rules: false, notice }
+  expect notice_file_name(issued) == "00000007-decision-2-revoked.txt"
+  expect notice_text(issued, japan) == """
+    Decision 2 (line A, 内径) revoked: 11 to 19, 21 to 29
+
+    Notice:               7, decision 2
+    Date:                 1970-01-01 10:00:00 JST
+    Parts:                11 to 19, 21 to 29
+    By:                   検査課
+    Why:                  wrong range
+    Hold again:           21 to 29
+
+    """
+  :decision(DecisionNotice { decision, .. }) = notice else panic("it's a decision's")
+  expect decision_text(decision, japan) == """
+    Decision 2 (line A, 内径) accepted, but revoked
+    Date:                 1970-01-01 09:00:00 JST
+    Parts:                11 to 19, 21 to 29
+    By:                   品質保証
+    Why:                  Notice: 99, revision 1
+    Revoked on:           1970-01-01 10:00:00 JST
+    Revoked by:           検査課
+    Why revoked:          wrong range
 
     """
 }
