@@ -1,7 +1,7 @@
-// Turns an inspector's request into a decision, or says why it can't be one.
+// Turns an inspector's request into a decision or a revocation, or says why it can't be one.
 import bytes { Bytes }
 import ./assessment
-import ./decisions { Decision }
+import ./decisions { Decision, Revocation }
 import ./holds { Hold }
 import ./inbox { Survey }
 import ./ledger { Batch, Ledger }
@@ -24,6 +24,8 @@ pub data Request {
 }
 
 pub Request is Bytes
+
+pub data RevokeRequest { decision: Int, by: Name, why: Name }
 
 pub data Refusal { reason: Text }
 
@@ -99,7 +101,7 @@ pub fn decide(edit known: Ledger, request: Request, surveyed: Survey, now: Momen
   }
 
   if request.choice is :accept { check_acceptance(known, decision, surveyed) }
-  known.decide(decision)
+  known.decide(decision, now)
 }
 
 fn find_hold(known: Ledger, request: Request) -> Hold {
@@ -164,5 +166,22 @@ fn check_acceptance(known: Ledger, decision: Decision, surveyed: Survey) {
   failures = assessment.failures(known.history.samples(subject, rule), rule)
   if decision.first_of(failures) is some(serial) {
     fail Refusal { reason: "part {serial} is out of range on {subject.feature}" }
+  }
+}
+
+// Takes back a whole acceptance, and returns what has to be saved.
+pub fn revoke(edit known: Ledger, request: RevokeRequest, now: Moment) -> Batch {
+  acceptance = find_acceptance(known, request.decision)
+  revocation = Revocation { at: now, by: request.by, why: request.why }
+  known.decide(Decision { ..acceptance, status: :revoked(revocation) }, now)
+}
+
+fn find_acceptance(known: Ledger, number: Int) -> Decision {
+  decision = known.decisions.numbered(number)
+    else fail Refusal { reason: "decision {number} doesn't exist" }
+  match decision.status {
+    :accepted | :suspended | :restored => decision
+    :revoked(_) => fail Refusal { reason: "decision {number} is already revoked" }
+    :scrapped => fail Refusal { reason: "decision {number} scrapped its parts, which is permanent" }
   }
 }

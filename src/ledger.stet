@@ -385,8 +385,8 @@ fn Ledger.judge(
   (notices, decided)
 }
 
-// Records a new decision, and returns what has to be saved.
-pub fn Ledger.decide(edit self, decision: Decision) -> Batch {
+// Records a decision that's new or newly revoked, and returns what has to be saved.
+pub fn Ledger.decide(edit self, decision: Decision, now: Moment) -> Batch {
   claim @follows(old self, result) and @allows_releases(result.notices, result.decided)
   claim every number: Int {
     @decisions.numbered(number)
@@ -395,7 +395,7 @@ pub fn Ledger.decide(edit self, decision: Decision) -> Batch {
 
   @decisions.apply(decision)
   decided: List<DecisionNotice> = [@notice_of(decision)]
-  batch = Batch { at: decision.at, rules: none, arrivals: [], notices: [], decided }
+  batch = Batch { at: now, rules: none, arrivals: [], notices: [], decided }
   @finish(batch)
   batch
 }

@@ -1,10 +1,10 @@
 import zone
-import ./closeout { Request }
+import ./closeout { Request, RevokeRequest }
 import ./inbox { Survey }
 import ./measurement { Name, NinePlaces, Value }
 import ./model {
   Digit, Feature, Limits, Line, Model, Order, Shot, Step, busy_steps, busy_steps_with_orders,
-  parts_to_check,
+  busy_steps_with_revocations, parts_to_check,
 }
 import ./rules { Rule }
 import ./wording
@@ -64,6 +64,14 @@ fn Pair.take_order(edit self, order: Order) -> Batch? {
   batch
 }
 
+fn Pair.revoke(edit self, number: Int) -> Batch? {
+  request = RevokeRequest { decision: number, by: "Suzuki", why: "mistyped" }
+  batch = some(closeout.revoke(edit @ledger, request, time_of(1))) catch _ { none }
+  is_allowed = @expected.revoke(number)
+  expect (batch is not none) == is_allowed
+  batch
+}
+
 fn expect_same_holds(ledger: Ledger, expected: Model) {
   for line in Line.all {
     for part in parts_to_check {
@@ -72,8 +80,13 @@ fn expect_same_holds(ledger: Ledger, expected: Model) {
       expect found.sorted() == held_for.map(feature => "{feature.name}").sorted()
 
       decided = ledger.decisions.on_part(line.name, part)
-      expect decided.map(each => (each.status is :scrapped, each.status is :suspended))
+      standing = decided.filter(each => each.status is not :revoked(_))
+      expect standing.map(each => (each.status is :scrapped, each.status is :suspended))
         == expected.rulings_on(line, part).map(each => (each.order.is_scrap, each.is_suspended))
+
+      revoked = expected.revoked.filter(each => each.order.line == line and each.parts.has(part))
+      expect decided.filter(each => each.status is :revoked(_)).map(each => each.number)
+        == revoked.map(each => each.number).sorted()
     }
   }
 }
@@ -83,6 +96,7 @@ fn expect_matches_model(steps: [Step]) {
   for step in steps {
     _ = pair.take_step(step)
     for order in step.orders { _ = pair.take_order(order) }
+    for number in step.to_revoke { _ = pair.revoke(number) }
     expect_same_holds(pair.ledger, pair.expected)
   }
 
@@ -147,6 +161,10 @@ fn expect_notices_can_be_obeyed(steps: [Step]) {
     for order in step.orders {
       if pair.take_order(order) is not none { expect_obeyed(edit pair, edit tagged, japan) }
     }
+
+    for number in step.to_revoke {
+      if pair.revoke(number) is not none { expect_obeyed(edit pair, edit tagged, japan) }
+    }
   }
 }
 
@@ -183,6 +201,7 @@ fn expect_replay_rebuilds(steps: [Step]) {
   for step in steps {
     var batches: List<Batch?> = [pair.take_step(step)]
     for order in step.orders { batches.push(pair.take_order(order)) }
+    for number in step.to_revoke { batches.push(pair.revoke(number)) }
     for batch in batches {
       saved = bytes.encode(Entry.batch(batch else continue))
       replayed.apply(bytes.try_decode<Entry>(saved) else panic("an entry reads back"))
@@ -235,6 +254,30 @@ test "that line has many notices of each kind" {
   }
 
   expect counts.size == 4 and counts.all((_, count) => count >= 10)
+}
+
+test "the model, the notices and a replay also agree when acceptances are revoked" {
+  steps = busy_steps_with_revocations(each(0..100))
+  expect_matches_model(steps)
+  expect_notices_can_be_obeyed(steps)
+  expect_replay_rebuilds(steps)
+}
+
+test "those revocations take back acceptances in every state" {
+  var states = Set<decisions.Status?>()
+  for seed in 0..100 {
+    var pair = Pair {}
+    for step in busy_steps_with_revocations(seed) {
+      _ = pair.take_step(step)
+      for order in step.orders { _ = pair.take_order(order) }
+      for number in step.to_revoke {
+        was = pair.ledger.decisions.numbered(number)?.status
+        if pair.revoke(number) is not none { states.add(was) }
+      }
+    }
+  }
+
+  expect states == Set.of([:accepted, :suspended, :restored])
 }
 
 const failure = Shot { part: 2, values: Map.of_pairs([(Feature.bore, 7)]) }

@@ -7,6 +7,7 @@ pub type Feature = bore | length | depth
 pub type Digit = Int where 0 <= it <= 7
 pub type Part = Int where 0 <= it <= 15
 pub type Minute = Int where 0 <= it <= 20
+pub type DecisionNumber = Int where 0 <= it <= 15
 pub type Run = Int where 2 <= it <= 5
 
 // Every part that can be measured, the next one, and one that will be made much later.
@@ -27,17 +28,19 @@ pub data Step {
   new_limits: List<(Line, Feature, Limits?)>,
   shots: List<Shot>,
   orders: List<Order> = [],
+  to_revoke: List<DecisionNumber> = [],
 }
 
 pub data Seen { value: Digit, measured: Minute, received: Minute }
 
-pub data Ruling { order: Order, parts: List<Int>, is_suspended: Bool = false }
+pub data Ruling { number: Int, order: Order, parts: List<Int>, is_suspended: Bool = false }
 
 pub data Model {
   limits: Map<(Line, Feature), Limits>,
   seen: Map<(Line, Feature, Int), List<Seen>> = Map(),
   held: Map<(Line, Feature), List<Int>> = Map(),
   rulings: List<Ruling> = [],
+  revoked: List<Ruling> = [],  // No rule looks at these, so it's as if they had never been made.
 }
 
 pub fn Model.new() -> Model {
@@ -97,8 +100,17 @@ pub fn Model.take_order(edit self, order: Order) -> Bool {
     and range.all(part => @covers(line, feature, part))
     and @seen.keys().any(((its_line, _, part)) => its_line == line and part >= last)
     and (is_scrap or is_acceptable)
-  if is_allowed { @rulings.push(Ruling { order, parts }) }
+  number = @rulings.size + @revoked.size + 1
+  if is_allowed { @rulings.push(Ruling { number, order, parts }) }
   is_allowed
+}
+
+// Returns false if it's refused.
+pub fn Model.revoke(edit self, number: Int) -> Bool {
+  at = @rulings.find_where(ruling => ruling.number == number) else return false
+  if @rulings[at].order.is_scrap { return false }
+  @revoked.push(@rulings.remove(at))
+  true
 }
 
 pub fn Model.covers(self, line: Line, feature: Feature, part: Int) -> Bool {
@@ -210,6 +222,12 @@ pub fn busy_steps_with_orders(seed: Int) -> List<Step> {
     ..step,
     orders: List.filled_by(4, _ => busy_order(edit rng)),
   })
+}
+
+// The same steps, each of which also tries to revoke a decision.
+pub fn busy_steps_with_revocations(seed: Int) -> List<Step> {
+  var rng = random.new(seed + 2000)
+  busy_steps_with_orders(seed).map(step => Step { ..step, to_revoke: [rng.below(12)] })
 }
 
 fn busy_order(edit rng: random.Rng) -> Order {
