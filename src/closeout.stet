@@ -27,6 +27,10 @@ pub Request is Bytes
 
 pub data RevokeRequest { decision: Int, by: Name, why: Name }
 
+pub RevokeRequest is Bytes
+
+pub type AnyRequest = decide(Request) | revoke(RevokeRequest)
+
 pub data Refusal { reason: Text }
 
 spec fn would_take(known: Ledger, hold: Hold, request: Request, serial: Int) -> Bool {

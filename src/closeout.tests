@@ -1,9 +1,10 @@
-// These tests run `accept` and `scrap` on a simulated machine, with no watcher.
+// These tests run `accept`, `scrap` and `revoke` on a simulated machine, with no watcher.
 import file_details
 import server/scenarios { main_host, read_file, remove_file, run_command, write_file }
 import ./two_lines {
-  close_out, expect_cleared, expect_closed_out, expect_decided, expect_not_cleared, expect_refused,
-  fields, in_full, notice, notice_names, part_file, save_part, scan_part, with_one_hold,
+  accept_and_revoke, close_out, expect_cleared, expect_closed_out, expect_decided,
+  expect_not_cleared, expect_refused, expect_revoked, fields, in_full, notice, notice_names,
+  part_file, save_part, scan_part, with_one_hold,
 }
 
 fn rules_text() -> Text { read_file("p/rules.json") else panic("there are rules") }
@@ -168,16 +169,19 @@ test "a decision needs its hold's revision, and a range inside that hold" with s
   })
 }
 
+// Tries a decision with this option left out, and with bad text in place of its usual value.
+fn expect_needs_one_line(decision: Str, option: Str, value: Str) {
+  for given in ["", "OPTION ''", "OPTION ' \u{3000}'", "OPTION 'a\nb'", "OPTION 'a\u{1b}b'"] {
+    command = in_full(decision).replace("{option} {value}", given.replace("OPTION", option))
+    result = run_command(command)
+    expect result.exit_code == 2 and result.stderr.lines()[0].contains(option)
+  }
+}
+
 test "a decision needs one printable line for who made it, and one for why" with scenarios {
   (option, value) = each(("--by", "品質保証"), ("--why", "'sorted by gauge'"))
   with_one_hold(() => {
-    for given in ["", "OPTION ''", "OPTION ' \u{3000}'", "OPTION 'a\nb'", "OPTION 'a\u{1b}b'"] {
-      command =
-        in_full("scrap 1 1001 1010").replace("{option} {value}", given.replace("OPTION", option))
-      result = run_command(command)
-      expect result.exit_code == 2 and result.stderr.lines()[0].contains(option)
-    }
-
+    expect_needs_one_line("scrap 1 1001 1010", option, value)
     expect notice_names().size == 1
   })
 }
@@ -223,5 +227,56 @@ test "a decision makes no record where there is none" with scenarios {
     result = run_command(in_full("scrap 1 1001 1010").replace(" p ", " q "))
     expect result.exit_code == 2 and result.stderr.contains("there is no record in q yet")
     expect run_command("holds q").stderr == result.stderr
+  })
+}
+
+test "a revoked acceptance's parts are held again, and may be decided anew" with scenarios {
+  with_one_hold(() => {
+    holds_before = run_command("holds p")
+    accept_and_revoke()
+    expect_revoked(holds_before)
+
+    anew = expect_decided("accept 1 1001 1009", "00000004-decision-2-accepted.txt")
+    expect fields(anew, "Release") == ["1001 to 1009"]
+    expect fields(run_command("holds p").stdout, "Still held") == ["1010 to 1099"]
+    report = run_command("check p A 1005")
+    expect report.exit_code == 0
+    expect report.stdout.lines().filter(line => line.starts_with("Decision"))
+      == ["Decision 1 (line A, bore) accepted, but revoked", "Decision 2 (line A, bore) accepted"]
+  })
+}
+
+test "a revocation needs a decision that stands, a name and a reason" with scenarios {
+  with_one_hold(() => {
+    _ = expect_decided("accept 1 1001 1049", "00000002-decision-1-accepted.txt")
+    for number in [-1, 0, 2] {
+      expect_refused("revoke {number}", "decision {number} doesn't exist")
+    }
+
+    expect_needs_one_line("revoke 1", "--by", "検査課")
+    expect_needs_one_line("revoke 1", "--why", "'wrong range'")
+    expect_cleared("A 1020")
+    _ = expect_decided("revoke 1", "00000003-decision-1-revoked.txt")
+    expect_refused("revoke 1", "decision 1 is already revoked")
+    expect notice_names().size == 3
+  })
+}
+
+test "a scrapping can't be revoked" with scenarios {
+  with_one_hold(() => {
+    close_out()
+    expect_refused("revoke 1", "decision 1 scrapped its parts, which is permanent")
+    expect_closed_out()
+  })
+}
+
+test "only the record's user may revoke" with scenarios {
+  with_one_hold(() => {
+    close_out()
+    file_details.chown("p/record/ledger.0", 1000, 1000)
+    result = run_command(in_full("revoke 2"))
+    expect result.exit_code == 2
+    expect result.stderr == "holdwatch: only the user who owns p/record may revoke a decision\n"
+    expect notice_names().size == 3
   })
 }

@@ -7,7 +7,7 @@ import io
 import sockets
 import system
 import zone
-import ./closeout { Choice, Request }
+import ./closeout { AnyRequest, Choice, Request, RevokeRequest }
 import ./event_loop
 import ./inbox
 import ./measurement { Name, Serial }
@@ -25,6 +25,7 @@ type Command =
   // release parts
   | accept(plant: cli.File, hold: Int, first: Serial, last: Serial, DecisionOptions)
   | scrap(plant: cli.File, hold: Int, first: Serial, last: Serial, DecisionOptions)  // scrap parts
+  | revoke(plant: cli.File, decision: Int, RevokeOptions)  // take back an acceptance
 
 data WatchOptions {
   sweep: SweepInterval = 10s,  // how often to look for files that the kernel didn't report
@@ -40,6 +41,11 @@ data DecisionOptions {
   why: Name,      // the reason
 }
 
+data RevokeOptions {
+  by: Name,   // who takes it back
+  why: Name,  // the reason
+}
+
 type SweepInterval = Duration where it >= 1s
 
 Command is cli.Cli
@@ -50,6 +56,8 @@ HoldsOptions is cli.Cli
 DecisionOptions is cli.Cli {
   revision as "--revision N", by as "--by NAME", why as "--why TEXT"
 }
+
+RevokeOptions is cli.Cli { by as "--by NAME", why as "--why TEXT" }
 
 const needs_attention: u8 = 1
 const failed: u8 = 2
@@ -99,7 +107,15 @@ fn decide(
   options: DecisionOptions,
 ) -> u8 {
   DecisionOptions { revision, by, why } = options
-  match requests.submit(site, Request { choice, hold, revision, first, last, by, why }) {
+  submit(site, :decide(Request { choice, hold, revision, first, last, by, why }))
+}
+
+fn revoke(site: Plant, decision: Int, options: RevokeOptions) -> u8 {
+  submit(site, :revoke(RevokeRequest { decision, by: options.by, why: options.why }))
+}
+
+fn submit(site: Plant, request: AnyRequest) -> u8 {
+  match requests.submit(site, request) {
     :decided(notice) => io.write_stdout(notice)
     :refused(reason) => fail error.other("refused, since {system.unquoted_line(reason)}")
   }
@@ -117,6 +133,7 @@ fn run(command: Command) -> u8 {
       decide(Plant { top: folder.path() }, :accept, hold, first, last, options)
     :scrap(folder, hold, first, last, options) =>
       decide(Plant { top: folder.path() }, :scrap, hold, first, last, options)
+    :revoke(folder, decision, options) => revoke(Plant { top: folder.path() }, decision, options)
   }
 }
 

@@ -87,10 +87,10 @@ fn Plant.no_record(self) -> error.Error {
 }
 
 // Permissions don't keep root out, and it would leave files that the watcher couldn't replace.
-pub fn Plant.check_record_is_ours(self) {
+pub fn Plant.check_record_is_ours(self, action: LogLine) {
   log = file_details.metadata("{@record()}/{log_name}.0", follow: true) else fail @no_record()
   if log.user != Process.user() {
-    fail error.other("only the user who owns {@record().display()} may accept or scrap parts")
+    fail error.other("only the user who owns {@record().display()} may {action}")
   }
 }
 

@@ -1,11 +1,12 @@
-// Gets a decision to whichever process has the record. A command leaves its request in a folder in
-// record/, and the watcher leaves the answer beside it. Neither has to outlast a power cut.
+// Gets a decision or a revocation to whichever process has the record. A command leaves its request
+// in a folder in record/, and the watcher leaves the answer beside it. Neither has to outlast a
+// power cut.
 import bytes
 import error
 import io
 import tasks
 import uuid
-import ./closeout { Request }
+import ./closeout { AnyRequest, Request, RevokeRequest }
 import ./plant { InUse, Plant }
 import ./watcher { Answer, Watcher }
 
@@ -23,8 +24,27 @@ fn Slot.answer(self) -> Path { "{@folder}/{@id}.answer" }
 // The command holds this for as long as it waits, and the kernel lets go of it if it's killed.
 fn Slot.lock(self) -> Path { "{@folder}/{@id}.lock" }
 
-pub fn submit(site: Plant, request: Request) -> Answer {
-  site.check_record_is_ours()
+// Each kind is written with no wrapper, so that a watcher from before `revoke` can still decide.
+fn encode_request(request: AnyRequest) -> List<u8> {
+  match request {
+    :decide(asked) => bytes.encode(asked)
+    :revoke(asked) => bytes.encode(asked)
+  }
+}
+
+fn decode_request(saved: [u8]) -> AnyRequest? {
+  if bytes.try_decode<Request>(saved) is some(asked) { return :decide(asked) }
+  :revoke(try bytes.try_decode<RevokeRequest>(saved))
+}
+
+pub fn submit(site: Plant, request: AnyRequest) -> Answer {
+  action: LogLine = if request is :revoke(_) {
+    "revoke a decision"
+  } else {
+    "accept or scrap parts"
+  }
+
+  site.check_record_is_ours(action)
   _turn = site.take_turn_to_decide()
   var state = resume_if_free(site) else return hand_over(site, request)
   state.decide(request)
@@ -34,11 +54,11 @@ fn resume_if_free(site: Plant) -> Watcher? {
   Watcher.resume(site) catch InUse(_) { return none }
 }
 
-fn hand_over(site: Plant, request: Request) -> Answer {
+fn hand_over(site: Plant, request: AnyRequest) -> Answer {
   slot = Slot { folder: site.requests(), id: "{uuid.v4(Random.bytes(16))}" }
   io.make_private_folders(slot.folder, durable: false)
   _waiting = io.lock(slot.lock())
-  io.save(slot.request(), bytes.encode(request), durable: false)
+  io.save(slot.request(), encode_request(request), durable: false)
   answer = wait_for_answer(site, slot, request)
 
   // This also removes what any killed command has left. The answer stands even if it fails.
@@ -46,7 +66,7 @@ fn hand_over(site: Plant, request: Request) -> Answer {
   answer
 }
 
-fn wait_for_answer(site: Plant, slot: Slot, request: Request) -> Answer {
+fn wait_for_answer(site: Plant, slot: Slot, request: AnyRequest) -> Answer {
   loop {
     next_try = Clock.monotonic() + retry_interval
     while Clock.monotonic() < next_try {
@@ -56,8 +76,9 @@ fn wait_for_answer(site: Plant, slot: Slot, request: Request) -> Answer {
 
     var state = resume_if_free(site) else continue
     if io.exists(slot.request()) { return state.decide(request) }
+    change = if request is :revoke(_) { "revocation" } else { "decision" }
     return slot.read_answer() else fail error.other(
-      "the watcher stopped before it answered, so run check to see whether the decision is on record"
+      "the watcher stopped before it answered, so run check to see whether the {change} is on record"
     )
   }
 }
@@ -73,7 +94,7 @@ pub fn serve(site: Plant, edit state: Watcher) {
   for name in names {
     slot = Slot { folder: site.requests(), id: name.strip_suffix(".request") else continue }
     saved = (slot.take_request() catch io.Error { reason: :missing, .. } { none }) else continue
-    answer: Answer = match bytes.try_decode<Request>(saved) {
+    answer: Answer = match decode_request(saved) {
       some(request) => state.decide(request)
       none => :refused("the watcher can't understand the request")
     }

@@ -5,8 +5,8 @@ import server/scenarios {
   HostProcess, check_concurrent, main_host, power_loss, run_command, start_command, wait,
 }
 import ./two_lines {
-  close_out, expect_closed_out, expect_decided, fields, in_full, notice, notice_names, save_part,
-  with_one_hold,
+  accept_and_revoke, close_out, expect_closed_out, expect_decided, expect_revoked, fields, in_full,
+  notice, notice_names, save_part, with_one_hold,
 }
 
 const first_notices: List<Text> = ["00000001-hold-1-issued.txt", "00000002-decision-1-accepted.txt"]
@@ -30,6 +30,23 @@ test "a close-out is the same with a watcher, and outlasts it" with scenarios {
     wait(1s)
     expect restarted.stderr().contains("Decision 2 (line A, bore) suspended")
   })
+}
+
+test "a revocation is the same with a watcher, and outlasts it" with scenarios {
+  with_one_hold(() => {
+    process = start_watcher()
+    holds_before = run_command("holds p")
+    accept_and_revoke()
+    expect_revoked(holds_before)
+    expect process.stderr().contains("Decision 1 (line A, bore) revoked")
+    process.signal(:kill)
+    _ = start_watcher()
+    expect_revoked(holds_before)
+  })
+}
+
+test "a request reads back as the kind that it was" (request: AnyRequest) {
+  expect decode_request(encode_request(request)) == request
 }
 
 test "of several decisions at once, each gets its own answer, and no part is taken twice"

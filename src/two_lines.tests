@@ -70,9 +70,10 @@ pub fn with_one_hold(scene: fn()) {
   })
 }
 
-// Spells out a decision such as "accept 1 1001 1099".
+// Spells out a decision such as "accept 1 1001 1099", or a revocation such as "revoke 1".
 pub fn in_full(decision: Str, revision: Int = 1) -> Text {
   (verb, some(operands)) = decision.cut(' ') else panic("a decision has operands")
+  if verb == "revoke" { return "revoke p {operands} --by 検査課 --why 'wrong range'" }
   "{verb} p {operands} --revision {revision} --by 品質保証 --why 'sorted by gauge'"
 }
 
@@ -131,4 +132,24 @@ pub fn expect_closed_out() {
   listed = run_command("holds p --all").stdout
   expect listed.starts_with("Hold 1 ")
   expect fields(listed, "Scrapped") == ["1050"] and fields(listed, "Still held") == ["nothing"]
+}
+
+// Accepts 1001 to 1049 of hold 1, and takes that back.
+pub fn accept_and_revoke() {
+  _ = expect_decided("accept 1 1001 1049", "00000002-decision-1-accepted.txt")
+  revoked = expect_decided("revoke 1", "00000003-decision-1-revoked.txt")
+  for label in ["Parts", "Hold again"] { expect fields(revoked, label) == ["1001 to 1049"] }
+  expect fields(revoked, "By") == ["検査課"] and fields(revoked, "Why") == ["wrong range"]
+}
+
+// `holds_before` is how `holds` answered before the acceptance.
+pub fn expect_revoked(holds_before: CommandResult) {
+  report = run_command("check p A 1020")
+  shown = report.stdout
+  expect report.exit_code == 1 and shown.starts_with("Part 1020 of line A is HELD.\n")
+  expect shown.contains("Decision 1 (line A, bore) accepted, but revoked\n")
+  expect fields(shown, "By") == ["品質保証"] and fields(shown, "Why") == ["sorted by gauge"]
+  expect fields(shown, "Revoked by") == ["検査課"]
+    and fields(shown, "Why revoked") == ["wrong range"]
+  expect run_command("holds p") == holds_before
 }

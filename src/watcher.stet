@@ -5,9 +5,9 @@ import io
 import system
 import zone { Zone }
 import server/wal
-import ./closeout { Request }
+import ./closeout { AnyRequest }
 import ./inbox { Inbox, Survey }
-import ./ledger { Arrival, Entry, Ledger }
+import ./ledger { Arrival, Batch, Entry, Ledger }
 import ./plant { Plant }
 import ./rules { Rules }
 import ./wording
@@ -86,17 +86,23 @@ pub type Answer = decided(notice: Text) | refused(reason: Text)
 
 pub Answer is Bytes
 
-// Only answers with a decision once it's on record and in notices/.
-pub fn Watcher.decide(edit self, request: Request) -> Answer {
-  surveyed = if request.choice is :accept { inbox.survey(@site.inbox()) } else { Survey {} }
-  batch = closeout.decide(edit @ledger, request, surveyed, Clock.now()) catch refusal {
-    return :refused(refusal.reason)
-  }
-
+// Only answers with a notice once it's on record and in notices/.
+pub fn Watcher.decide(edit self, request: AnyRequest) -> Answer {
+  batch = @carry_out(request) catch refusal { return :refused(refusal.reason) }
   @record.append(bytes.encode(Entry.batch(batch)))
   issued = @ledger.unpublished.last() else panic("a decision has a notice")
   @publish()
   :decided(wording.notice_text(issued, @local))
+}
+
+fn Watcher.carry_out(edit self, request: AnyRequest) -> Batch {
+  match request {
+    :decide(asked) => {
+      surveyed = if asked.choice is :accept { inbox.survey(@site.inbox()) } else { Survey {} }
+      closeout.decide(edit @ledger, asked, surveyed, Clock.now())
+    }
+    :revoke(asked) => closeout.revoke(edit @ledger, asked, Clock.now())
+  }
 }
 
 pub fn Watcher.has_problems(self) -> Bool { not @inbox.problem_lines().is_empty() }
