@@ -1,6 +1,6 @@
 // These tests run `accept`, `scrap` and `revoke` on a simulated machine, with no watcher.
 import file_details
-import server/scenarios { main_host, read_file, remove_file, run_command, write_file }
+import server/scenarios { main_host, read_file, remove_file, run_command, wait, write_file }
 import ./two_lines {
   accept_and_revoke, close_out, expect_cleared, expect_closed_out, expect_decided,
   expect_not_cleared, expect_refused, expect_revoked, fields, in_full, notice, notice_names,
@@ -278,5 +278,99 @@ test "only the record's user may revoke" with scenarios {
     expect result.exit_code == 2
     expect result.stderr == "holdwatch: only the user who owns p/record may revoke a decision\n"
     expect notice_names().size == 3
+  })
+}
+
+test "a revocation leaves other decisions alone" with scenarios {
+  with_one_hold(() => {
+    _ = expect_decided("accept 1 1001 1010", "00000002-decision-1-accepted.txt")
+    _ = expect_decided("accept 1 1060 1099", "00000003-decision-2-accepted.txt")
+    revoked = expect_decided("revoke 1", "00000004-decision-1-revoked.txt")
+    expect fields(revoked, "Hold again") == ["1001 to 1010"]
+    listed = run_command("holds p").stdout
+    expect fields(listed, "Accepted") == ["1060 to 1099"]
+    expect fields(listed, "Still held") == ["1001 to 1059"]
+    expect_cleared("A 1070")
+  })
+}
+
+test "a hold that was closed out is listed again when its acceptance is revoked" with scenarios {
+  with_one_hold(() => {
+    close_out()
+    expect_closed_out()
+    revoked = expect_decided("revoke 2", "00000004-decision-2-revoked.txt")
+    expect fields(revoked, "Hold again") == ["1001 to 1049, 1051 to 1099"]
+    listed = run_command("holds p").stdout
+    expect listed.starts_with("Hold 1 (line A, bore), revision 1\n")
+    expect fields(listed, "Still held") == ["1001 to 1049, 1051 to 1099"]
+  })
+}
+
+test "a suspended acceptance can be revoked, and then no pass restores it" with scenarios {
+  with_one_hold(() => {
+    _ = expect_decided("accept 1 1001 1049", "00000002-decision-1-accepted.txt")
+    scan_part(1020, "25.07", minute: 1)
+    revoked = expect_decided("revoke 1", "00000005-decision-1-revoked.txt")
+    expect fields(revoked, "Hold again") == ["1001 to 1049"]
+
+    scan_part(1020, "25", minute: 2)
+    expect notice_names()[3..] == [
+      "00000004-decision-1-suspended.txt", "00000005-decision-1-revoked.txt",
+      "00000006-hold-1-revised.txt",
+    ]
+    revision = notice("00000006-hold-1-revised.txt")
+    expect fields(revision, "Hold") == ["1021 to 1099"]
+    expect fields(revision, "Release") == ["1001 to 1020"]
+    expect fields(revision, "Still held").is_empty()
+    expect_not_cleared("A 1030", "is HELD")
+  })
+}
+
+test "a revocation takes in no files, and needs neither the inbox nor a rule" with scenarios {
+  can_be_read = each(true, false)
+  with_one_hold(() => {
+    _ = expect_decided("accept 1 1001 1049", "00000002-decision-1-accepted.txt")
+    scan_under(rules_text().replace("bore", "depth"))
+    save_part(1200, "25", "12", minute: 1)
+    if not can_be_read {
+      main_host().edit_disk((edit disk) => disk.denied = ["p/inbox", "p/rules.json"])
+    }
+
+    _ = expect_decided("revoke 1", "00000003-decision-1-revoked.txt")
+    expect notice_names().size == 3 and read_file("p/status/latest-notice.txt") == "3\n"
+    expect_not_cleared("A 1020", "is HELD")
+  })
+}
+
+test "a revocation fetches back no part that's scrapped, accepted anew or out of the hold"
+    with scenarios {
+  with_one_hold(() => {
+    _ = expect_decided("accept 1 1001 1049", "00000002-decision-1-accepted.txt")
+    save_part(1010, "25", minute: 1)
+    scan_part(1020, "25.07", minute: 1)
+    _ = expect_decided("scrap 1 1020 1020", "00000005-decision-2-scrapped.txt", revision: 2)
+    _ = expect_decided("accept 1 1040 1049", "00000006-decision-3-accepted.txt", revision: 2)
+    revoked = expect_decided("revoke 1", "00000007-decision-1-revoked.txt")
+    expect fields(revoked, "Parts") == ["1001 to 1049"]
+    expect fields(revoked, "Hold again") == ["1011 to 1019, 1021 to 1039"]
+  })
+}
+
+test "an acceptance can be revoked long after its hold has ended, and frees nothing from the next"
+    with scenarios {
+  with_one_hold(() => {
+    accepted = expect_decided("accept 1 1001 1049", "00000002-decision-1-accepted.txt")
+    scan_part(1050, "25", minute: 1)
+    wait(24h)
+    revoked = expect_decided("revoke 1", "00000004-decision-1-revoked.txt")
+    expect fields(revoked, "Hold again") == ["nothing"]
+    expect fields(revoked, "Date") != fields(accepted, "Date")
+    report = run_command("check p A 1020")
+    expect report.exit_code == 0
+    expect fields(report.stdout, "Date") == fields(accepted, "Date")
+    expect fields(report.stdout, "Revoked on") == fields(revoked, "Date")
+
+    scan_part(1050, "25.08", minute: 2)
+    expect_not_cleared("A 1020", "is HELD")
   })
 }
