@@ -2,7 +2,8 @@
 import sim
 import tasks
 import server/scenarios {
-  HostProcess, check_concurrent, main_host, power_loss, run_command, start_command, wait,
+  CommandResult, HostProcess, check_concurrent, main_host, power_loss, run_command, start_command,
+  wait,
 }
 import ./two_lines {
   accept_and_revoke, close_out, expect_closed_out, expect_decided, expect_revoked, fields, in_full,
@@ -132,21 +133,98 @@ test "whatever fails, a decision is wholly on record, once, or not at all" with 
   })
 }
 
+const last_operation = 400
+
+// Hands a decision to a watcher, which is killed at this file operation.
+fn run_and_kill_watcher(decision: Str, operation: Int) -> CommandResult {
+  process = start_watcher()
+  wait(980ms)
+  (result, killed) = sim.pause_at_file_operation(
+    operation,
+    1m,
+    () => run_command(in_full(decision)),
+    _ => process.signal(:kill),
+  )
+  if operation == last_operation { expect killed is none }  // So no operation was left out.
+  result
+}
+
 test "wherever the watcher is killed, the command ends, and says if it doesn't know"
     with scenarios {
   set_time_limit(120s)
-  operation = each(1..=400)
+  operation = each(1..=last_operation)
   with_one_hold(() => {
-    process = start_watcher()
-    wait(980ms)
-    (result, killed) = sim.pause_at_file_operation(
-      operation,
-      1m,
-      () => run_command(in_full("accept 1 1001 1010")),
-      _ => process.signal(:kill),
-    )
+    result = run_and_kill_watcher("accept 1 1001 1010", operation)
     expect result.exit_code == 0 or result.stderr.contains("the watcher stopped before it answered")
-    if operation == 400 { expect killed is none }  // So no operation was left out.
     expect_whole_or_absent(result.exit_code)
+  })
+}
+
+const revoked_notice = "00000003-decision-1-revoked.txt"
+
+// Decision 1 has accepted 1001 to 1010 of hold 1.
+fn with_one_acceptance(scene: fn()) {
+  with_one_hold(() => {
+    _ = expect_decided("accept 1 1001 1010", first_notices[1])
+    scene()
+  })
+}
+
+test "of two revocations at once, one is refused, and a decision beside them stands"
+    with scenarios {
+  has_watcher = each(true, false)
+  with_one_acceptance(() => {
+    if has_watcher { _ = start_watcher() }
+    (first, repeat, other) = simulate(
+      only: [],
+      () => tasks.all(
+        () => run_command(in_full("revoke 1")),
+        () => run_command(in_full("revoke 1")),
+        () => run_command(in_full("accept 1 1060 1099")),
+      ),
+    )
+    expect [first.exit_code, repeat.exit_code].sorted() == [0, 2] and other.exit_code == 0
+    expect fields(first.stdout + repeat.stdout, "Hold again") == ["1001 to 1010"]
+    expect other.stdout.starts_with("Decision 2 ")
+    expect fields(run_command("holds p").stdout, "Still held") == ["1001 to 1059"]
+    expect notice_names().size == 4
+  })
+}
+
+// Cuts the power, and then expects the revocation to be on record and in notices/, or in neither.
+fn expect_revoked_or_untouched(exit_code: Int) {
+  power_loss()
+  had_notice = notice_names().has(revoked_notice)
+  expect had_notice or exit_code != 0
+  expect run_command("scan p").exit_code == 0
+  report = run_command("check p A 1005")
+  count = fields(report.stdout, "Revoked by").size
+  expect count == 1 or (count == 0 and not had_notice)
+  expect report.exit_code == count and notice_names().size == 2 + count
+
+  expect run_command(in_full("revoke 1")).exit_code == 2 * count
+  expect notice_names() == first_notices + [revoked_notice]
+  expect fields(notice(revoked_notice), "Hold again") == ["1001 to 1010"]
+}
+
+test "whatever fails, a revocation is wholly on record, once, or not at all" with scenarios {
+  has_watcher = each(true, false)
+  with_one_acceptance(() => {
+    result = simulate(() => {
+      if has_watcher { _ = start_watcher() }
+      run_command(in_full("revoke 1"))
+    })
+
+    expect_revoked_or_untouched(result.exit_code)
+  })
+}
+
+test "wherever the watcher is killed, revoke ends, and says if it doesn't know" with scenarios {
+  set_time_limit(120s)
+  operation = each(1..=last_operation)
+  with_one_acceptance(() => {
+    result = run_and_kill_watcher("revoke 1", operation)
+    expect result.exit_code == 0 or result.stderr.contains("whether the revocation is on record")
+    expect_revoked_or_untouched(result.exit_code)
   })
 }

@@ -52,6 +52,10 @@ class Plant:
         command += ["--by", "品質保証", "--why", "sorted by gauge"]
         return subprocess.Popen(command, stdout=subprocess.PIPE, text=True)
 
+    def revoke(self, decision):
+        command = [PROGRAM, "revoke", self.top, str(decision), "--by", "検査課", "--why", "mistyped"]
+        return subprocess.run(command, capture_output=True, timeout=30).returncode
+
     def held(self):
         result = self.run("holds")
         if result.returncode != 0:
@@ -216,6 +220,20 @@ def decisions_reach_a_watcher_and_outlast_it(plant):
         assert [plant.check(serial) for serial in [14, 15, 26]] == [0, 1, 1]
 
 
+def revocations_outlast_a_watcher_and_need_no_inbox(plant):
+    plant.save("20", 20, 25)
+    plant.save("30", 30, 15)
+    with watching(plant):
+        for first, last in [(11, 19), (21, 29)]:
+            assert plant.start_decision("accept", first, last).wait(30) == 0
+        assert plant.revoke(1) == 0
+    assert [plant.check(serial) for serial in [15, 25]] == [1, 0]
+    plant.inbox.rename(plant.top / "moved")
+    (plant.top / "rules.json").unlink()
+    assert [plant.revoke(decision) for decision in [1, 2]] == [2, 0]
+    assert plant.held() == ["11 to 29"] and "Accepted" not in plant.run("holds").stdout
+
+
 for case in [
     each_way_of_saving_is_noticed,
     a_file_is_left_alone_while_it_is_open,
@@ -226,5 +244,6 @@ for case in [
     nothing_is_lost_when_the_event_queue_overflows,
     machines_can_remeasure_at_the_same_time,
     decisions_reach_a_watcher_and_outlast_it,
+    revocations_outlast_a_watcher_and_need_no_inbox,
 ]:
     case(Plant(case.__name__))
