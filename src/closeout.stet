@@ -175,6 +175,52 @@ fn check_acceptance(known: Ledger, decision: Decision, surveyed: Survey) {
 
 // Takes back a whole acceptance, and returns what has to be saved.
 pub fn revoke(edit known: Ledger, request: RevokeRequest, now: Moment) -> Batch {
+  spec was = old known
+  claim succeeds
+    == (was.decisions.numbered(request.decision) is some(named)
+      and named.status is not :scrapped | :revoked(_))
+  claim if fails { identical(known, was) }
+
+  // The decision stays as it was made, with the revocation beside it, and nothing else changes.
+  claim if succeeds and was.decisions.numbered(request.decision) is some(named) {
+    known.decisions.numbered(request.decision) is some(kept)
+      and kept.is_same_but_for_status(named)
+      and kept.status == :revoked(Revocation { at: now, by: request.by, why: request.why })
+  }
+
+  claim every other: Int {
+    other == request.decision or known.decisions.numbered(other) == was.decisions.numbered(other)
+  }
+
+  claim known.decisions.last_number == was.decisions.last_number
+  claim identical(known.holds, was.holds)
+    and identical(known.history, was.history)
+    and identical(known.rules, was.rules)
+  claim every subject: Subject {
+    if was.has_reviewed(subject) { known.has_reviewed(subject) }
+  }
+
+  // Its one notice fetches back each of the decision's parts that's now held.
+  claim if succeeds and was.decisions.numbered(request.decision) is some(named) {
+    known.follows(was, result)
+      and result.notices.is_empty()
+      and result.decided.size == 1
+      and every serial: Serial {
+        is_held = known.holds.is_still_held(named.subject.line, serial, known.decisions)
+        spans.is_covered(result.decided[0].held_again, serial) == (named.covers(serial) and is_held)
+          and not spans.is_covered(result.decided[0].released, serial)
+      }
+  }
+
+  // Whatever number is typed, no part that was held or scrapped becomes free to ship.
+  claim every line: Text {
+    every serial: Serial {
+      if known.holds.is_free(line, serial, known.decisions) {
+        was.holds.is_free(line, serial, was.decisions)
+      }
+    }
+  }
+
   acceptance = find_acceptance(known, request.decision)
   revocation = Revocation { at: now, by: request.by, why: request.why }
   known.decide(Decision { ..acceptance, status: :revoked(revocation) }, now)

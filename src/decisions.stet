@@ -98,7 +98,7 @@ pub spec fn Decisions.is_unchanged_for(self, subject: Subject, earlier: Decision
   }
 }
 
-spec fn Decision.is_same_but_for_status(self, other: Decision) -> Bool {
+pub spec fn Decision.is_same_but_for_status(self, other: Decision) -> Bool {
   @number == other.number
     and @subject == other.subject
     and @parts == other.parts
@@ -221,6 +221,26 @@ pub fn Decisions.is_accepted(self, subject: Subject, serial: Int) -> Bool {
     decision.status is not :scrapped | :suspended | :revoked(_)
       and decision.subject == subject
       and decision.covers(serial)
+  }
+}
+
+// Rule 16. Just the same parts are accepted and scrapped as if it had never been made.
+pub proof fn a_revoked_decision_counts_for_nothing(
+  kept: Decisions,
+  unmade: Decisions,
+  number: Int,
+) {
+  require kept.numbered(number) is some(decision) and decision.status is :revoked(_)
+  require unmade.numbered(number) is none
+  require every other: Int {
+    other == number or kept.numbered(other) == unmade.numbered(other)
+  }
+
+  claim every subject: Subject {
+    every serial: Serial {
+      kept.is_accepted(subject, serial) == unmade.is_accepted(subject, serial)
+        and kept.is_scrapped(subject.line, serial) == unmade.is_scrapped(subject.line, serial)
+    }
   }
 }
 
