@@ -3,8 +3,8 @@
 Watches the folder where measuring machines save their files, and says which parts to hold. It puts
 each line's samples in production order, finds values that are out of range or drifting steadily,
 and holds every serial number between the good samples on either side. As late files and
-remeasurements arrive, it revises the hold and says which parts can be released. Inspectors can close out a hold by
-accepting or scrapping its parts. It runs on Linux.
+remeasurements arrive, it revises the hold and says which parts can be released. Inspectors can close
+out a hold by accepting or scrapping its parts, and take back a mistaken acceptance. It runs on Linux.
 
 ## Try it
 Build it with `stet build`, and put tmp/main on your PATH as `holdwatch`.
@@ -38,6 +38,7 @@ kill $!
 | `check PLANT LINE SERIAL` | Shows a part's holds, decisions and readings | if the part isn't cleared |
 | `accept PLANT HOLD FIRST LAST --revision N --by NAME --why TEXT` | Accepts the parts in that range that the hold still holds, for its feature | |
 | `scrap`, with the same arguments | Scraps the parts in that range, for good and for every feature | |
+| `revoke PLANT DECISION --by NAME --why TEXT` | Takes back a whole acceptance, so that its parts are held again | |
 
 Any failure exits with 2. That includes a watcher that can't save, so have your service manager
 restart it. `holds` answers from the record, so it's only as fresh as the watcher is.
@@ -96,8 +97,39 @@ With a watcher running, the command hands the decision to it, which takes up to 
 reads the whole inbox as `check` does, and the watcher reads no new file meanwhile. After a crash or
 any failure other than a refusal, the decision may be on record. `check` shows whether it is.
 
-After upgrading, restart the watcher, since an older one never answers. An older build can't read a
-record that has a decision.
+## Taking back an acceptance
+Say that decision 2 above was a mistake, and only 1001 to 1009 had been sorted.
+
+```sh
+holdwatch revoke plant 2 --by 検査課 --why "wrong range"
+holdwatch check plant A 1020  # It's HELD, and decision 2 is shown with who revoked it, when and why.
+holdwatch accept plant 1 1001 1009 --revision 2 --by 品質保証 --why "sorted by gauge"
+```
+
+`revoke` prints its notice, and exits with 0 once it's on record and in notices/. Fetch back the parts
+that `Hold again` names.
+
+```text
+Decision 2 (line A, bore) revoked: 1001 to 1049, 1051 to 1099
+
+Notice:               5, decision 2
+Date:                 2024-12-01 13:10:00 JST
+Parts:                1001 to 1049, 1051 to 1099
+By:                   検査課
+Why:                  wrong range
+Hold again:           1001 to 1049, 1051 to 1099
+```
+
+The whole decision is revoked, even if it's suspended. It stays on record, and never counts again.
+Like `accept`, the command works with or without a watcher, and after a crash `check` shows whether it
+took effect. It doesn't look at the inbox or the rules. It's refused, with exit code 2 and the reason, if:
+- the decision doesn't exist, or is already revoked
+- the decision scrapped its parts, which is permanent
+- NAME or TEXT isn't one line of printable text, or you aren't the record's user
+
+## Upgrading
+Restart the watcher after upgrading. One from before `accept` never answers a decision, and one from
+before `revoke` refuses a revocation. Nor can those builds read a record once it has one.
 
 ## The plant's folder
 | Name | What's in it |
@@ -107,7 +139,7 @@ record that has a decision.
 | notices/ | A numbered text file for each notice, in local time. You may rename them, or take them away |
 | status/problems.txt | Files that can't be read, have an unusable value or no rule, or are dated in the future. It's absent if there are none |
 | status/latest-notice.txt | The latest notice's number, which shows up an older record even if the notices have been taken away. Don't restore it from a backup |
-| record/ | Every reading, set of rules, decision and notice. Back it up. Only the watcher's user can read it, so run every command as that user |
+| record/ | Every reading, set of rules, decision, revocation and notice. Back it up. Only the watcher's user can read it, so run every command as that user |
 
 The watcher reads a file as soon as inotify says that it's been closed or moved in. It also sweeps
 the inbox every 10 seconds (`--sweep 1m` changes that), to find files on a network disk.
@@ -135,6 +167,8 @@ later backup:
 2. Move everything out of notices/ and keep it, and delete status/latest-notice.txt.
 3. Run `scan`, and compare `holds` with the notices that went out. Hold by hand whatever is missing,
    and measure it again. Notices and holds after the backup are numbered anew, so tell their readers.
+4. Repeat each decision and revocation that came after the backup. Until then, an acceptance that was
+   revoked since the backup counts, and `check` clears its parts.
 
 ## What's proved
 The proofs start from files and rules whose JSON has been parsed, and stop at the holds, decisions and
@@ -158,8 +192,15 @@ notices in memory. They cover every run that doesn't panic.
   TEXT, the user and finding the inbox's files are only tested. Otherwise it takes just the parts that
   it should, and changes no hold, reading or other decision. Files and rules never change its parts,
   or undo a scrapping.
-- While its feature has a rule, an acceptance is suspended exactly when the reading that counts for one
-  of its parts is out of range. So such a part is scrapped or still held, whatever has been decided.
+- A revocation is refused exactly when its decision doesn't exist, is a scrapping or is already revoked,
+  and then changes nothing. NAME, TEXT and the user are only tested. Otherwise it records who revoked
+  the decision, when and why. It takes no decision number, changes no hold, reading or other decision,
+  and frees no part. Its notice holds again exactly those of the decision's parts that are then held.
+- With a revoked decision on record, the same parts count as accepted and as scrapped as without it.
+  No file, rule or later decision changes it.
+- Until it's revoked, and while its feature has a rule, an acceptance is suspended exactly when the
+  reading that counts for one of its parts is out of range. So such a part is scrapped or still held,
+  whatever has been decided.
 - Deleting a rule changes none of its holds or acceptances. With no file to read and the same rules,
   nothing changes.
 - Every change to a hold or a decision has a notice. The parts that a notice releases aren't scrapped,
@@ -173,7 +214,7 @@ notices in memory. They cover every run that doesn't panic.
 ## What's only tested
 - That the order in which files arrive doesn't change the holds, and how ties and wrong clocks are
   ranked beyond what's said above. Generated cases compare these, and the holds themselves, with a
-  slow model, on files of several features, with decisions and rules that change.
+  slow model, on files of several features, with decisions, revocations and rules that change.
 - That a notice releases all that it can, so that someone who obeys the notices' text holds just the
   parts that are still held.
 - Reading files, rules and renamed notices, the numbering of holds, their reasons, and all that's
@@ -182,8 +223,8 @@ notices in memory. They cover every run that doesn't panic.
 - That a file which is being overwritten isn't read halfway, and that sweeps put back status/.
 - That entries read back as they were saved, and that the record and the notices survive kills,
   power cuts and a failing disk, in simulation.
-- That a decision is on record once or not at all after any of those, and always if it exited with 0,
-  with or without a watcher. That decisions which are made at the same time each get their own answer.
+- That a decision or a revocation is on record once or not at all after any of those, and always if it
+  exited with 0, with or without a watcher. That several at the same time each get their own answer.
 - inotify, open files, links, locks and signals, on a real kernel. No network disk has been tried.
 
 ## What's checked as it runs
