@@ -128,8 +128,9 @@ took effect. It doesn't look at the inbox or the rules. It's refused, with exit 
 - NAME or TEXT isn't one line of printable text, or you aren't the record's user
 
 ## Upgrading
-Restart the watcher after upgrading. One from before `accept` never answers a decision, and one from
-before `revoke` refuses a revocation. Nor can those builds read a record once it has one.
+Restart the watcher after upgrading. A build from before `accept` never answers a decision, and can't
+read a record that has one. A build from before `revoke` refuses a revocation, and can't read a record
+that has one.
 
 ## The plant's folder
 | Name | What's in it |
@@ -167,8 +168,8 @@ later backup:
 2. Move everything out of notices/ and keep it, and delete status/latest-notice.txt.
 3. Run `scan`, and compare `holds` with the notices that went out. Hold by hand whatever is missing,
    and measure it again. Notices and holds after the backup are numbered anew, so tell their readers.
-4. Repeat each decision and revocation that came after the backup. Until then, an acceptance that was
-   revoked since the backup counts, and `check` clears its parts.
+4. Repeat, in order, each decision and revocation that came after the backup. Until then, an acceptance
+   that was revoked since the backup counts, and `check` clears its parts.
 
 ## What's proved
 The proofs start from files and rules whose JSON has been parsed, and stop at the holds, decisions and
