@@ -172,45 +172,62 @@ later backup:
    that was revoked since the backup counts, and `check` clears its parts.
 
 ## What's proved
-The proofs start from files and rules whose JSON has been parsed, and stop at the holds, decisions and
-notices in memory. They cover every run that doesn't panic.
+The proofs are about the readings, holds, decisions and notices in memory, in every run that doesn't
+panic. Three limits apply to all of them.
+- Getting each file from the inbox to the proved code is only tested. So are saving, printing, exit
+  codes, and the checks on NAME, TEXT and the user.
+- A file that's refused whole, such as one that's cut short, gives no reading. Even if it has a failing
+  value, it holds nothing, and doesn't stop `check` from clearing its part.
+- "Rules" are those on record. An edit to rules.json counts only after a `scan`, or once the watcher is
+  started or gets SIGHUP.
+
+**Readings**
 - Each of a file's values either gives a reading or is listed as unusable, whatever its other values
   are. Which values are usable, and how they're rounded, is only tested.
-- Every usable value goes on record, with the time that it was read, unless the part already
-  has that value with that time. No reading is ever dropped.
+- Every reading goes on record, with the time that it was read, unless the part already has that value
+  with that time. No reading is ever dropped.
 - Each measured part counts once, in serial order. If none of its readings is dated after it was
-  read, the latest counts, in whatever order they're listed. Only a later, believable pass clears a
-  failure, and never one that was on record before the failure was measured and read.
-- A sample is good exactly when it's in range and in no long enough run that keeps rising or falling.
+  read, the latest counts, whichever arrived first.
+- Only a pass with a later date clears a failure, and never one that was on record before the failure
+  was measured and read.
+- A date more than five minutes after the file was read isn't believed. Such a pass clears no failure.
+  Such a failure is dated when it was read, so a pass that its machine dated earlier can clear it.
+
+**Holds**
+- A sample is good exactly when it's in range, and isn't one of `drift_samples` samples in a row that
+  keep rising or keep falling.
 - For each feature that has a rule, a hold covers a part exactly when no good sample separates it from
-  a bad one. That includes parts that are yet to be made. It's true of a new record, and stays true
-  whatever files arrive and however the rules change. Each start of `watch` or `scan` makes it true
-  of every measured feature, whichever version wrote the record. One feature's holds never overlap.
-- So a part that has failed with no later, believable pass is covered, and so are the unmeasured parts
-  on both sides of it, for as long as the feature has a rule. None of them is free to ship unless
-  it's accepted for that feature.
-- A decision is refused exactly when one of the reasons above applies, and then changes nothing. NAME,
-  TEXT, the user and finding the inbox's files are only tested. Otherwise it takes just the parts that
-  it should, and changes no hold, reading or other decision. Files and rules never change its parts,
-  or undo a scrapping.
-- A revocation is refused exactly when its decision doesn't exist, is a scrapping or is already revoked,
-  and then changes nothing. NAME, TEXT and the user are only tested. Otherwise it records who revoked
-  the decision, when and why. It takes no decision number, changes no hold, reading or other decision,
-  and frees no part. Its notice holds again exactly those of the decision's parts that are then held.
-- With a revoked decision on record, the same parts count as accepted and as scrapped as without it.
-  No file, rule or later decision changes it.
-- Until it's revoked, and while its feature has a rule, an acceptance is suspended exactly when the
-  reading that counts for one of its parts is out of range. So such a part is scrapped or still held,
-  whatever has been decided.
+  a bad one, even if the part is yet to be made. That stays true whatever files arrive and however the
+  rules change. Each start of `watch` or `scan` also makes it true of the features measured in an older
+  version's record. One feature's holds never overlap.
+- So while a feature has a rule, a hold covers each part whose failure no pass has cleared, and the
+  unmeasured parts on both sides. Only an acceptance for that feature can free those neighbors to ship.
 - Deleting a rule changes none of its holds or acceptances. With no file to read and the same rules,
   nothing changes.
-- Every change to a hold or a decision has a notice. The parts that a notice releases aren't scrapped,
-  or still held by any hold on that line, when it's issued.
-- `check` decides to clear a part exactly when none of the reasons above applies to the record and to
-  what it found in the inbox. Taking in the files that it found, under the rules on record, then
-  changes no hold or decision on that line. Finding the files, and the text and exit code, are only
-  tested.
-- Replaying what was handed over to be saved gives the same readings, rules, holds and decisions.
+
+**Decisions**
+- `accept` and `scrap` are refused exactly for the reasons under "Closing out a hold", and then change
+  nothing. Otherwise `accept` takes just the parts in the range that the hold still holds, and `scrap`
+  just those that aren't yet scrapped. Neither changes a hold, a reading or another decision.
+- Files and rules never change a decision's parts, or undo a scrapping.
+- Until it's revoked, and while its feature has a rule, an acceptance is suspended exactly when the
+  reading that counts for one of its parts is out of range. So a part that's out of range is scrapped
+  or still held, whatever has been decided.
+- `revoke` is refused exactly when its decision doesn't exist, is a scrapping or is already revoked,
+  and then changes nothing. Otherwise it records who revoked the decision, when and why. It takes no
+  decision number, changes no hold, reading or other decision, and frees no part. Its `Hold again` has
+  exactly those of the decision's parts that are then held.
+- Once a decision is revoked, the same parts count as accepted and as scrapped as if it weren't on
+  record. No file, rule or later decision brings it back.
+
+**Notices, `check` and restarts**
+- Every change to a hold or a decision has a notice.
+- When a notice is issued, no part that it releases is scrapped or still held. `check` may have another
+  reason not to clear such a part, such as an unusable value.
+- `check` clears a part exactly when none of the reasons under "Try it" applies. If it clears one, then
+  reading in the files that it found would change no hold or decision on that line.
+- A restart gives the same readings, rules, holds and decisions, provided that the record reads back
+  as it was saved.
 
 ## What's only tested
 - That the order in which files arrive doesn't change the holds, and how ties and wrong clocks are
@@ -231,4 +248,5 @@ notices in memory. They cover every run that doesn't panic.
 ## What's checked as it runs
 - Each time that the record is read, it's checked for damage, and against the latest notice in
   notices/ and status/. If all three are restored from one backup, nothing shows that it's old.
+  A record that's cut short after its latest notice passes these checks, and lacks the later readings.
 - Before a feature's holds are revised, they're checked not to overlap.
