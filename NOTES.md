@@ -1,8 +1,7 @@
 # Notes
 
 ## Open questions for the owner
-- Should `revoke` take back a scrapping too? For now it refuses, since scrapping is permanent (rule
-  15). The floor may already have thrown those parts out, and `check` could go on to clear them.
+None.
 
 ## Rules that must always hold
 1. Every part between the good samples on either side of a bad one is held, and no other part is. The one
