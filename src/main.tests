@@ -5,8 +5,8 @@ import server/scenarios {
 }
 import ./fixtures { bore_file, rules_file }
 import ./two_lines {
-  expect_cleared, expect_decided, expect_not_cleared, held, part_file, save_part, with_one_hold,
-  with_two_lines,
+  expect_cleared, expect_decided, expect_not_cleared, held, part_file, save_part, scan_part,
+  with_one_hold, with_two_lines,
 }
 
 const first_notice = "p/notices/00000001-hold-1-issued.txt"
@@ -374,6 +374,33 @@ test "a failing value with many decimals holds its parts" with scenarios {
     expect run_command("scan p").exit_code == 0
     expect held() == ["bore 1001 to 1099", "length 1001 to 1099"]
     for reading in ["  25.08 (counts)", "  0 (counts)"] { expect_not_cleared("A 1050", reading) }
+  })
+}
+
+test "a value in a gauge's own format holds and releases parts" with scenarios {
+  (bore, shown) = each(
+    ("+25.08", "25.08"),
+    ("025.080", "25.08"),
+    (" 25.08 ", "25.08"),
+    ("+2.508E+01", "25.08"),
+    ("26.", "26"),
+    (".5", "0.5"),
+  )
+  with_two_lines(() => {
+    scan_part(1050, "\"{bore}\"")
+    expect held() == ["bore 1001 to 1099"]
+    expect_not_cleared("A 1050", "  {shown} (counts)")
+    scan_part(1050, `"+25.00"`, minute: 1)
+    expect held().is_empty()
+  })
+}
+
+test "text that only looks like a number holds nothing" with scenarios {
+  bore = each("", "+", ".", "+-25", "25 .08", "25,08", "25.08mm")
+  with_two_lines(() => {
+    save_part(1050, "\"{bore}\"")
+    expect run_command("scan p").exit_code == 1
+    expect held().is_empty()
   })
 }
 
