@@ -70,23 +70,40 @@ type Billionths = Int where 0 <= it < 1_000_000_000_000_000_000
 type Digit = Int where 0 <= it <= 9
 type Exponent = Int where -30 <= it <= 30
 
+type Few = Int where 0 <= it <= 30
+
+// What a gauge may do to a number that it puts in quotes.
+data Quoting {
+  spaces_before: Few,
+  spaces_after: Few,
+  has_plus: Bool,
+  leading_zeros: Few,
+  has_bare_point: Bool,
+}
+
 // One way to write a number. `tail` has the digits from the tenth place on.
 data Spelling {
   is_negative: Bool,
   billionths: Billionths,
   tail: List<Digit>,
   exponent: Exponent?,
-  is_quoted: Bool,
+  quoting: Quoting?,
 }
 
 fn Spelling.json(self) -> Text {
   digits = @billionths.zero_pad(50) + @tail.map(digit => "{digit}").join("") + "0".repeat(30)
   point = 41 - (@exponent else 0)
   first = min(digits.skip(0, "0"), point - 1)
-  sign = if @is_negative { "-" } else { "" }
-  var text = "{sign}{digits[first..point]}.{digits[point..]}".without_trailing_zeros()
-  if @exponent is some(exponent) { text += "e{exponent}" }
-  if @is_quoted { json.quote(text) } else { text }
+  sign = if @is_negative { "-" } else if @quoting?.has_plus == true { "+" } else { "" }
+  var size = Text("{digits[first..point]}.{digits[point..]}".without_trailing_zeros())
+  power = @exponent.map(exponent => "e{exponent}") else ""
+  style = @quoting else return "{sign}{size}{power}"
+  if style.has_bare_point {
+    size = if size.contains(".") { Text(size.trim_prefix("0")) } else { "{size}." }
+  }
+
+  number = "{sign}{"0".repeat(style.leading_zeros)}{size}{power}"
+  json.quote(" ".repeat(style.spaces_before) + number + " ".repeat(style.spaces_after))
 }
 
 fn value_from(written: Str) -> Value { usable_in(sample.replace("25.09", written)).values["内径"] }
@@ -109,4 +126,23 @@ test value_from {
   "0e99999999999999999999"  => 0
   "9e-99999999999999999999" => 0
   " \n\"25.08\" "           => 25.08
+}
+
+// Takes a text whose only digit is 0. A longer run of digits or spaces is as good as one of them.
+fn is_number(text: Str) -> Bool {
+  var shape = Text(text)
+  for _ in 0..text.size { shape = shape.replace("00", "0").replace("  ", " ") }
+  (size, power) = shape.trim_prefix(" ").trim_suffix(" ").cut('e')
+  ["", "+", "-"].any(sign => size.strip_prefix(sign) is some("0" | "0." | ".0" | "0.0"))
+    and power is none | some("0" | "+0" | "-0")
+}
+
+test "of all short texts in quotes, just the numbers are usable" {
+  var texts: List<Text> = [""]
+  for _ in 0..5 {
+    texts = texts.flat_map(start => "0.+-e, \t".char_list().map(next => "{start}{next}"))
+    for text in texts {
+      expect (text, read_value(json.quote(text)) is not none) == (text, is_number(text))
+    }
+  }
 }
