@@ -94,11 +94,12 @@ fn sort_values(written: Written) -> Parsed {
   }
 }
 
-// Takes any JSON, and returns none unless it's a number that fits. The number may be in quotes.
+// Takes any JSON, and returns none unless it's a number that fits. The number may be in quotes, and
+// then in a gauge's own format, such as " +025.080" or ".5".
 fn read_value(raw: Str) -> Value? {
   if not raw.starts_with("\"") { return round(raw) }
-  quoted = try json.Number.of(try json.unquote(raw))
-  round(quoted.source)
+  quoted = try json.unquote(raw)
+  round(quoted.trim_chars(" "))
 }
 
 // Rounds to nine places, with halves away from zero. It works on the digits, since going through a

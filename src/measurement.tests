@@ -43,7 +43,7 @@ test "a value that can't be used brings no reading, and is named" {
     (`"length":1000000000.000000001`, "length"),
     (`"length":-9223372036.8547758075`, "length"),
     (`"length":"NaN"`, "length"),
-    (`"length":"10."`, "length"),
+    (`"length":"10.."`, "length"),
     (`"a\nb":10`, `"a\nb"`),
     (`"":10`, `""`),
   )
@@ -119,6 +119,7 @@ test value_from {
   "-0.0000000005"           => -0.000000001
   "0.00000000049999999999"  => 0
   "5E-10"                   => 0.000000001
+  `"10."`                   => 10
   "5e-11"                   => 0
   "0.2508E+0002"            => 25.08
   "999999999.9999999995"    => 1_000_000_000
