@@ -202,6 +202,20 @@ test "an unread file of the line, or a folder that can't be listed, stops only a
   })
 }
 
+test "accept takes no part that has an unusable value in the inbox" with scenarios {
+  (feature, value) = each(("bore", "9.9E37"), ("length", "null"))
+  with_one_hold(() => {
+    file = part_file("A", 1020, value).replace(`, "length": 10`, "").replace("bore", feature)
+    write_file("p/inbox/A-1020.json", file)
+    expect run_command("scan p").exit_code == 1
+    expect_refused("accept 1 1001 1049", "inbox/A-1020.json has no usable value for {feature}")
+    _ = expect_decided("accept 1 1001 1019", "00000002-decision-1-accepted.txt")
+    _ = expect_decided("scrap 1 1020 1020", "00000003-decision-2-scrapped.txt")
+    rest = expect_decided("accept 1 1001 1049", "00000004-decision-3-accepted.txt")
+    expect fields(rest, "Release") == ["1021 to 1049"]
+  })
+}
+
 test "a decision goes by the rules on record, and only accept needs one" with scenarios {
   with_one_hold(() => {
     rules = rules_text()
