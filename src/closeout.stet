@@ -48,13 +48,12 @@ spec fn has_sound_range(known: Ledger, hold: Hold, request: Request) -> Bool {
 }
 
 spec fn is_acceptable(known: Ledger, hold: Hold, request: Request, surveyed: Survey) -> Bool {
-  known.rules.get(hold.subject) is some(rule)
-    and surveyed.unseen.is_empty()
-    and known.is_up_to_date(hold.subject.line, surveyed.arrivals)
-    and every serial: Serial {
-      not (would_take(known, hold, request, serial)
-        and known.history.is_out_of_range(hold.subject, rule, serial))
+  known.rules.get(hold.subject) is some(rule) and every serial: Serial {
+    if would_take(known, hold, request, serial) {
+      queries.is_beyond_doubt(known, surveyed, hold.subject.line, serial)
+        and not known.history.is_out_of_range(hold.subject, rule, serial)
     }
+  }
 }
 
 // Returns what has to be saved. Only an acceptance looks at `surveyed`.

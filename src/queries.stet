@@ -22,6 +22,15 @@ pub fn is_known_line(known: Ledger, surveyed: Survey, line: Str) -> Bool {
     or surveyed.unusable.any(((_, unusable)) => unusable.line == line)
 }
 
+// Whether nothing outside the record puts a part in doubt. Both `check` and `accept` need this.
+pub spec fn is_beyond_doubt(known: Ledger, surveyed: Survey, line: Str, serial: Serial) -> Bool {
+  surveyed.unseen.is_empty()
+    and known.is_up_to_date(line, surveyed.arrivals)
+    and every (_, unusable) in surveyed.unusable {
+      unusable.line != line or unusable.serial != serial
+    }
+}
+
 pub data PartReport { is_cleared: Bool, text: Text }
 
 // Gives the holds that still hold a part, and every decision and reading that it has had.
@@ -37,11 +46,7 @@ pub fn report_part(
   claim result.is_cleared
     == (known.holds.is_free(line, serial, known.decisions)
       and (any name, features in known.rules.lines { name == line and not features.is_empty() })
-      and surveyed.unseen.is_empty()
-      and known.is_up_to_date(line, surveyed.arrivals)
-      and (every (_, unusable) in surveyed.unusable {
-        unusable.line != line or unusable.serial != serial
-      })
+      and is_beyond_doubt(known, surveyed, line, serial)
       and every subject: Subject {
         if subject.line == line and known.rules.get(subject) is none {
           known.history.of_part(subject, serial).is_empty()
