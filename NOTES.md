@@ -28,6 +28,7 @@ None.
     permanent, and an acceptance never spreads to other parts or features.
 16. A revoked decision stays on record, and never counts again, whatever files or rules come later.
     Revoking takes no decision number, and changes no hold's span, number or revision.
+17. `accept` takes no part that the inbox stops `check` from clearing.
 
 ## Other rules that a user would notice
 - Files are UTF-8 JSON, so one with Shift_JIS anywhere in it is refused. Half of a JSON file is never

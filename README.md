@@ -90,8 +90,9 @@ A decision is refused, with exit code 2 and the reason, if:
 - the range is backwards, leaves the hold, goes past the line's highest measured serial, or has no
   part to take
 - NAME or TEXT isn't one line of printable text, or you aren't the record's user
-- for `accept`, a part is out of range, the feature has no rule, or the inbox has an unread reading of
-  that line or can't be read
+- for `accept`, the feature has no rule, or a part that it would take is out of range on that feature
+- for `accept`, the inbox would stop `check` from clearing a part that it would take, as an unusable
+  value of any feature does
 
 With a watcher running, the command hands the decision to it, which takes up to a second. `accept`
 reads the whole inbox as `check` does, and the watcher reads no new file meanwhile. After a crash or

@@ -164,8 +164,8 @@ fn check_acceptance(known: Ledger, decision: Decision, surveyed: Survey) {
   subject = decision.subject
   rule = known.rules.get(subject)
     else fail Refusal { reason: "line {subject.line} has no rule for {subject.feature}" }
-  doubt = queries.unseen_name(surveyed) else queries.unread_file(known, surveyed, subject.line)
-  if doubt is some(reason) { fail Refusal { reason } }
+  doubts = queries.doubts_about(known, surveyed, subject.line, decision.parts)
+  if doubts.first() is some(reason) { fail Refusal { reason } }
   failures = assessment.failures(known.history.samples(subject, rule), rule)
   if decision.first_of(failures) is some(serial) {
     fail Refusal { reason: "part {serial} is out of range on {subject.feature}" }

@@ -6,6 +6,7 @@ import ./ledger { Ledger }
 import ./measurement { Serial }
 import ./readings
 import ./rules { Subject }
+import ./spans { Span }
 import ./wording
 
 pub fn list_holds(known: Ledger, includes_closed_out: Bool) -> Text {
@@ -29,6 +30,22 @@ pub spec fn is_beyond_doubt(known: Ledger, surveyed: Survey, line: Str, serial: 
     and every (_, unusable) in surveyed.unusable {
       unusable.line != line or unusable.serial != serial
     }
+}
+
+// Says what, outside the record, puts any of these parts of a line in doubt.
+pub fn doubts_about(known: Ledger, surveyed: Survey, line: Str, parts: [Span]) -> List<Text> {
+  claim if any serial: Serial { spans.is_covered(parts, serial) } {
+    result.is_empty() == every serial: Serial {
+      if spans.is_covered(parts, serial) { is_beyond_doubt(known, surveyed, line, serial) }
+    }
+  }
+
+  reasons = [
+    unseen_name(surveyed),
+    unread_file(known, surveyed, line),
+    unusable_value(surveyed, line, parts),
+  ]
+  reasons.filter_map(reason => reason)
 }
 
 pub data PartReport { is_cleared: Bool, text: Text }
@@ -59,14 +76,9 @@ pub fn report_part(
   is_scrapped = known.decisions.is_scrapped(line, serial)
   state = if is_scrapped { "SCRAPPED" } else if is_held { "HELD" } else { "not held" }
   var text = "Part {serial} of line {line} is {state}.\n"
-  doubts = [
-    missing_rule(known, line, serial),
-    unseen_name(surveyed),
-    unread_file(known, surveyed, line),
-    unusable_value(surveyed, line, serial),
-  ]
-  for doubt in doubts {
-    reason = doubt else continue
+  var doubts = doubts_about(known, surveyed, line, [Span { first: serial, last: serial }])
+  if missing_rule(known, line, serial) is some(reason) { doubts.insert(0, reason) }
+  for reason in doubts {
     text += "It can't be cleared, since {printf.replace_control_chars(reason)}.\n"
   }
 
@@ -79,10 +91,7 @@ pub fn report_part(
     if subject.line == line { text += readings_text(known, subject, serial, local) }
   }
 
-  PartReport {
-    is_cleared: not is_scrapped and not is_held and doubts.all(doubt => doubt is none),
-    text,
-  }
+  PartReport { is_cleared: not is_scrapped and not is_held and doubts.is_empty(), text }
 }
 
 fn missing_rule(known: Ledger, line: Str, serial: Serial) -> Text? {
@@ -100,13 +109,13 @@ fn missing_rule(known: Ledger, line: Str, serial: Serial) -> Text? {
   "line {line} has no rule for {unjudged.feature}"
 }
 
-pub fn unseen_name(surveyed: Survey) -> Text? {
+fn unseen_name(surveyed: Survey) -> Text? {
   unseen = try surveyed.unseen.first()
   place = if unseen.name == "" { "the inbox" } else { "inbox/{unseen.name}" }
   "{place} can't be read: {unseen.reason}"
 }
 
-pub fn unread_file(known: Ledger, surveyed: Survey, line: Str) -> Text? {
+fn unread_file(known: Ledger, surveyed: Survey, line: Str) -> Text? {
   unread = try surveyed.arrivals.first_where(arrival => {
     arrival.measurement.line == line and not known.has_on_record(arrival.measurement)
   })
@@ -114,9 +123,9 @@ pub fn unread_file(known: Ledger, surveyed: Survey, line: Str) -> Text? {
   "inbox/{unread.file} has a reading that isn't on record yet"
 }
 
-fn unusable_value(surveyed: Survey, line: Str, serial: Serial) -> Text? {
+fn unusable_value(surveyed: Survey, line: Str, parts: [Span]) -> Text? {
   (file, unusable) = try surveyed.unusable.first_where(((_, each)) => {
-    each.line == line and each.serial == serial
+    each.line == line and parts.any(span => span.covers(each.serial))
   })
 
   "inbox/{file} {unusable.complaint()}"
