@@ -1,7 +1,9 @@
 // These tests run `check` on a simulated machine.
 import sim
 import server/scenarios { main_host, read_file, remove_file, run_command, write_file }
-import ./two_lines { expect_cleared, expect_not_cleared, part_file, save_part, with_two_lines }
+import ./two_lines {
+  expect_cleared, expect_not_cleared, held, part_file, save_part, with_two_lines,
+}
 
 fn all_files() -> Map<Text, List<u8>> { main_host().edit_disk(disk => copy disk.files) }
 
@@ -35,6 +37,28 @@ test "a copy or a temporary file doesn't stop check, but a missing inbox does" w
     expect_cleared("A 1050")
     remove_inbox()
     expect_not_cleared("A 1050", "since the inbox can't be read: no such file or folder.")
+  })
+}
+
+test "check clears no part of any line while a .json file is refused whole" with scenarios {
+  file = part_file("A", 1050, "25.08")
+  contents =
+    each(part_file("A", 1050, "25.08", "NaN"), file.replace("Z", ""), Text(file[..50]), Text(""))
+  name = each("A-1050.json", "A-1050.JSON")
+  with_two_lines(() => {
+    write_file("p/inbox/{name}", contents)
+    for _ in 0..2 {
+      for part in ["A 1050", "B 1050"] {
+        expect_not_cleared(part, "since inbox/{name} isn't a measurement: ")
+      }
+
+      expect run_command("scan p").exit_code == 1
+    }
+
+    expect held().is_empty()
+    remove_file("p/inbox/{name}")
+    for other in ["A-1050.json.tmp", "report.pdf"] { write_file("p/inbox/{other}", contents) }
+    for part in ["A 1050", "B 1050"] { expect_cleared(part) }
   })
 }
 

@@ -2,12 +2,12 @@
 import sim
 import tasks
 import server/scenarios {
-  CommandResult, HostProcess, check_concurrent, main_host, power_loss, run_command, start_command,
-  wait,
+  CommandResult, HostProcess, check_concurrent, main_host, power_loss, remove_file, run_command,
+  start_command, wait, write_file,
 }
 import ./two_lines {
   accept_and_revoke, close_out, expect_closed_out, expect_decided, expect_revoked, fields, in_full,
-  notice, notice_names, save_part, with_one_hold,
+  notice, notice_names, part_file, save_part, with_one_hold,
 }
 
 const first_notices: List<Text> = ["00000001-hold-1-issued.txt", "00000002-decision-1-accepted.txt"]
@@ -43,6 +43,21 @@ test "a revocation is the same with a watcher, and outlasts it" with scenarios {
     process.signal(:kill)
     _ = start_watcher()
     expect_revoked(holds_before)
+  })
+}
+
+test "a .json file that's cut short stops accept but not scrap, until it's removed" with scenarios {
+  has_watcher = each(true, false)
+  with_one_hold(() => {
+    if has_watcher { _ = start_watcher() }
+    write_file("p/inbox/A-1020.json", part_file("A", 1020, "25")[..50])
+    result = run_command(in_full("accept 1 1001 1049"))
+    expect result.exit_code == 2
+    expect result.stderr.contains("refused, since inbox/A-1020.json isn't a measurement: ")
+    _ = expect_decided("scrap 1 1050 1050", "00000002-decision-1-scrapped.txt")
+    remove_file("p/inbox/A-1020.json")
+    accepted = expect_decided("accept 1 1001 1049", "00000003-decision-2-accepted.txt")
+    expect fields(accepted, "Release") == ["1001 to 1049"]
   })
 }
 
