@@ -2,6 +2,8 @@ import sim
 import system { FakeDisk }
 import tasks
 import ./fixtures { bore_file, rules_file }
+import ./queries
+import ./spans { Span }
 
 with Fs, Disk, FileInfo, FileControl = FakeDisk.new()
 
@@ -80,6 +82,68 @@ test "a survey lists what may hide readings, and not a file that no scan could r
   surveyed = survey("inbox")
   expect surveyed.arrivals.map(arrival => arrival.file) == ["sound"]
   expect surveyed.unseen.map(unseen => Text(unseen.name.cut('/').0)) == ["closed", "names_only"]
+}
+
+// Why a part of this line can't be cleared, with nothing on record.
+fn doubts_on(line: Str) -> List<Text> {
+  queries.doubts_about(ledger.Ledger.new(), survey("inbox"), line, [Span { first: 1, last: 1 }])
+}
+
+type Offset = Int where 0 <= it < 80
+type Trouble = cut_at(Offset) | garbled_at(Offset) | denied | link | pipe | too_large
+
+fn put_with(trouble: Trouble, name: Str) {
+  var contents = bore_file(1, 25).into_bytes()
+  path: Path = "inbox/cmm/{name}"
+  match trouble {
+    :cut_at(size) => io.save(path, contents[..size])
+    :garbled_at(at) => {
+      contents[at] = 0xff
+      io.save(path, contents)
+    }
+    :denied => {
+      io.save(path, contents)
+      file_details.chmod(path, 0)
+    }
+    :link => file_details.make_symlink("elsewhere", path)
+    :pipe => file_details.make_pipe(path, 0o600)
+    :too_large => io.open_to_write(path).resize((16 << 20) + 1)
+  }
+}
+
+table Naming | file: Str     | counts: Bool {
+  lower      | "a.json"      | true
+  upper      | "測定.JSON"   | true
+  mixed      | "a.tmp.jSoN"  | true
+  longer     | "a.jsonl"     | false
+  no_dot     | "json"        | false
+  report     | "a.json.pdf"  | false
+  temporary  | "a.json.part" | false
+  hidden     | ".a.json"     | false
+}
+
+test "whatever is wrong with a file, it puts every line in doubt just if it's named .json" (
+  trouble: Trouble,
+) {
+  for naming in Naming.all {
+    io.make_folders("inbox/cmm")
+    put_with(trouble, naming.file)
+    for line in ["A", "B"] {
+      named = doubts_on(line).map(doubt => Text(doubt.cut(' ').0))
+      expect named.join(" ") == if naming.counts { "inbox/cmm/{naming.file}" } else { "" }
+    }
+
+    io.remove_tree("inbox")
+  }
+}
+
+test "half of a .json file puts no part in doubt until its writer has closed it" {
+  io.make_folders("inbox/folder.json")
+  file = io.open_to_write("inbox/a.json")
+  file.write_at(0, bore_file(1, 25)[..30])
+  expect doubts_on("A").is_empty()
+  _ = take file
+  expect doubts_on("A").size == 1
 }
 
 test "a file that had only just changed is read once more" {
