@@ -81,8 +81,10 @@ None.
   the inbox are reported and not followed.
 - A file that's open for writing waits until it's closed, if Linux can tell. It can for a local
   file that belongs to the watcher's user.
-- A file that the watcher ignores, waits for or refuses whole doesn't stop `check` from clearing a
-  part, and nor does one that we have no permission to read. The last sweep's age doesn't matter.
+- A file that the watcher ignores or waits for stops neither `check` nor `accept`. It also waits for one
+  that changes as it's read. The last sweep's age doesn't matter.
+- A link, a pipe, and a file that's too large or that we have no permission to read all count as files
+  that can't be read. So with a name that ends in .json, each stops `check` and `accept`.
 - A decision or a revocation takes in no files, and goes by the rules on record, as `check` does.
 - `accept` looks for parts that are out of range on its own feature. One that fails on another
   feature can be accepted, and stays held for that one.

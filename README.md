@@ -50,7 +50,13 @@ works with or without a watcher. It doesn't clear a part, and says why, if:
 - the inbox has a usable reading of its line that isn't on record yet
 - a file in the inbox has an unusable value for that part, such as null or "ERR", even if the part
   has been measured again. Replace the file, or remove it once it has been read
+- a file in the inbox is refused whole or can't be read, and its name ends in .json, in any letter case.
+  It could be about any part, so this stops every line until the file is mended or taken out
 - the inbox or a folder in it can't be listed, or the disk fails while they're read
+
+A bad file with any other name, such as report.pdf or A-1050.txt, stops nothing, even if it has a failing
+value. It only brings a warning, once a scan or the watcher has seen it. So have the machines end their
+files' names in .json.
 
 ## Closing out a hold
 Say that hold 1 is on 1001 to 1099, at revision 2, as it is above until 1050 is measured again. The
@@ -178,7 +184,7 @@ panic. Three limits apply to all of them.
 - Getting each file from the inbox to the proved code is only tested. So are saving, printing, exit
   codes, and the checks on NAME, TEXT and the user.
 - A file that's refused whole, such as one that's cut short, gives no reading. Even if it has a failing
-  value, it holds nothing, and doesn't stop `check` from clearing its part.
+  value, it holds nothing. Finding the .json files that are refused or can't be read is only tested.
 - "Rules" are those on record. An edit to rules.json counts only after a `scan`, or once the watcher is
   started or gets SIGHUP.
 

@@ -45,6 +45,12 @@ pub data Survey {
   arrivals: List<Arrival> = [],
   unusable: List<(Text, Unusable)> = [],  // each with its file's name
   unseen: List<Unseen> = [],
+  refused: List<(Text, Text)> = [],  // each .json file that gave nothing, and what's wrong with it
+}
+
+// We can't trust such a file to say whose it is. Only its name tells it from a report or a photo.
+fn Survey.note_refused(edit self, name: Str, problem: Str) {
+  if name.lower_ascii().ends_with(".json") { @refused.push((name, problem)) }
 }
 
 // Reads the whole inbox, just as a scan would. Rules only affect the problems, which this drops.
@@ -98,8 +104,14 @@ fn Inbox.visit_all(edit self, edit names: List<Text>, current: Rules) -> Survey 
           @note_unreadable(name, reason)
           if reason is not :missing or name == "" { surveyed.unseen.push(Unseen { name, reason }) }
         }
-        Refused(refused) => @note_unreadable(name, refused.reason)
-        json.Error(failure) => @problems[name] = "isn't a measurement: {failure}"
+        Refused(refused) => {
+          @note_unreadable(name, refused.reason)
+          surveyed.note_refused(name, @problems[name])
+        }
+        json.Error(failure) => {
+          @problems[name] = "isn't a measurement: {failure}"
+          surveyed.note_refused(name, @problems[name])
+        }
         StillOpen(_) => @problems[name] = "is still open for writing"
       }
 
@@ -160,7 +172,8 @@ fn Inbox.visit(edit self, top: io.Folder, name: Str) -> Found {
   is_settled = Clock.now() - before_reading.changed.moment() > coarsest_tick
   contents = read_finished(top, name) catch io.Error(failure) {
     reason = failure.reason
-    if reason is :denied | :link | :not_file | :too_large | :changed { fail Refused { reason } }
+    if reason is :changed { fail StillOpen {} }
+    if reason is :denied | :link | :not_file | :too_large { fail Refused { reason } }
     fail failure
   }
 

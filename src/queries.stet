@@ -26,6 +26,7 @@ pub fn is_known_line(known: Ledger, surveyed: Survey, line: Str) -> Bool {
 // Whether nothing outside the record puts a part in doubt. Both `check` and `accept` need this.
 pub spec fn is_beyond_doubt(known: Ledger, surveyed: Survey, line: Str, serial: Serial) -> Bool {
   surveyed.unseen.is_empty()
+    and surveyed.refused.is_empty()
     and known.is_up_to_date(line, surveyed.arrivals)
     and every (_, unusable) in surveyed.unusable {
       unusable.line != line or unusable.serial != serial
@@ -42,6 +43,7 @@ pub fn doubts_about(known: Ledger, surveyed: Survey, line: Str, parts: [Span]) -
 
   reasons = [
     unseen_name(surveyed),
+    refused_file(surveyed),
     unread_file(known, surveyed, line),
     unusable_value(surveyed, line, parts),
   ]
@@ -113,6 +115,11 @@ fn unseen_name(surveyed: Survey) -> Text? {
   unseen = try surveyed.unseen.first()
   place = if unseen.name == "" { "the inbox" } else { "inbox/{unseen.name}" }
   "{place} can't be read: {unseen.reason}"
+}
+
+fn refused_file(surveyed: Survey) -> Text? {
+  (file, problem) = try surveyed.refused.first()
+  "inbox/{file} {problem}"
 }
 
 fn unread_file(known: Ledger, surveyed: Survey, line: Str) -> Text? {

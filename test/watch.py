@@ -127,6 +127,10 @@ def strange_files_hold_nothing_up(plant):
         wait_until(lambda: plant.problems().count("can't be read") == 3)
         assert plant.held() == []
         assert plant.check(20) == 0
+        for name in ["pipe", "link", "video"]:
+            (plant.inbox / name).rename(plant.inbox / "strange.json")
+            assert plant.check(20) == 1
+            (plant.inbox / "strange.json").rename(plant.inbox / name)
         os.link("outside", plant.inbox / "hard")
         plant.expect_held("11 and every later part")
 
