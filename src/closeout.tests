@@ -4,10 +4,8 @@ import server/scenarios { main_host, read_file, remove_file, run_command, wait, 
 import ./two_lines {
   accept_and_revoke, close_out, expect_cleared, expect_closed_out, expect_decided,
   expect_not_cleared, expect_refused, expect_revoked, fields, in_full, notice, notice_names,
-  part_file, save_part, scan_part, with_one_hold,
+  part_file, rules_text, save_part, scan_part, with_one_hold,
 }
-
-fn rules_text() -> Text { read_file("p/rules.json") else panic("there are rules") }
 
 fn scan_under(rules: Str) {
   write_file("p/rules.json", rules)

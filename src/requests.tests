@@ -6,8 +6,9 @@ import server/scenarios {
   start_command, wait, write_file,
 }
 import ./two_lines {
-  accept_and_revoke, close_out, expect_closed_out, expect_decided, expect_revoked, fields, in_full,
-  notice, notice_names, part_file, save_part, with_one_hold,
+  accept_and_revoke, close_out, expect_cleared, expect_closed_out, expect_decided,
+  expect_not_cleared, expect_refused, expect_revoked, fields, in_full, notice, notice_names,
+  part_file, rules_text, save_part, scan_part, with_one_hold, with_two_lines,
 }
 
 const first_notices: List<Text> = ["00000001-hold-1-issued.txt", "00000002-decision-1-accepted.txt"]
@@ -58,6 +59,69 @@ test "a .json file that's cut short stops accept but not scrap, until it's remov
     remove_file("p/inbox/A-1020.json")
     accepted = expect_decided("accept 1 1001 1049", "00000003-decision-2-accepted.txt")
     expect fields(accepted, "Release") == ["1001 to 1049"]
+  })
+}
+
+// Line A's rules come first.
+fn edit_first_rule(from: Str, to: Str) {
+  rules = rules_text()
+  (before, some(after)) = rules.cut_text(from) else panic("the rules have it")
+  write_file("p/rules.json", "{before}{to}{after}")
+}
+
+const rules_differ = "line A's rules in rules.json differ from those in force. "
+  + "To bring them into force, run scan or send the watcher SIGHUP"
+
+const reordered_rules = `
+  {"lines":{
+  "B":{"length":{"max":11,"min":9.0,"drift_samples":6},
+       "bore":{"drift_samples":6,"max":25.05,"min":2.495e1}},
+  "A":{"length":{"max":11,"min":9,"drift_samples":6},
+       "bore":{"drift_samples":6,"max":25.030,"min":24.95}}}}
+  `
+
+test "check clears no part of a line whose rules in rules.json aren't in force" with scenarios {
+  with_two_lines(() => {
+    scan_part(1050, "25.04")
+    process = start_watcher()
+    edit_first_rule("25.05", "25.03")
+    for part in ["A 1050", "A 1200"] { expect_not_cleared(part, rules_differ) }
+    expect_cleared("B 1050")
+
+    process.signal(:hup)
+    wait(1s)
+    expect_not_cleared("A 1050", "is HELD")
+    expect_cleared("A 1200")
+    write_file("p/rules.json", reordered_rules)
+    for part in ["A 1200", "B 1050"] { expect_cleared(part) }
+
+    if each(true, false) {
+      write_file("p/rules.json", reordered_rules[..50])
+    } else {
+      remove_file("p/rules.json")
+    }
+
+    for part in ["A 1200", "B 1050"] { expect_not_cleared(part, "since rules.json can't be used") }
+  })
+}
+
+test "rules that aren't in force stop accept, but not holds, scrap or revoke" with scenarios {
+  has_watcher = each(true, false)
+  with_one_acceptance(() => {
+    watching = if has_watcher { some(start_watcher()) } else { none }
+    edit_first_rule(`11, "drift_samples": 6`, `11, "drift_samples": 7`)
+    expect_refused("accept 1 1011 1049", rules_differ)
+    expect run_command("holds p").exit_code == 0
+    _ = expect_decided("scrap 1 1050 1050", "00000003-decision-2-scrapped.txt")
+    _ = expect_decided("revoke 1", "00000004-decision-1-revoked.txt")
+
+    match watching {
+      some(process) => process.signal(:hup)
+      none => expect run_command("scan p").exit_code == 0
+    }
+
+    accepted = expect_decided("accept 1 1011 1049", "00000005-decision-3-accepted.txt")
+    expect fields(accepted, "Release") == ["1011 to 1049"]
   })
 }
 

@@ -37,6 +37,8 @@ pub fn with_two_lines(scene: fn()) {
   })
 }
 
+pub fn rules_text() -> Text { read_file("p/rules.json") else panic("there are rules") }
+
 // A part is given as on the command line, such as "A 1050".
 pub fn expect_cleared(part: Str) { expect run_command("check p {part}").exit_code == 0 }
 
