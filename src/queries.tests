@@ -2,7 +2,8 @@
 import sim
 import server/scenarios { main_host, read_file, remove_file, run_command, write_file }
 import ./two_lines {
-  expect_cleared, expect_not_cleared, held, part_file, save_part, with_two_lines,
+  expect_cleared, expect_not_cleared, held, in_full, part_file, rules_text, save_part, scan_part,
+  with_one_hold, with_two_lines,
 }
 
 fn all_files() -> Map<Text, List<u8>> { main_host().edit_disk(disk => copy disk.files) }
@@ -124,6 +125,77 @@ test "check clears a part just when all of its line's evidence is in, and no sca
     deny([])
     expect run_command("scan p").exit_code == 0
     for part in cleared { expect_cleared(part) }
+  })
+}
+
+type Feature = bore | length | depth
+
+// A rule's fields, and which feature has that rule at first.
+table Limits | json: Str                                         | usual_for: Feature? {
+  bore       | `"min":24.95,"max":25.05,"drift_samples":6`       | :bore
+  respelled  | `"drift_samples":6, "max":2505e-2, "min":24.9500` | :bore
+  length     | `"min":9,"max":11,"drift_samples":6`              | :length
+  lower_max  | `"min":24.95,"max":25.03,"drift_samples":6`       | none
+  higher_min | `"min":25.045,"max":25.05,"drift_samples":6`      | none
+  short_run  | `"min":24.95,"max":25.05,"drift_samples":2`       | none
+  wider      | `"min":24.95,"max":25.050000001,"drift_samples":6` | none
+}
+
+// Limits of none delete the rule.
+data RuleEdit { line: Line, feature: Feature, limits: Limits? }
+
+// Rewrites rules.json, and returns the lines whose rules have changed.
+fn edit_rules(edits: [RuleEdit]) -> List<Line> {
+  var changed = List<Line>(), members = List<Text>()
+  for line in reverse Line.all {
+    var rules = Map.of_pairs([(Feature.length, Limits.length), (Feature.bore, Limits.bore)])
+    for change in edits.filter(each => each.line == line) {
+      rules.swap_remove(change.feature)
+      if change.limits is some(limits) { rules[change.feature] = limits }
+    }
+
+    if rules.size != 2 or rules.any((feature, limits) => limits.usual_for != feature) {
+      changed.push(line)
+    }
+
+    features = rules.map((feature, limits) => "\"{feature.name}\": \{{limits.json}}").join(",")
+    if not rules.is_empty() { members.push("\"{line.name.upper_ascii()}\": \{{features}}") }
+  }
+
+  write_file("p/rules.json", "\{\"lines\": \{{members.join(",")}}}")
+  changed
+}
+
+test "any edit to rules.json stops just the lines that it changes, and a scan holds no other" (
+  edits: List<RuleEdit>,
+) with scenarios {
+  with_one_hold(() => {
+    write_file("p/inbox/B-1200.json", part_file("B", 1200, "25.04"))
+    scan_part(1200, "25.04")
+    changed = edit_rules(edits)
+    var cleared = List<Text>()
+    for line in Line.all {
+      part = "{line.name.upper_ascii()} 1200"
+      if changed.has(line) { expect_not_cleared(part, "rules.json") } else { cleared.push(part) }
+    }
+
+    for part in cleared { expect_cleared(part) }
+    accepted = run_command(in_full("accept 1 1001 1049"))
+    expect accepted.exit_code == if changed.has(:a) { 2 } else { 0 }
+    if accepted.exit_code == 0 { cleared.push("A 1020") }
+
+    _ = run_command("scan p")
+    for part in cleared { expect_cleared(part) }
+    for line in ["A", "B"] {
+      expect not run_command("check p {line} 1200").stdout.contains("rules.json")
+    }
+  })
+}
+
+test "check knows a line that's only in rules.json so far" with scenarios {
+  with_two_lines(() => {
+    write_file("p/rules.json", rules_text().replace(`"B"`, `"C"`))
+    expect_not_cleared("C 1", "since line C's rules in rules.json differ")
   })
 }
 
