@@ -1,7 +1,9 @@
 # Notes
 
 ## Open questions for the owner
-None.
+- Should `accept` also refuse a part that has a reading of another feature with no rule, such as a
+  mistyped name? `check` doesn't clear that part, but the reason is in the record and outlasts the file.
+  So we don't count it under rule 17, and `accept` takes the part.
 
 ## Rules that must always hold
 1. Every part between the good samples on either side of a bad one is held, and no other part is. The one
@@ -16,8 +18,8 @@ None.
    it covers, with the exception in rule 1.
 7. A crash or a power cut loses no reading that was recorded, and no notice.
 8. Losing the record, or restoring an older one, never drops a hold with no word.
-9. While the inbox and the rules stay as they are, `check` never clears a part that a `scan` would
-   then hold for a file that was unread.
+9. While the inbox and rules.json stay as they are, `check` never clears a part that a `scan` would
+   then hold.
 10. A failing value holds the same parts, whatever the other features' values in its file are.
 11. An unusable value never releases a hold.
 12. No part is released or cleared if it's scrapped, or if its own reading that counts is out of range.
@@ -28,7 +30,7 @@ None.
     permanent, and an acceptance never spreads to other parts or features.
 16. A revoked decision stays on record, and never counts again, whatever files or rules come later.
     Revoking takes no decision number, and changes no hold's span, number or revision.
-17. `accept` takes no part that the inbox stops `check` from clearing.
+17. `accept` takes no part that the inbox or rules.json stops `check` from clearing.
 
 ## Other rules that a user would notice
 - Files are UTF-8 JSON, so one with Shift_JIS anywhere in it is refused. Half of a JSON file is never
@@ -85,7 +87,9 @@ None.
   that changes as it's read. The last sweep's age doesn't matter.
 - A link, a pipe, and a file that's too large or that we have no permission to read all count as files
   that can't be read. So with a name that ends in .json, each stops `check` and `accept`.
-- A decision or a revocation takes in no files, and goes by the rules on record, as `check` does.
+- A decision or a revocation takes in no files, and brings no rules into force. Nor does `check`.
+- A line that's only in rules.json so far isn't taken for a mistyped one, so `check` exits with 1.
+- `check` gives each kind of reason that it has not to clear a part, and `accept` gives just one.
 - `accept` looks for parts that are out of range on its own feature. One that fails on another
   feature can be accepted, and stays held for that one.
 - The line's highest measured serial is that of any reading on record, even one with no rule.

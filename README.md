@@ -43,10 +43,13 @@ kill $!
 Any failure exits with 2. That includes a watcher that can't save, so have your service manager
 restart it. `holds` answers from the record, so it's only as fresh as the watcher is.
 
-`check` also reads the whole inbox, so it takes about as long as a `scan`. It writes nothing, and
-works with or without a watcher. It doesn't clear a part, and says why, if:
+`check` also reads rules.json and the whole inbox, so it takes about as long as a `scan`. It writes
+nothing, and works with or without a watcher. It doesn't clear a part, and says why, if:
 - the part is scrapped, or a hold still holds it
 - it has a reading with no rule, or its line has no rules
+- its line's rules in rules.json differ from those in force, or rules.json is missing or unusable.
+  Layout, order and the spelling of a number are no difference. Rules come into force at a `scan`, or
+  when the watcher starts or gets SIGHUP
 - the inbox has a usable reading of its line that isn't on record yet
 - a file in the inbox has an unusable value for that part, such as null or "ERR", even if the part
   has been measured again. Replace the file, or remove it once it has been read
@@ -97,8 +100,8 @@ A decision is refused, with exit code 2 and the reason, if:
   part to take
 - NAME or TEXT isn't one line of printable text, or you aren't the record's user
 - for `accept`, the feature has no rule, or a part that it would take is out of range on that feature
-- for `accept`, the inbox would stop `check` from clearing a part that it would take, as an unusable
-  value of any feature does
+- for `accept`, the inbox or rules.json stops `check` from clearing a part that it would take, as an
+  unusable value of any feature does
 
 With a watcher running, the command hands the decision to it, which takes up to a second. `accept`
 reads the whole inbox as `check` does, and the watcher reads no new file meanwhile. After a crash or
@@ -185,8 +188,7 @@ panic. Three limits apply to all of them.
   codes, and the checks on NAME, TEXT and the user.
 - A file that's refused whole, such as one that's cut short, gives no reading. Even if it has a failing
   value, it holds nothing. Finding the .json files that are refused or can't be read is only tested.
-- "Rules" are those on record. An edit to rules.json counts only after a `scan`, or once the watcher is
-  started or gets SIGHUP.
+- "Rules" are those in force, except where rules.json is named. Reading that file is only tested.
 
 **Readings**
 - Each of a file's values either gives a reading or is listed as unusable, whatever its other values

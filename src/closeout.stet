@@ -7,7 +7,7 @@ import ./inbox { Survey }
 import ./ledger { Batch, Ledger }
 import ./measurement { Name, Serial }
 import ./queries
-import ./rules { Subject }
+import ./rules { RulesFile, Subject }
 import ./spans { Span }
 import ./wording
 
@@ -47,23 +47,35 @@ spec fn has_sound_range(known: Ledger, hold: Hold, request: Request) -> Bool {
     and any serial: Serial { would_take(known, hold, request, serial) }
 }
 
-spec fn is_acceptable(known: Ledger, hold: Hold, request: Request, surveyed: Survey) -> Bool {
+spec fn is_acceptable(
+  known: Ledger,
+  hold: Hold,
+  request: Request,
+  surveyed: Survey,
+  on_file: RulesFile,
+) -> Bool {
   known.rules.get(hold.subject) is some(rule) and every serial: Serial {
     if would_take(known, hold, request, serial) {
-      queries.is_beyond_doubt(known, surveyed, hold.subject.line, serial)
+      queries.is_beyond_doubt(known, surveyed, on_file, hold.subject.line, serial)
         and not known.history.is_out_of_range(hold.subject, rule, serial)
     }
   }
 }
 
-// Returns what has to be saved. Only an acceptance looks at `surveyed`.
-pub fn decide(edit known: Ledger, request: Request, surveyed: Survey, now: Moment) -> Batch {
+// Returns what has to be saved. Only an acceptance looks at `surveyed` and `on_file`.
+pub fn decide(
+  edit known: Ledger,
+  request: Request,
+  surveyed: Survey,
+  on_file: RulesFile,
+  now: Moment,
+) -> Batch {
   spec was = old known
   claim succeeds
     == (was.holds.numbered(request.hold) is some(named)
       and named.revision == request.revision
       and has_sound_range(was, named, request)
-      and (request.choice is :scrap or is_acceptable(was, named, request, surveyed)))
+      and (request.choice is :scrap or is_acceptable(was, named, request, surveyed, on_file)))
   claim if fails { identical(known, was) }
 
   // It adds one decision, on just the parts that were asked for, and changes nothing else.
@@ -103,7 +115,7 @@ pub fn decide(edit known: Ledger, request: Request, surveyed: Survey, now: Momen
     why: request.why,
   }
 
-  if request.choice is :accept { check_acceptance(known, decision, surveyed) }
+  if request.choice is :accept { check_acceptance(known, decision, surveyed, on_file) }
   known.decide(decision, now)
 }
 
@@ -160,11 +172,11 @@ fn parts_to_take(known: Ledger, hold: Hold, request: Request) -> List<Span> {
   parts
 }
 
-fn check_acceptance(known: Ledger, decision: Decision, surveyed: Survey) {
+fn check_acceptance(known: Ledger, decision: Decision, surveyed: Survey, on_file: RulesFile) {
   subject = decision.subject
   rule = known.rules.get(subject)
     else fail Refusal { reason: "line {subject.line} has no rule for {subject.feature}" }
-  doubts = queries.doubts_about(known, surveyed, subject.line, decision.parts)
+  doubts = queries.doubts_about(known, surveyed, on_file, subject.line, decision.parts)
   if doubts.first() is some(reason) { fail Refusal { reason } }
   failures = assessment.failures(known.history.samples(subject, rule), rule)
   if decision.first_of(failures) is some(serial) {

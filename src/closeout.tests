@@ -214,11 +214,14 @@ test "accept takes no part that has an unusable value in the inbox" with scenari
   })
 }
 
-test "a decision goes by the rules on record, and only accept needs one" with scenarios {
+test "only accept needs a usable rules.json, and a rule for its feature" with scenarios {
   with_one_hold(() => {
     rules = rules_text()
-    write_file("p/rules.json", "oops")
-    _ = expect_decided("accept 1 1001 1010", "00000002-decision-1-accepted.txt")
+    if each(true, false) { write_file("p/rules.json", "oops") } else { remove_file("p/rules.json") }
+    result = run_command(in_full("accept 1 1001 1010"))
+    expect result.exit_code == 2 and result.stderr.contains("since rules.json can't be used: ")
+    expect run_command("holds p").exit_code == 0
+    _ = expect_decided("scrap 1 1001 1010", "00000002-decision-1-scrapped.txt")
     scan_under(rules.replace("bore", "depth"))
     expect_refused("accept 1 1011 1020", "line A has no rule for bore")
     _ = expect_decided("scrap 1 1011 1020", "00000003-decision-2-scrapped.txt")

@@ -53,6 +53,10 @@ pub fn Holds.list(self) -> List<Hold> {
 
 pub fn Holds.covering(self, line: Str, serial: Serial) -> List<Hold> {
   claim result.is_empty() == not @is_held(line, serial)
+  claim every hold in result { hold.subject.line == line and @numbered(hold.number) == hold }
+  claim every _, hold in @in_force {
+    result.has(hold) == (hold.subject.line == line and hold.span.covers(serial))
+  }
 
   @list().filter(hold => hold.subject.line == line and hold.span.covers(serial))
 }

@@ -86,7 +86,8 @@ test "a survey lists what may hide readings, and not a file that no scan could r
 
 // Why a part of this line can't be cleared, with nothing on record.
 fn doubts_on(line: Str) -> List<Text> {
-  queries.doubts_about(ledger.Ledger.new(), survey("inbox"), line, [Span { first: 1, last: 1 }])
+  part = Span { first: 1, last: 1 }
+  queries.doubts_about(ledger.Ledger.new(), survey("inbox"), :usable(no_rules), line, [part])
 }
 
 type Offset = Int where 0 <= it < 80

@@ -58,7 +58,11 @@ fn Pair.take_order(edit self, order: Order) -> Batch? {
     why: "sorted",
   }
 
-  batch = some(closeout.decide(edit @ledger, request, Survey {}, time_of(0))) catch _ { none }
+  on_file = rules.RulesFile.usable(rules_of(@expected))
+  batch = some(closeout.decide(edit @ledger, request, Survey {}, on_file, time_of(0))) catch _ {
+    none
+  }
+
   is_allowed = @expected.take_order(order)
   expect (batch is not none) == is_allowed
   batch

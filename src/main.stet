@@ -86,13 +86,15 @@ fn check_part(site: Plant, line: Str, serial: Serial) -> u8 {
   // The inbox has to come first, or a file could be recorded and deleted between the two, unseen.
   surveyed = inbox.survey(site.inbox())
   known = site.read_record()
+  on_file = site.survey_rules()
 
   // A mistyped line has no holds, but its parts mustn't look free to ship.
-  if not queries.is_known_line(known, surveyed, line) {
+  if not queries.is_known_line(known, surveyed, on_file, line) {
     fail error.other("there is no line named {line}")
   }
 
-  report = queries.report_part(known, surveyed, line, serial, zone.local(system.time_zone()))
+  local = zone.local(system.time_zone())
+  report = queries.report_part(known, surveyed, on_file, line, serial, local)
   io.write_stdout(report.text)
   site.warn_of_problems()
   if report.is_cleared { 0 } else { needs_attention }

@@ -6,7 +6,7 @@ import io
 import unix
 import server/wal
 import ./ledger { Entry, Ledger }
-import ./rules { Rules }
+import ./rules { Rules, RulesFile }
 import ./wording
 
 const log_name = "ledger"
@@ -17,6 +17,7 @@ const max_notice_bytes = 32 << 20
 
 pub data Plant { top: Path }
 
+fn Plant.rules(self) -> Path { "{@top}/rules.json" }
 pub fn Plant.inbox(self) -> Path { "{@top}/inbox" }
 pub fn Plant.notices(self) -> Path { "{@top}/notices" }
 fn Plant.record(self) -> Path { "{@top}/record" }
@@ -26,9 +27,13 @@ fn Plant.problems(self) -> Path { "{@status()}/problems.txt" }
 fn Plant.latest_notice(self) -> Path { "{@status()}/latest-notice.txt" }
 
 pub fn Plant.read_rules(self) -> Rules {
-  path: Path = "{@top}/rules.json"
-  contents = io.read(path)
-  rules.parse(contents) catch e { fail error.other("{path.display()}: {e}") }
+  contents = io.read(@rules())
+  rules.parse(contents) catch e { fail error.other("{@rules().display()}: {e}") }
+}
+
+pub fn Plant.survey_rules(self) -> RulesFile {
+  contents = io.read(@rules()) catch e { return :unusable("{e.reason}") }
+  :usable(rules.parse(contents) catch e { return :unusable("{e}") })
 }
 
 // Decisions are made one at a time.

@@ -5,7 +5,7 @@ import ./inbox { Survey }
 import ./ledger { Ledger }
 import ./measurement { Serial }
 import ./readings
-import ./rules { Subject }
+import ./rules { RulesFile, Subject }
 import ./spans { Span }
 import ./wording
 
@@ -16,16 +16,25 @@ pub fn list_holds(known: Ledger, includes_closed_out: Bool) -> Text {
   in_force.map(hold => wording.hold_text(hold, known.decisions)).join("\n")
 }
 
-pub fn is_known_line(known: Ledger, surveyed: Survey, line: Str) -> Bool {
+pub fn is_known_line(known: Ledger, surveyed: Survey, on_file: RulesFile, line: Str) -> Bool {
   known.rules.lines.any((name, _) => name == line)
+    or (on_file is :usable(written) and written.lines.any((name, _) => name == line))
     or known.history.measured_subjects().any(subject => subject.line == line)
     or surveyed.arrivals.any(arrival => arrival.measurement.line == line)
     or surveyed.unusable.any(((_, unusable)) => unusable.line == line)
 }
 
 // Whether nothing outside the record puts a part in doubt. Both `check` and `accept` need this.
-pub spec fn is_beyond_doubt(known: Ledger, surveyed: Survey, line: Str, serial: Serial) -> Bool {
-  surveyed.unseen.is_empty()
+pub spec fn is_beyond_doubt(
+  known: Ledger,
+  surveyed: Survey,
+  on_file: RulesFile,
+  line: Str,
+  serial: Serial,
+) -> Bool {
+  on_file is :usable(written)
+    and written.lines.get(line) == known.rules.lines.get(line)
+    and surveyed.unseen.is_empty()
     and surveyed.refused.is_empty()
     and known.is_up_to_date(line, surveyed.arrivals)
     and every (_, unusable) in surveyed.unusable {
@@ -34,14 +43,21 @@ pub spec fn is_beyond_doubt(known: Ledger, surveyed: Survey, line: Str, serial: 
 }
 
 // Says what, outside the record, puts any of these parts of a line in doubt.
-pub fn doubts_about(known: Ledger, surveyed: Survey, line: Str, parts: [Span]) -> List<Text> {
+pub fn doubts_about(
+  known: Ledger,
+  surveyed: Survey,
+  on_file: RulesFile,
+  line: Str,
+  parts: [Span],
+) -> List<Text> {
   claim if any serial: Serial { spans.is_covered(parts, serial) } {
     result.is_empty() == every serial: Serial {
-      if spans.is_covered(parts, serial) { is_beyond_doubt(known, surveyed, line, serial) }
+      if spans.is_covered(parts, serial) { is_beyond_doubt(known, surveyed, on_file, line, serial) }
     }
   }
 
   reasons = [
+    changed_rules(known, on_file, line),
     unseen_name(surveyed),
     refused_file(surveyed),
     unread_file(known, surveyed, line),
@@ -56,6 +72,7 @@ pub data PartReport { is_cleared: Bool, text: Text }
 pub fn report_part(
   known: Ledger,
   surveyed: Survey,
+  on_file: RulesFile,
   line: Str,
   serial: Serial,
   local: Zone,
@@ -64,21 +81,17 @@ pub fn report_part(
   // for want of a rule or a reading.
   claim result.is_cleared
     == (known.holds.is_free(line, serial, known.decisions)
-      and (any name, features in known.rules.lines { name == line and not features.is_empty() })
-      and is_beyond_doubt(known, surveyed, line, serial)
-      and every subject: Subject {
-        if subject.line == line and known.rules.get(subject) is none {
-          known.history.of_part(subject, serial).is_empty()
-        }
-      })
+      and has_rules_for(known, line, serial)
+      and is_beyond_doubt(known, surveyed, on_file, line, serial))
 
   holding =
     known.holds.covering(line, serial).filter(hold => hold.still_holds(serial, known.decisions))
   is_held = not holding.is_empty()
+  prove is_held == known.holds.is_still_held(line, serial, known.decisions)
   is_scrapped = known.decisions.is_scrapped(line, serial)
   state = if is_scrapped { "SCRAPPED" } else if is_held { "HELD" } else { "not held" }
   var text = "Part {serial} of line {line} is {state}.\n"
-  var doubts = doubts_about(known, surveyed, line, [Span { first: serial, last: serial }])
+  var doubts = doubts_about(known, surveyed, on_file, line, [Span { first: serial, last: serial }])
   if missing_rule(known, line, serial) is some(reason) { doubts.insert(0, reason) }
   for reason in doubts {
     text += "It can't be cleared, since {printf.replace_control_chars(reason)}.\n"
@@ -96,7 +109,19 @@ pub fn report_part(
   PartReport { is_cleared: not is_scrapped and not is_held and doubts.is_empty(), text }
 }
 
+// Whether a line has rules, and one for each of this part's readings.
+spec fn has_rules_for(known: Ledger, line: Str, serial: Serial) -> Bool {
+  (any name, features in known.rules.lines { name == line and not features.is_empty() })
+    and every subject: Subject {
+      if subject.line == line and known.rules.get(subject) is none {
+        known.history.of_part(subject, serial).is_empty()
+      }
+    }
+}
+
 fn missing_rule(known: Ledger, line: Str, serial: Serial) -> Text? {
+  claim (result is none) == has_rules_for(known, line, serial)
+
   if not known.rules.lines.any((name, features) => name == line and not features.is_empty()) {
     return "line {line} has no rules"
   }
@@ -109,6 +134,16 @@ fn missing_rule(known: Ledger, line: Str, serial: Serial) -> Text? {
   })
 
   "line {line} has no rule for {unjudged.feature}"
+}
+
+fn changed_rules(known: Ledger, on_file: RulesFile, line: Str) -> Text? {
+  remedy = "run scan or send the watcher SIGHUP"
+  match on_file {
+    :usable(written) if written.lines.get(line) == known.rules.lines.get(line) => none
+    :usable(_) => "line {line}'s rules in rules.json differ from those in force. "
+      + "To bring them into force, {remedy}"
+    :unusable(reason) => "rules.json can't be used: {reason}. Mend it, and then {remedy}"
+  }
 }
 
 fn unseen_name(surveyed: Survey) -> Text? {

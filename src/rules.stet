@@ -37,5 +37,8 @@ pub fn Rules.get(self, subject: Subject) -> Rule? {
   features.get(subject.feature)
 }
 
+// What rules.json has now, which may not be in force yet.
+pub type RulesFile = usable(Rules) | unusable(reason: Text)
+
 // An unknown field is refused, since it may be a misspelled rule.
 pub fn parse(contents: [u8]) -> Rules { json.decode_strict<Rules>(contents) }

@@ -9,7 +9,7 @@ import ./closeout { AnyRequest }
 import ./inbox { Inbox, Survey }
 import ./ledger { Arrival, Batch, Entry, Ledger }
 import ./plant { Plant }
-import ./rules { Rules }
+import ./rules { Rules, RulesFile }
 import ./wording
 
 pub type Watcher {
@@ -98,8 +98,12 @@ pub fn Watcher.decide(edit self, request: AnyRequest) -> Answer {
 fn Watcher.carry_out(edit self, request: AnyRequest) -> Batch {
   match request {
     :decide(asked) => {
-      surveyed = if asked.choice is :accept { inbox.survey(@site.inbox()) } else { Survey {} }
-      closeout.decide(edit @ledger, asked, surveyed, Clock.now())
+      (surveyed, on_file) = match asked.choice {
+        :accept => (inbox.survey(@site.inbox()), @site.survey_rules())
+        :scrap => (Survey {}, RulesFile.usable(@rules))
+      }
+
+      closeout.decide(edit @ledger, asked, surveyed, on_file, Clock.now())
     }
     :revoke(asked) => closeout.revoke(edit @ledger, asked, Clock.now())
   }
