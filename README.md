@@ -234,7 +234,7 @@ panic. Three limits apply to all of them.
 - When a notice is issued, no part that it releases is scrapped or still held. `check` may have another
   reason not to clear such a part, such as an unusable value.
 - `check` clears a part exactly when none of the reasons under "Try it" applies. If it clears one, then
-  reading in the files that it found would change no hold or decision on that line.
+  reading in the files and the rules that it found would change no hold or decision on that line.
 - A restart gives the same readings, rules, holds and decisions, provided that the record reads back
   as it was saved.
 

@@ -228,9 +228,11 @@ pub fn Ledger.take_in(edit self, current: Rules, arrivals: [Arrival], now: Momen
   // A file that's been deleted or damaged gives no arrival, and so changes nothing.
   claim if arrivals.is_empty() and current == (old self).rules { identical(self, old self) }
 
-  // So once `check` has cleared a part, a scan of the same files doesn't go on to hold it.
+  // So once `check` has cleared a part, a scan of the same files doesn't go on to hold it, even if
+  // it brings in new rules for another line.
   claim every subject: Subject {
-    if current == (old self).rules and (old self).is_up_to_date(subject.line, arrivals) {
+    if current.lines.get(subject.line) == (old self).rules.lines.get(subject.line)
+        and (old self).is_up_to_date(subject.line, arrivals) {
       @is_unchanged_for(subject, old self)
     }
   }
@@ -264,7 +266,8 @@ pub fn Ledger.take_in(edit self, current: Rules, arrivals: [Arrival], now: Momen
 
   if current != @rules {
     batch.rules = current
-    affected.extend(@history.measured_subjects())
+    measured = @history.measured_subjects()
+    affected.extend(measured.filter(subject => current.get(subject) != @rules.get(subject)))
   } else if affected.is_empty() {
     prove every subject: Subject {
       if (old self).is_right_about(subject) { @is_right_about(subject) }
