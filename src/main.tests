@@ -546,6 +546,27 @@ test "a renamed notice stops nothing, and still shows up a record that lacks it"
   })
 }
 
+test "a memo among the notices stops nothing, and a notice that isn't on record is named"
+    with scenarios {
+  with_two_lines(() => {
+    write_file("p/notices/parts-on-hold-list.txt", "hello\n")
+    write_file("p/notices/customer.txt", "Engineering change\nNotice: 4711, revision B\n")
+    older = back_up_record()
+    save_part(1050, "25.08")
+    expect_scan("Hold 1 (line A, bore) issued: 1001 to 1099\n")
+    expect_scan("")
+
+    rename(first_notice, "p/notices/sent.txt")
+    restore(older)
+    remove_file(latest_notice)
+    for command in ["scan p", "holds p"] {
+      result = run_command(command)
+      expect result.exit_code == 2
+      expect result.stderr.contains("sent.txt shows that notice 1 has gone out but isn't on record")
+    }
+  })
+}
+
 test "a decision's notice shows up a record that lacks it" with scenarios {
   with_one_hold(() => {
     older = back_up_record()
