@@ -31,6 +31,7 @@
 16. A revoked decision stays on record, and never counts again, whatever files or rules come later.
     Revoking takes no decision number, and changes no hold's span, number or revision.
 17. `accept` takes no part that the inbox or rules.json stops `check` from clearing.
+18. A real notice, however it's renamed, still shows up a record that lacks it.
 
 ## Other rules that a user would notice
 - Files are UTF-8 JSON, so one with Shift_JIS anywhere in it is refused. Half of a JSON file is never
@@ -64,8 +65,9 @@
   only lacks readings which led to no notice is accepted, and gets back those still in the inbox.
 - A backup that's older than the latest notice has to be accepted by hand, as README.md describes.
   Holds aren't rebuilt from notices, and the numbers that came after the backup are used again.
-- A file in notices/ counts by the notice's number in its text, whatever it's named. If that can't be
-  read, it counts by its name, but only by a number that's padded with zeros as ours are.
+- A file in notices/ counts by a whole `Notice` line such as ours have, whatever it's named. The spaces
+  after its colon and at its end don't matter. If no such line can be read, it counts by its name, but
+  only if that starts as ours do, with a number that's padded with zeros, as in 00000007-hold-3-.
 - Each sweep puts back a file that has been deleted from status/.
 - Names of lines and features have to match exactly, so a full-width Ａ isn't A.
 - A serial number has up to 18 digits. A value is within a billion of zero once it's rounded, and a

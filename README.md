@@ -147,7 +147,7 @@ that has one.
 |-|-|
 | rules.json | Each line's features, with their limits and how many rising or falling samples in a row are drift |
 | inbox/ | One JSON file for each measurement, at any depth, and under any name but the temporary ones in NOTES.md. It's only ever read, and may be a link or a mount |
-| notices/ | A numbered text file for each notice, in local time. You may rename them, or take them away |
+| notices/ | A numbered text file for each notice, in local time. You may rename them, take them away, or keep other files among them |
 | status/problems.txt | Files that can't be read, have an unusable value or no rule, or are dated in the future. It's absent if there are none |
 | status/latest-notice.txt | The latest notice's number, which shows up an older record even if the notices have been taken away. Don't restore it from a backup |
 | record/ | Every reading, set of rules, decision, revocation and notice. Back it up. Only the watcher's user can read it, so run every command as that user |
@@ -172,8 +172,8 @@ The files can't show any of these mistakes, and each can let a failed part ship.
 
 ## Restoring a backup
 Stop the watcher, and put back record/ alone. If a notice has gone out since that backup, every
-command exits with 2 and gives that notice's number, because holds may be missing. If there's no
-later backup:
+command exits with 2, because holds may be missing. It gives that notice's number, and names the file
+that shows it. If there's no later backup:
 1. Put every measurement file that you still have back in the inbox.
 2. Move everything out of notices/ and keep it, and delete status/latest-notice.txt.
 3. Run `scan`, and compare `holds` with the notices that went out. Hold by hand whatever is missing,

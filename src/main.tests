@@ -173,10 +173,11 @@ test "no command trusts a record that's older than the latest notice" with scena
   with_plant(() => {
     later = restore_older_record()
     if removed is some(name) { remove_file(name) }
+    file = (if removed == second_notice { latest_notice } else { second_notice }).trim_prefix("p/")
     for command in ["scan p", "watch p", "holds p", "check p A 40"] {
       expect run_command(command) == CommandResult {
         exit_code: 2,
-        stderr: "holdwatch: notice 2 has gone out but isn't on record, "
+        stderr: "holdwatch: {file} shows that notice 2 has gone out but isn't on record, "
           + "so restore record/ from a later backup\n",
       }
     }
@@ -597,10 +598,12 @@ test "whatever a notice is named, just the records that lack it are refused" (
     later = restore_older_record()
     remove_file(latest_notice)
     remove_file(first_notice)
-    name = "{start.text}{rest.map(piece => piece.text).join("")}"
-    rename(second_notice, "p/notices/{name.first_bytes(255)}")  // Linux allows no longer name.
+    pieces = "{start.text}{rest.map(piece => piece.text).join("")}"
+    name = pieces.first_bytes(255)  // Linux allows no longer name.
+    rename(second_notice, "p/notices/{name}")
     result = run_command("holds p")
-    expect result.exit_code == 2 and result.stderr.contains("notice 2 has gone out")
+    expect result.exit_code == 2
+    expect result.stderr.contains("notices/{name} shows that notice 2 has gone out")
     restore(later)
     expect run_command("holds p").exit_code == 0
   })

@@ -3,6 +3,7 @@ import bytes
 import error
 import file_details
 import io
+import system
 import unix
 import server/wal
 import ./ledger { Entry, Ledger }
@@ -101,24 +102,30 @@ pub fn Plant.check_record_is_ours(self, action: LogLine) {
 
 // A record that's been lost, cut short or restored from an older backup would silently drop each
 // later hold whose file has been deleted, and would use its numbers again.
-fn refuse_if_behind(known: Ledger, sent: Int) {
-  if known.notice_count >= sent { return }
-  fail error.other(
-    "notice {sent} has gone out but isn't on record, so restore record/ from a later backup"
-  )
+fn refuse_if_behind(known: Ledger, sent: Sent) {
+  if known.notice_count >= sent.count { return }
+  fault = "{sent.shown_by} shows that notice {sent.count} has gone out but isn't on record"
+  fail error.other("{system.unquoted_line(fault)}, so restore record/ from a later backup")
 }
 
-// Returns how many notices have gone out, going by what's outside record/.
-fn Plant.notices_sent(self) -> Int {
+// How many notices have gone out, and the file outside record/ that says so.
+data Sent { count: Int, shown_by: Text }
+
+fn Plant.notices_sent(self) -> Sent {
   noted = io.read_text(@latest_notice()) catch io.Error { reason: :missing, .. } { "0" }
-  latest = noted.trim().to_int()
+  number = noted.trim().to_int()
     else fail error.other("{@latest_notice().display()} should have a notice's number")
+  var latest = Sent { count: number, shown_by: "status/latest-notice.txt" }
   folder = io.Folder.open_to_read(@notices()) catch io.Error { reason: :missing, .. } {
     return latest
   }
 
-  shown = folder.list_names().map(name => wording.notices_shown_by(name, read_notice(folder, name)))
-  max(latest, shown.max() else 0)
+  for name in folder.list_names() {
+    count = wording.notices_shown_by(name, read_notice(folder, name))
+    if count >= latest.count { latest = Sent { count, shown_by: "notices/{name}" } }
+  }
+
+  latest
 }
 
 // People may put anything among the notices, or take one away as we look, and then there's no text.

@@ -21,28 +21,27 @@ pub fn notice_file_name(issued: Issued) -> Text {
 // Returns how many notices a file shows there to have been. People rename notices, so the name only
 // counts if the text has no number.
 pub fn notices_shown_by(name: Str, contents: [u8]) -> Int {
-  contents.split('\n').filter_map(sequence_in_line).max() else sequence_in_name(name)
+  contents.split('\n').filter_map(sequence_in_line).max() else sequence_in_name(name) else 0
 }
 
+// A memo's line may start as ours does, so the whole of it has to match.
 fn sequence_in_line(line: [u8]) -> Int? {
-  (sequence, some(rest)) = (try line.strip_prefix("Notice:")).cut(',') else return none
-  if not rest.starts_with(" revision ") and not rest.starts_with(" decision ") { return none }
-  sequence.trim().to_int()
-}
-
-// Only our padding tells a notice's number from a date. Without it, a name that's like a notice's
-// still shows that there was one.
-fn sequence_in_name(name: Str) -> Int {
-  is_of_hold = name.contains("-hold-")
-  topic = if is_of_hold { "-hold-" } else { "-decision-" }
-  (sequence, some(rest)) = name.cut_text(topic) else return 0
-  (number, _) = rest.cut('-')
-  if number.parse_digits(10) is none {
-    return if is_of_hold { 1 } else { 0 }
+  (sequence, some(topic)) = (try line.strip_prefix("Notice:")).trim().cut(',') else return none
+  number = match topic.strip_suffix(" of this hold") {
+    some(revision) => try revision.strip_prefix(" revision ")
+    none => try topic.strip_prefix(" decision ")
   }
 
+  if number.parse_digits(10) is none { none } else { sequence.parse_digits(10) }
+}
+
+// Only our padding tells a notice's number from a date.
+fn sequence_in_name(name: Str) -> Int? {
+  topic = if name.contains("-hold-") { "-hold-" } else { "-decision-" }
+  (sequence, some(rest)) = name.cut_text(topic) else return none
+  (number, _) = rest.cut('-')
   is_padded = sequence.size == 8 and sequence.starts_with("0")
-  if is_padded { sequence.to_int() else 1 } else { 1 }
+  if not is_padded or number.parse_digits(10) is none { none } else { sequence.parse_digits(10) }
 }
 
 table action_word(action: holds.Action) -> Str {

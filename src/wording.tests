@@ -200,7 +200,7 @@ test "a notice gives back its place among the notices, by its text or else by a 
   text = notice_text(issued, zone.parse_posix("JST-9") else panic("that's a zone"))
   expect notices_shown_by(name, text) == sequence
   expect notices_shown_by("done", "Seen by Sato\n{text}".replace("\n", "\r\n")) == sequence
-  expect notices_shown_by(name, "") == if sequence == 123_456_789 { 1 } else { sequence }
+  expect notices_shown_by(name, "") == if sequence == 123_456_789 { 0 } else { sequence }
 }
 
 test "a line counts just if it's a notice's from end to end" {
@@ -240,8 +240,8 @@ test "a name counts just if it starts as a notice's does, with a padded number" 
 
 test notices_shown_by {
   "readme.txt", "Notice: 20270108"         => 0
-  "copy of 00000007-hold-3-issued.txt", "" => 1
-  "20270107-hold-meeting.txt", ""          => 1
-  "20270108-hold-3-issued.pdf", "%PDF"     => 1
+  "copy of 00000007-hold-3-issued.txt", "" => 0
+  "20270107-hold-meeting.txt", ""          => 0
+  "20270108-hold-3-issued.pdf", "%PDF"     => 0
   "20270107-decision-meeting.txt", ""      => 0
 }
