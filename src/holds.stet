@@ -211,14 +211,57 @@ pub fn Holds.still_held_near(self, line: Str, near: Span, decided: Decisions) ->
     }
   }
 
+  covered = @spans_by_subject(line, near)
+
+  // There may be thousands of holds too, so the decisions are only searched once for each feature.
   var held = List<Span>()
-  for _, hold in @in_force {
-    if hold.span.overlaps(near) and hold.subject.line == line {
-      held.append(hold.span.without(decided.exempt_near(hold.subject, near)))
+  for subject, parts in covered {
+    invariant every serial: Serial {
+      spans.is_covered(held, serial)
+        == (near.covers(serial) and any _, hold in @in_force {
+          hold.subject.line == line
+            and not _rest.has(hold.subject)
+            and hold.still_holds(serial, decided)
+        })
     }
+
+    held.append(near.without(near.without(parts) + decided.exempt_near(subject, near)))
   }
 
   held
+}
+
+// Returns the spans of a line's holds that touch `near`.
+fn Holds.spans_by_subject(self, line: Str, near: Span) -> Map<Subject, List<Span>> {
+  claim every subject: Subject {
+    every serial: Serial {
+      if near.covers(serial) {
+        (result.get(subject) is some(parts) and spans.is_covered(parts, serial))
+          == (subject.line == line and @is_held_for(subject, serial))
+      }
+    }
+  }
+
+  var found = Map<Subject, List<Span>>()
+  for _, hold in @in_force {
+    invariant every subject, parts in found {
+      subject.line == line and every span in parts {
+        any _, each in @in_force { each.subject == subject and each.span == span }
+      }
+    }
+
+    invariant every number, each in @in_force {
+      if not _rest.has(number) and each.span.overlaps(near) and each.subject.line == line {
+        found.get(each.subject) is some(parts) and parts.has(each.span)
+      }
+    }
+
+    if hold.span.overlaps(near) and hold.subject.line == line {
+      found.get_or_insert(hold.subject, []).push(hold.span)
+    }
+  }
+
+  found
 }
 
 // A subject's holds never overlap, so in production order each ends before the next begins.

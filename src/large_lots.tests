@@ -80,5 +80,6 @@ test "no change to an acceptance stalls, whatever thousands of decisions it goes
 
   request = RevokeRequest { decision: accepted.decision.number, by: "QA", why: "mistyped" }
   revoked = closeout.revoke(edit known, request, Moment.epoch())
-  expect revoked.decided[0].held_again == [Span { first: 6, last: 9 }] + rest[1..]
+  first = if is_length_accepted { 6 } else { 1 }  // The bore's hold now starts after that pass.
+  expect revoked.decided[0].held_again == [Span { first, last: 9 }] + rest[1..]
 }

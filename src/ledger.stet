@@ -422,14 +422,16 @@ fn Ledger.notice_of(self, decision: Decision) -> DecisionNotice {
 
   line = decision.subject.line
   var notice = DecisionNotice { decision }
-  for span in decision.parts {
-    held = @holds.still_held_near(line, span, @decisions)
-    match decision.status {
-      :scrapped => {}
-      :suspended | :revoked(_) => notice.held_again.append(span.shared_with(held))
-      :accepted | :restored => {
-        notice.released.append(span.without(held + @decisions.scrapped_near(line, span)))
-      }
+
+  // A decision may have thousands of ranges, so they're worked out together.
+  whole = spans.extent(decision.parts) else return notice
+  gaps = whole.without(decision.parts)
+  held = @holds.still_held_near(line, whole, @decisions)
+  match decision.status {
+    :scrapped => {}
+    :suspended | :revoked(_) => notice.held_again = whole.without(gaps + whole.without(held))
+    :accepted | :restored => {
+      notice.released = whole.without(gaps + held + @decisions.scrapped_near(line, whole))
     }
   }
 

@@ -102,17 +102,29 @@ pub proof fn no_part_is_held_without_cause(verdicts: [Verdict], part: Serial) {
   }
 }
 
-// Returns the parts of this span that none of the others covers.
+// Returns the parts of this span that none of the others covers, in order and in the fewest ranges.
 pub fn Span.without(self, others: [Span]) -> List<Span> {
   claim every serial: Serial {
     is_covered(result, serial) == (@covers(serial) and not is_covered(others, serial))
   }
 
-  var pieces: List<Span> = [self]
-  for other in others {
-    if @overlaps(other) { pieces = cut_out(pieces, other) }
+  var holes = others.filter(other => @overlaps(other))
+  holes.sort_by_int(hole => hole.first)
+  var pieces = List<Span>(), next: Serial = @first
+  for at, hole in holes {
+    invariant @covers(next)
+    invariant every i in 0..at { holes[i].last is some(last) and last < next }
+    invariant every serial: Serial {
+      is_covered(pieces, serial) == (@first <= serial < next and not is_covered(holes, serial))
+    }
+
+    if next < hole.first { pieces.push(Span { first: next, last: hole.first - 1 }) }
+    last = hole.last else return pieces
+    next = Serial.of(max(next, last + 1)) else return pieces
+    if not @covers(next) { return pieces }
   }
 
+  pieces.push(Span { first: next, last: @last })
   pieces
 }
 
@@ -125,23 +137,13 @@ pub fn Span.shared_with(self, others: [Span]) -> List<Span> {
   @without(@without(others))
 }
 
-fn cut_out(pieces: [Span], hole: Span) -> List<Span> {
+// Returns one span that covers all of these, if there are any.
+pub fn extent(all: [Span]) -> Span? {
   claim every serial: Serial {
-    is_covered(result, serial) == (is_covered(pieces, serial) and not hole.covers(serial))
+    if is_covered(all, serial) { result is some(whole) and whole.covers(serial) }
   }
 
-  var rest = List<Span>()
-  for piece in pieces {
-    if not piece.overlaps(hole) {
-      rest.push(piece)
-      continue
-    }
-
-    if piece.first < hole.first { rest.push(Span { first: piece.first, last: hole.first - 1 }) }
-    if hole.last is some(last) and Serial.of(last + 1) is some(next) and piece.covers(next) {
-      rest.push(Span { first: next, last: piece.last })
-    }
-  }
-
-  rest
+  earliest = try all.min_by(span => span.first)
+  latest = try all.max_by(span => span.last else Int.max_value())
+  Span { first: earliest.first, last: latest.last }
 }

@@ -25,3 +25,13 @@ test "taking other spans away leaves the gaps between them" {
   expect span(10, 20).without([span(10, 20)]).is_empty()
   expect span(10, none).without([span(0, 999_999_999_999_999_999)]).is_empty()
 }
+
+type Part = Int where 0 <= it <= 12
+
+test "those gaps are in order, and no two could be one range" (holes: List<(Part, Part?)>) {
+  others = holes.map(((first, more)) => span(first, more.map(count => Serial(first + count))))
+  gaps = span(2, each(some(10), none)).without(others)
+  for i in 1..gaps.size {
+    expect gaps[i - 1].last is some(last) and last + 1 < gaps[i].first
+  }
+}
