@@ -74,8 +74,9 @@
   file has up to 16 MiB. Anything else is reported.
 - A measured value is rounded to nine decimal places, with halves away from zero, however it's
   written, even in quotes. The rounded value is the reading. A limit with a tenth place is refused.
-- A number in quotes may have a plus sign, leading zeros, no digit on one side of its point, and spaces
-  around it. A tab or a full-width space makes it unusable.
+- `drift_samples` is written with no point or exponent, so 6.0 makes rules.json unusable.
+- A measured value in quotes may have a plus sign, leading zeros, no digit on one side of its point, and
+  spaces around it. A tab or a full-width space makes it unusable.
 - A value is unusable if it isn't a number, is too large, or has a name that isn't one line of
   printable text. It brings no reading, and is reported with its file and its feature's name. The
   file's other values count as usual.

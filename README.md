@@ -138,9 +138,12 @@ took effect. It doesn't look at the inbox or the rules. It's refused, with exit 
 - NAME or TEXT isn't one line of printable text, or you aren't the record's user
 
 ## Upgrading
-Restart the watcher after upgrading. A build from before `accept` never answers a decision, and can't
-read a record that has one. A build from before `revoke` refuses a revocation, and can't read a record
-that has one.
+After upgrading, restart the watcher, or run `scan` if you have none, before you use `check` or `accept`.
+A running watcher makes only its own build's checks on a decision, and a start issues any hold that an
+earlier build missed.
+
+A build from before `accept` never answers a decision, and can't read a record that has one. A build
+from before `revoke` refuses a revocation, and can't read a record that has one.
 
 ## The plant's folder
 | Name | What's in it |
@@ -218,6 +221,8 @@ panic. Three limits apply to all of them.
 - `accept` and `scrap` are refused exactly for the reasons under "Closing out a hold", and then change
   nothing. Otherwise `accept` takes just the parts in the range that the hold still holds, and `scrap`
   just those that aren't yet scrapped. Neither changes a hold, a reading or another decision.
+- `accept` takes no part that the inbox or rules.json stops `check` from clearing. It does take one
+  whose reading of another feature has no rule in force.
 - Files and rules never change a decision's parts, or undo a scrapping.
 - Until it's revoked, and while its feature has a rule, an acceptance is suspended exactly when the
   reading that counts for one of its parts is out of range. So a part that's out of range is scrapped
@@ -246,6 +251,9 @@ panic. Three limits apply to all of them.
   parts that are still held.
 - Reading files, rules and renamed notices, the numbering of holds, their reasons, and all that's
   printed.
+- That a memo in notices/ stops nothing, and that ranges are listed in order and joined up.
+- That accepting, suspending, restoring and revoking stay quick around 5,000 scrapped parts. Each
+  takes under 0.1 seconds in slow/large_lot.py, which has to be run by hand.
 - That a deleted or damaged file, or an unusable value, brings no reading, and so releases nothing.
 - That a file which is being overwritten isn't read halfway, and that sweeps put back status/.
 - That entries read back as they were saved, and that the record and the notices survive kills,

@@ -1,4 +1,6 @@
 # Reviews
+Bugs 2, 3 and 5 and gap 3 have since been fixed. So have gap 2, for a file named .json, and gap 6, except
+that 9.9E37 still holds nothing. The other findings stand.
 
 ## 2027-01-08, at edfd4dd
 Two bugs, both in how the record is checked when it's opened. None was found in holds, decisions or
