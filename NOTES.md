@@ -1,10 +1,5 @@
 # Notes
 
-## Open questions for the owner
-- Should `accept` also refuse a part that has a reading of another feature with no rule, such as a
-  mistyped name? `check` doesn't clear that part, but the reason is in the record and outlasts the file.
-  So we don't count it under rule 17, and `accept` takes the part.
-
 ## Rules that must always hold
 1. Every part between the good samples on either side of a bad one is held, and no other part is. The one
    exception is a part that's scrapped, or has an acceptance for that feature that's neither suspended
@@ -61,7 +56,8 @@
 - A hold is revised when its span or its reasons change. When it splits, the earliest piece keeps its
   number. When holds merge, the oldest keeps its number.
 - After a crash, a notice that has been taken away may be written again, with the same name and text.
-- No command uses a record that's damaged, or that lacks a notice which has gone out. A backup that
+- No command uses a record that's damaged, or that lacks a notice which has gone out. The exception is
+  one that's cut short after its latest notice, which passes for an older backup. A backup that
   only lacks readings which led to no notice is accepted, and gets back those still in the inbox.
 - A backup that's older than the latest notice has to be accepted by hand, as README.md describes.
   Holds aren't rebuilt from notices, and the numbers that came after the backup are used again.

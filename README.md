@@ -103,6 +103,9 @@ A decision is refused, with exit code 2 and the reason, if:
 - for `accept`, the inbox or rules.json stops `check` from clearing a part that it would take, as an
   unusable value of any feature does
 
+`accept` does take a part whose reading of another feature has no rule, such as one with a mistyped name.
+Its notice can release that part, but `check` still refuses to clear it.
+
 With a watcher running, the command hands the decision to it, which takes up to a second. `accept`
 reads the whole inbox as `check` does, and the watcher reads no new file meanwhile. After a crash or
 any failure other than a refusal, the decision may be on record. `check` shows whether it is.
