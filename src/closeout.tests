@@ -2,9 +2,10 @@
 import file_details
 import server/scenarios { main_host, read_file, remove_file, run_command, wait, write_file }
 import ./two_lines {
-  accept_and_revoke, close_out, expect_cleared, expect_closed_out, expect_decided,
-  expect_not_cleared, expect_refused, expect_revoked, fields, in_full, notice, notice_names,
-  part_file, rules_text, save_part, scan_part, with_one_hold,
+  accept_and_revoke, close_out, edit_first_rule, rules_differ, expect_cleared, expect_closed_out,
+  expect_decided, expect_not_cleared, expect_refused, expect_revoked, fields, in_full, notice,
+  notice_names, part_file, rules_text, save_part, save_values, scan_part, with_one_hold,
+  with_two_lines,
 }
 
 fn scan_under(rules: Str) {
@@ -143,6 +144,25 @@ test "new limits suspend and restore an acceptance, and deleting its rule does n
   })
 }
 
+test "an acceptance frees its parts from drift that's found later, until it's revoked"
+    with scenarios {
+  with_one_hold(() => {
+    _ = expect_decided("accept 1 1001 1049", "00000002-decision-1-accepted.txt")
+    scan_part(1050, "25", minute: 1)
+    for at, bore in ["24.96", "24.97", "24.98", "24.99", "25.01", "25.02"] {
+      save_values(1005 + 5 * at, "\"bore\": {bore}")
+    }
+
+    expect run_command("scan p").exit_code == 0
+    issued = notice("00000004-hold-2-issued.txt")
+    expect fields(issued, "Hold") == ["1001 to 1049"]
+    expect fields(issued, "Still held") == ["nothing"]
+    expect_cleared("A 1012")
+    revoked = expect_decided("revoke 1", "00000005-decision-1-revoked.txt")
+    expect fields(revoked, "Hold again") == ["1001 to 1049"]
+  })
+}
+
 test "scrapping takes accepted parts, and no part twice" with scenarios {
   with_one_hold(() => {
     close_out()
@@ -164,6 +184,31 @@ test "a decision needs its hold's revision, and a range inside that hold" with s
         "the range reaches outside hold 1, which is on 1001 to 1099",
       )
     }
+  })
+}
+
+test "a reading with no rule counts toward the line's highest measured serial" with scenarios {
+  with_two_lines(() => {
+    scan_part(1200, "25.08")
+    expect_refused("scrap 1 1200 1300", "1300 is past the highest serial that line A has measured")
+    save_values(1300, `"depth": 1`)
+    expect run_command("scan p").exit_code == 1
+    _ = expect_decided("scrap 1 1200 1300", "00000002-decision-1-scrapped.txt")
+    expect fields(run_command("holds p").stdout, "Still held")
+      == ["1101 to 1199, 1301 and every later part"]
+  })
+}
+
+test "an open hold can be closed out up to the last serial, and held again" with scenarios {
+  last = 999_999_999_999_999_999
+  with_two_lines(() => {
+    scan_part(last, "25.08")
+    _ = expect_decided("scrap 1 {last} {last}", "00000002-decision-1-scrapped.txt")
+    accepted = expect_decided("accept 1 1101 {last}", "00000003-decision-2-accepted.txt")
+    expect fields(accepted, "Release") == ["1101 to 999999999999999998"]
+    expect run_command("holds p").stdout == "No holds are in force.\n"
+    revoked = expect_decided("revoke 2", "00000004-decision-2-revoked.txt")
+    expect fields(revoked, "Hold again") == ["1101 to 999999999999999998"]
   })
 }
 
@@ -211,6 +256,44 @@ test "accept takes no part that has an unusable value in the inbox" with scenari
     _ = expect_decided("scrap 1 1020 1020", "00000003-decision-2-scrapped.txt")
     rest = expect_decided("accept 1 1001 1049", "00000004-decision-3-accepted.txt")
     expect fields(rest, "Release") == ["1021 to 1049"]
+  })
+}
+
+test "accept takes a part whose reading of another feature has no rule, but check won't clear it"
+    with scenarios {
+  with_one_hold(() => {
+    save_values(1020, `"boar": 25.08`)
+    expect run_command("scan p").exit_code == 1
+    accepted = expect_decided("accept 1 1001 1049", "00000002-decision-1-accepted.txt")
+    expect fields(accepted, "Release") == ["1001 to 1049"]
+    expect_not_cleared("A 1020", "since line A has no rule for boar.")
+    expect_cleared("A 1021")
+  })
+}
+
+test "check gives every kind of reason in order, and accept gives the first doubt" with scenarios {
+  with_one_hold(() => {
+    save_values(1020, `"depth": 1, "length": null`)
+    expect run_command("scan p").exit_code == 1
+    rules = rules_text()
+    edit_first_rule("25.05", "25.06")
+    write_file("p/inbox/bad.json", "")
+    save_values(1200, `"bore": 25`)
+
+    bad_file = "inbox/bad.json isn't a measurement: must be JSON, but is empty"
+    unread = "inbox/A-1200.json has a reading that isn't on record yet"
+    unusable = "inbox/A-1020.json has no usable value for length"
+    reasons = ["line A has no rule for depth", rules_differ, bad_file, unread, unusable]
+    listed = reasons.map(reason => "It can't be cleared, since {reason}.\n").join("")
+    expect_not_cleared("A 1020", "Part 1020 of line A is HELD.\n{listed}\n")
+
+    expect_refused("accept 1 1001 1049", rules_differ)
+    write_file("p/rules.json", rules)
+    expect_refused("accept 1 1001 1049", bad_file)
+    remove_file("p/inbox/bad.json")
+    expect_refused("accept 1 1001 1049", unread)
+    remove_file("p/inbox/A-1200.json")
+    expect_refused("accept 1 1001 1049", unusable)
   })
 }
 
@@ -306,6 +389,17 @@ test "a revocation leaves other decisions alone" with scenarios {
     expect fields(listed, "Accepted") == ["1060 to 1099"]
     expect fields(listed, "Still held") == ["1001 to 1059"]
     expect_cleared("A 1070")
+  })
+}
+
+test "a revocation fetches back the parts that a later acceptance passed over" with scenarios {
+  with_one_hold(() => {
+    _ = expect_decided("accept 1 1010 1019", "00000002-decision-1-accepted.txt")
+    around = expect_decided("accept 1 1001 1049", "00000003-decision-2-accepted.txt")
+    expect fields(around, "Release") == ["1001 to 1009, 1020 to 1049"]
+    revoked = expect_decided("revoke 1", "00000004-decision-1-revoked.txt")
+    expect fields(revoked, "Hold again") == ["1010 to 1019"]
+    expect fields(run_command("holds p").stdout, "Still held") == ["1010 to 1019, 1050 to 1099"]
   })
 }
 

@@ -6,9 +6,9 @@ import server/scenarios {
   start_command, wait, write_file,
 }
 import ./two_lines {
-  accept_and_revoke, close_out, expect_cleared, expect_closed_out, expect_decided,
-  expect_not_cleared, expect_refused, expect_revoked, fields, in_full, notice, notice_names,
-  part_file, rules_text, save_part, scan_part, with_one_hold, with_two_lines,
+  accept_and_revoke, close_out, edit_first_rule, rules_differ, expect_cleared, expect_closed_out,
+  expect_decided, expect_not_cleared, expect_refused, expect_revoked, fields, in_full, notice,
+  notice_names, part_file, rules_text, save_part, scan_part, with_one_hold, with_two_lines,
 }
 
 const first_notices: List<Text> = ["00000001-hold-1-issued.txt", "00000002-decision-1-accepted.txt"]
@@ -61,16 +61,6 @@ test "a .json file that's cut short stops accept but not scrap, until it's remov
     expect fields(accepted, "Release") == ["1001 to 1049"]
   })
 }
-
-// Line A's rules come first.
-fn edit_first_rule(from: Str, to: Str) {
-  rules = rules_text()
-  (before, some(after)) = rules.cut_text(from) else panic("the rules have it")
-  write_file("p/rules.json", "{before}{to}{after}")
-}
-
-const rules_differ = "line A's rules in rules.json differ from those in force. "
-  + "To bring them into force, run scan or send the watcher SIGHUP"
 
 const reordered_rules = `
   {"lines":{

@@ -8,13 +8,23 @@ const features = `
   "length": {"min": 9, "max": 11, "drift_samples": 6}
   `
 
-// The values are JSON, and were measured at this minute of a day long ago.
-pub fn part_file(line: Str, serial: Int, bore: Str, length: Str = "10", minute: Int = 0) -> Text {
+// The values are JSON members, such as `"bore": 25`, and were measured at this minute of a day long
+// ago.
+pub fn values_file(line: Str, serial: Int, values: Str, minute: Int) -> Text {
   time = Moment.from_seconds(60 * minute) - 24h
   """
     \{"line": "{line}", "serial": {serial}, "measured_at": "{time}",
-    "values": \{"bore": {bore}, "length": {length}}}
+    "values": \{{values}}}
     """
+}
+
+pub fn part_file(line: Str, serial: Int, bore: Str, length: Str = "10", minute: Int = 0) -> Text {
+  values_file(line, serial, "\"bore\": {bore}, \"length\": {length}", minute)
+}
+
+// Saves a part of line A that has only these values.
+pub fn save_values(serial: Int, values: Str) {
+  write_file("p/inbox/A-{serial}.json", values_file("A", serial, values, minute: 1))
 }
 
 // Saves a part of line A.
@@ -38,6 +48,16 @@ pub fn with_two_lines(scene: fn()) {
 }
 
 pub fn rules_text() -> Text { read_file("p/rules.json") else panic("there are rules") }
+
+// Line A's rules come first.
+pub fn edit_first_rule(from: Str, to: Str) {
+  rules = rules_text()
+  (before, some(after)) = rules.cut_text(from) else panic("the rules have it")
+  write_file("p/rules.json", "{before}{to}{after}")
+}
+
+pub const rules_differ = "line A's rules in rules.json differ from those in force. "
+  + "To bring them into force, run scan or send the watcher SIGHUP"
 
 // A part is given as on the command line, such as "A 1050".
 pub fn expect_cleared(part: Str) { expect run_command("check p {part}").exit_code == 0 }
