@@ -35,7 +35,7 @@ pub spec fn is_beyond_doubt(
   on_file is :usable(written)
     and written.lines.get(line) == known.rules.lines.get(line)
     and surveyed.unseen.is_empty()
-    and surveyed.refused.is_empty()
+    and surveyed.bad_json_files.is_empty()
     and known.is_up_to_date(line, surveyed.arrivals)
     and every (_, unusable) in surveyed.unusable {
       unusable.line != line or unusable.serial != serial
@@ -59,7 +59,7 @@ pub fn doubts_about(
   reasons = [
     changed_rules(known, on_file, line),
     unseen_name(surveyed),
-    refused_file(surveyed),
+    bad_json_file(surveyed),
     unread_file(known, surveyed, line),
     unusable_value(surveyed, line, parts),
   ]
@@ -152,9 +152,9 @@ fn unseen_name(surveyed: Survey) -> Text? {
   "{place} can't be read: {unseen.reason}"
 }
 
-fn refused_file(surveyed: Survey) -> Text? {
-  (file, problem) = try surveyed.refused.first()
-  "inbox/{file} {problem}"
+fn bad_json_file(surveyed: Survey) -> Text? {
+  (file, complaint) = try surveyed.bad_json_files.first()
+  "inbox/{file} {complaint}"
 }
 
 fn unread_file(known: Ledger, surveyed: Survey, line: Str) -> Text? {
@@ -188,9 +188,9 @@ fn readings_text(known: Ledger, subject: Subject, serial: Serial, local: Zone) -
       "superseded"
     }
 
-    doubt = if reading.is_misdated() { " by a wrong clock" } else { "" }
+    warning = if reading.is_misdated() { " by a wrong clock" } else { "" }
     text += "  {wording.value_text(reading.value)} ({standing}), "
-    text += "measured {wording.time_text(reading.measured_at, local)}{doubt}, "
+    text += "measured {wording.time_text(reading.measured_at, local)}{warning}, "
     text += "from {printf.replace_control_chars(reading.file)}\n"
   }
 
