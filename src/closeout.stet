@@ -13,7 +13,7 @@ import ./wording
 
 pub type Choice = accept | scrap
 
-pub data Request {
+pub data DecisionRequest {
   choice: Choice,
   hold: Int,
   revision: Int,
@@ -23,24 +23,24 @@ pub data Request {
   why: Name,
 }
 
-pub Request is Bytes
+pub DecisionRequest is Bytes
 
 pub data RevokeRequest { decision: Int, by: Name, why: Name }
 
 pub RevokeRequest is Bytes
 
-pub type AnyRequest = decide(Request) | revoke(RevokeRequest)
+pub type Request = decide(DecisionRequest) | revoke(RevokeRequest)
 
 pub data Refusal { reason: Text }
 
-spec fn would_take(known: Ledger, hold: Hold, request: Request, serial: Int) -> Bool {
+spec fn would_take(known: Ledger, hold: Hold, request: DecisionRequest, serial: Int) -> Bool {
   request.first <= serial <= request.last and match request.choice {
     :accept => hold.still_holds(serial, known.decisions)
     :scrap => not known.decisions.is_scrapped(hold.subject.line, serial)
   }
 }
 
-spec fn has_sound_range(known: Ledger, hold: Hold, request: Request) -> Bool {
+spec fn has_sound_range(known: Ledger, hold: Hold, request: DecisionRequest) -> Bool {
   hold.span.covers(request.first)
     and hold.span.covers(request.last)
     and known.history.has_reached(hold.subject.line, request.last)
@@ -50,7 +50,7 @@ spec fn has_sound_range(known: Ledger, hold: Hold, request: Request) -> Bool {
 spec fn is_acceptable(
   known: Ledger,
   hold: Hold,
-  request: Request,
+  request: DecisionRequest,
   surveyed: Survey,
   on_file: RulesFile,
 ) -> Bool {
@@ -65,7 +65,7 @@ spec fn is_acceptable(
 // Returns what has to be saved. Only an acceptance looks at `surveyed` and `on_file`.
 pub fn decide(
   edit known: Ledger,
-  request: Request,
+  request: DecisionRequest,
   surveyed: Survey,
   on_file: RulesFile,
   now: Moment,
@@ -119,7 +119,7 @@ pub fn decide(
   known.decide(decision, now)
 }
 
-fn find_hold(known: Ledger, request: Request) -> Hold {
+fn find_hold(known: Ledger, request: DecisionRequest) -> Hold {
   number = request.hold
   hold = known.holds.numbered(number) else {
     has_ended = 1 <= number <= known.holds.last_number
@@ -134,7 +134,7 @@ fn find_hold(known: Ledger, request: Request) -> Hold {
   hold
 }
 
-fn parts_to_take(known: Ledger, hold: Hold, request: Request) -> List<Span> {
+fn parts_to_take(known: Ledger, hold: Hold, request: DecisionRequest) -> List<Span> {
   claim succeeds == has_sound_range(known, hold, request)
   claim if succeeds {
     every serial: Serial {
@@ -142,7 +142,7 @@ fn parts_to_take(known: Ledger, hold: Hold, request: Request) -> List<Span> {
     }
   }
 
-  Request { first, last, .. } = request
+  DecisionRequest { first, last, .. } = request
   line = hold.subject.line
   if first > last {
     fail Refusal { reason: "the range {first} to {last} is backwards" }

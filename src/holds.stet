@@ -25,7 +25,7 @@ pub fn Hold.still_held(self, decided: Decisions) -> List<Span> {
 pub type Action = issued | revised | merged(into: Int) | withdrawn
 
 // The notice that ends a hold has the span and the findings that it last had.
-pub data Notice {
+pub data HoldNotice {
   hold: Hold,
   action: Action,
   previous_span: Span?,
@@ -72,7 +72,7 @@ pub spec fn Holds.is_still_held(self, line: Str, serial: Int, decided: Decisions
 }
 
 // The hold with this number, given what it was before these notices.
-pub spec fn outcome(was: Hold?, number: Int, notices: [Notice]) -> Hold? {
+pub spec fn outcome(was: Hold?, number: Int, notices: [HoldNotice]) -> Hold? {
   last = notices.last() else return was
   if last.hold.number != number { return outcome(was, number, notices[..notices.size - 1]) }
   if last.action is :issued | :revised { last.hold } else { none }
@@ -81,7 +81,7 @@ pub spec fn outcome(was: Hold?, number: Int, notices: [Notice]) -> Hold? {
 pub fn Holds.numbered(self, number: Int) -> Hold? { @in_force.get(number) }
 
 // Whether the notices say all that has changed.
-pub spec fn Holds.follows(self, earlier: Holds, notices: [Notice]) -> Bool {
+pub spec fn Holds.follows(self, earlier: Holds, notices: [HoldNotice]) -> Bool {
   every number: Int {
     @numbered(number) == outcome(earlier.numbered(number), number, notices)
   }
@@ -120,7 +120,7 @@ pub spec fn Evidence.is_in_order(self) -> Bool {
   }
 }
 
-pub fn Holds.apply(edit self, notice: Notice) {
+pub fn Holds.apply(edit self, notice: HoldNotice) {
   number = notice.hold.number
   @last_number = max(@last_number, number)
   match notice.action {
@@ -133,7 +133,7 @@ pub spec fn Holds.is_free(self, line: Str, serial: Int, decided: Decisions) -> B
   not @is_still_held(line, serial, decided) and not decided.is_scrapped(line, serial)
 }
 
-pub spec fn Holds.allows_releases(self, notices: [Notice], decided: Decisions) -> Bool {
+pub spec fn Holds.allows_releases(self, notices: [HoldNotice], decided: Decisions) -> Bool {
   every notice in notices {
     every serial: Serial {
       not spans.is_covered(notice.released, serial)
@@ -143,7 +143,7 @@ pub spec fn Holds.allows_releases(self, notices: [Notice], decided: Decisions) -
 }
 
 // Revises the holds of these subjects, and leaves the others alone.
-pub fn Holds.update(edit self, all_evidence: [Evidence], decided: Decisions) -> List<Notice> {
+pub fn Holds.update(edit self, all_evidence: [Evidence], decided: Decisions) -> List<HoldNotice> {
   proved require all_evidence.all_distinct(evidence => evidence.subject)
   proved require every evidence in all_evidence { evidence.is_in_order() }
 
@@ -158,7 +158,7 @@ pub fn Holds.update(edit self, all_evidence: [Evidence], decided: Decisions) -> 
   // Nobody is told to ship a part that's scrapped or still held.
   claim @allows_releases(result, decided)
 
-  var notices = List<Notice>()
+  var notices = List<HoldNotice>()
   for at, evidence in all_evidence {
     invariant @follows(old self, notices)
     invariant every i in 0..at { @agrees_with(all_evidence[i]) }
@@ -175,7 +175,7 @@ pub fn Holds.update(edit self, all_evidence: [Evidence], decided: Decisions) -> 
 }
 
 // Fills in what a notice means for the parts themselves.
-fn Holds.complete(self, notice: Notice, decided: Decisions) -> Notice {
+fn Holds.complete(self, notice: HoldNotice, decided: Decisions) -> HoldNotice {
   claim result.hold == notice.hold and result.action == notice.action
   claim every serial: Serial {
     spans.is_covered(result.released, serial)
@@ -188,12 +188,12 @@ fn Holds.complete(self, notice: Notice, decided: Decisions) -> Notice {
   Hold { subject, span, .. } = notice.hold
   is_in_force = notice.action is :issued | :revised
   breakdown = if is_in_force { decided.breakdown(subject, span) } else { none }
-  previous = notice.previous_span else return Notice { ..notice, released: [], breakdown }
+  previous = notice.previous_span else return HoldNotice { ..notice, released: [], breakdown }
 
   held = @still_held_near(subject.line, previous, decided)
   scrapped = decided.scrapped_near(subject.line, previous)
   released = previous.without(held + scrapped + @spans_near(subject, previous))
-  Notice { ..notice, released, breakdown, settled: previous.without(held + released) }
+  HoldNotice { ..notice, released, breakdown, settled: previous.without(held + released) }
 }
 
 fn Holds.spans_near(self, subject: Subject, near: Span) -> List<Span> {
@@ -297,7 +297,7 @@ fn Holds.of_subject(self, subject: Subject) -> List<Hold> {
 }
 
 // Each suspicion takes over the oldest hold that it overlaps and that no earlier one has taken.
-fn Holds.revise(edit self, evidence: Evidence) -> List<Notice> {
+fn Holds.revise(edit self, evidence: Evidence) -> List<HoldNotice> {
   proved require evidence.is_in_order()
 
   claim @agrees_with(evidence)
@@ -310,7 +310,7 @@ fn Holds.revise(edit self, evidence: Evidence) -> List<Notice> {
   Evidence { subject, suspicions, .. } = evidence
   before: InOrder = @of_subject(subject)  // This is checked, since the holds come from the record.
 
-  var notices = List<Notice>(), continued = Set<Int>(), absorbed_by = Map<Int, Int>()
+  var notices = List<HoldNotice>(), continued = Set<Int>(), absorbed_by = Map<Int, Int>()
   spec var numbers = List<Int>()  // of each suspicion's hold
   for at, suspicion in suspicions {
     invariant @follows(old self, notices) and @last_number >= (old self).last_number
@@ -337,11 +337,11 @@ fn Holds.revise(edit self, evidence: Evidence) -> List<Notice> {
       continued.add(number)
       if was.span != span or was.findings != findings {
         hold = Hold { ..was, revision: was.revision + 1, span, findings }
-        @send(Notice { hold, action: :revised, previous_span: was.span }, edit notices)
+        @send(HoldNotice { hold, action: :revised, previous_span: was.span }, edit notices)
       }
     } else {
       hold = Hold { number, revision: 1, subject, span, findings }
-      @send(Notice { hold, action: :issued, previous_span: none }, edit notices)
+      @send(HoldNotice { hold, action: :issued, previous_span: none }, edit notices)
     }
 
     spec numbers = numbers + [number]
@@ -388,7 +388,7 @@ proof fn one_hold_each(holds: Holds, evidence: Evidence, numbers: [Int]) {
   claim holds.agrees_with(evidence)
 }
 
-fn Holds.send(edit self, notice: Notice, edit sent: List<Notice>) {
+fn Holds.send(edit self, notice: HoldNotice, edit sent: List<HoldNotice>) {
   @apply(notice)
   sent.push(notice)
 }
@@ -406,8 +406,8 @@ fn overlapping(in_order: [Hold], span: Span) -> [Hold] {
   in_order[start..end]
 }
 
-fn ending(was: Hold, absorbed_by: Int?) -> Notice {
-  Notice {
+fn ending(was: Hold, absorbed_by: Int?) -> HoldNotice {
+  HoldNotice {
     hold: Hold { ..was, revision: was.revision + 1 },
     action: if absorbed_by is some(number) { :merged(number) } else { :withdrawn },
     previous_span: was.span,

@@ -1,6 +1,6 @@
 // A test fails if it takes too many steps, so these catch a stall on any machine. Don't give them a
 // time limit, which lifts that one. slow/large_lot.py times the built program.
-import ./closeout { Request, RevokeRequest }
+import ./closeout { DecisionRequest, RevokeRequest }
 import ./decisions { Decision, DecisionNotice, Status }
 import ./inbox { Survey }
 import ./ledger { Arrival, Batch, Ledger }
@@ -51,7 +51,7 @@ fn large_lot(status: Status) -> Ledger {
 }
 
 fn accept_lot(edit known: Ledger, hold: Int) -> DecisionNotice {
-  request = Request {
+  request = DecisionRequest {
     choice: :accept,
     hold,
     revision: 1,

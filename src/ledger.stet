@@ -5,7 +5,7 @@ import bytes { Bytes }
 import ./assessment
 import ./decisions { Decision, DecisionNotice, Decisions }
 import ./history { History, Sample }
-import ./holds { Evidence, Holds, Notice }
+import ./holds { Evidence, Holds, HoldNotice }
 import ./measurement { Measurement, Serial }
 import ./readings { Reading }
 import ./rules { Rule, Rules, Subject }
@@ -19,16 +19,16 @@ pub data Batch {
   at: Moment,
   rules: Rules?,
   arrivals: List<Arrival>,
-  notices: List<Notice>,
+  notices: List<HoldNotice>,
   decided: List<DecisionNotice> = [],
 }
 
-pub type AnyNotice = hold(Notice) | decision(DecisionNotice)
+pub type Notice = hold(HoldNotice) | decision(DecisionNotice)
 
 fn Batch.notice_count(self) -> Int { @notices.size + @decided.size }
 
 // The holds' notices are issued first.
-fn Batch.notice(self, at: Int) -> AnyNotice {
+fn Batch.notice(self, at: Int) -> Notice {
   require 0 <= at < @notice_count()
 
   if at < @notices.size { :hold(@notices[at]) } else { :decision(@decided[at - @notices.size]) }
@@ -40,7 +40,7 @@ pub type Entry = batch(Batch) | published
 pub Entry is Bytes { is_saved = true }
 
 // A notice, with its place among all of the plant's notices.
-pub data Issued { sequence: Int, at: Moment, follows_new_rules: Bool, notice: AnyNotice }
+pub data Issued { sequence: Int, at: Moment, follows_new_rules: Bool, notice: Notice }
 
 pub type Ledger {
   pub readonly rules: Rules,
@@ -90,7 +90,7 @@ pub spec fn Ledger.has_reviewed(self, subject: Subject) -> Bool {
 }
 
 // Whether all that these notices release is neither scrapped nor still held.
-pub spec fn Ledger.allows_releases(self, notices: [Notice], decided: [DecisionNotice]) -> Bool {
+pub spec fn Ledger.allows_releases(self, notices: [HoldNotice], decided: [DecisionNotice]) -> Bool {
   @holds.allows_releases(notices, @decisions) and every notice in decided {
     every serial: Serial {
       not spans.is_covered(notice.released, serial)
@@ -342,7 +342,7 @@ fn Ledger.judge(
   edit self,
   affected: Set<Subject>,
   current: Rules,
-) -> (List<Notice>, List<DecisionNotice>) {
+) -> (List<HoldNotice>, List<DecisionNotice>) {
   claim every subject: Subject {
     if affected.has(subject) and current.get(subject) is some(rule) {
       is_judged(@holds, @history, subject, rule)

@@ -1,5 +1,5 @@
 import zone
-import ./closeout { Request, RevokeRequest }
+import ./closeout { DecisionRequest, RevokeRequest }
 import ./inbox { Survey }
 import ./measurement { Name, NinePlaces, Value }
 import ./model {
@@ -48,7 +48,7 @@ fn Pair.take_step(edit self, step: Step) -> Batch? {
 fn Pair.take_order(edit self, order: Order) -> Batch? {
   covering = @ledger.holds.covering(order.line.name, order.first)
   hold = covering.first_where(each => each.subject.feature == order.feature.name)
-  request = Request {
+  request = DecisionRequest {
     choice: if order.is_scrap { :scrap } else { :accept },
     hold: hold?.number else 0,
     revision: hold?.revision else 0,
@@ -142,9 +142,9 @@ fn names_part(notice: Str, label: Str, serial: Int) -> Bool {
 fn number_in(word: Str) -> Int { word.to_int() else panic("expected a serial number") }
 
 // Says whether a notice's text has a part put on hold, and whether it has it taken off.
-fn instructions(notice: AnyNotice, text: Str, serial: Int) -> (Bool, Bool) {
+fn instructions(notice: Notice, text: Str, serial: Int) -> (Bool, Bool) {
   is_to_release = names_part(text, "Release:", serial)
-  :hold(Notice { hold, action, released, .. }) = notice else {
+  :hold(HoldNotice { hold, action, released, .. }) = notice else {
     is_to_scrap = text.contains(") scrapped: ") and names_part(text, "Parts:", serial)
     return (names_part(text, "Hold again:", serial), is_to_release or is_to_scrap)
   }

@@ -7,7 +7,7 @@ import io
 import sockets
 import system
 import zone
-import ./closeout { AnyRequest, Choice, Request, RevokeRequest }
+import ./closeout { Request, Choice, DecisionRequest, RevokeRequest }
 import ./event_loop
 import ./inbox
 import ./measurement { Name, Serial }
@@ -109,14 +109,14 @@ fn decide(
   options: DecisionOptions,
 ) -> u8 {
   DecisionOptions { revision, by, why } = options
-  submit(site, :decide(Request { choice, hold, revision, first, last, by, why }))
+  submit(site, :decide(DecisionRequest { choice, hold, revision, first, last, by, why }))
 }
 
 fn revoke(site: Plant, decision: Int, options: RevokeOptions) -> u8 {
   submit(site, :revoke(RevokeRequest { decision, by: options.by, why: options.why }))
 }
 
-fn submit(site: Plant, request: AnyRequest) -> u8 {
+fn submit(site: Plant, request: Request) -> u8 {
   match requests.submit(site, request) {
     :decided(notice) => io.write_stdout(notice)
     :refused(reason) => fail error.other("refused, since {system.unquoted_line(reason)}")

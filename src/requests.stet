@@ -6,7 +6,7 @@ import error
 import io
 import tasks
 import uuid
-import ./closeout { AnyRequest, Request, RevokeRequest }
+import ./closeout { Request, DecisionRequest, RevokeRequest }
 import ./plant { InUse, Plant }
 import ./watcher { Answer, Watcher }
 
@@ -25,19 +25,19 @@ fn Slot.answer(self) -> Path { "{@folder}/{@id}.answer" }
 fn Slot.lock(self) -> Path { "{@folder}/{@id}.lock" }
 
 // Each kind is written with no wrapper, so that a watcher from before `revoke` can still decide.
-fn encode_request(request: AnyRequest) -> List<u8> {
+fn encode_request(request: Request) -> List<u8> {
   match request {
     :decide(asked) => bytes.encode(asked)
     :revoke(asked) => bytes.encode(asked)
   }
 }
 
-fn decode_request(saved: [u8]) -> AnyRequest? {
-  if bytes.try_decode<Request>(saved) is some(asked) { return :decide(asked) }
+fn decode_request(saved: [u8]) -> Request? {
+  if bytes.try_decode<DecisionRequest>(saved) is some(asked) { return :decide(asked) }
   :revoke(try bytes.try_decode<RevokeRequest>(saved))
 }
 
-pub fn submit(site: Plant, request: AnyRequest) -> Answer {
+pub fn submit(site: Plant, request: Request) -> Answer {
   action: LogLine = if request is :revoke(_) {
     "revoke a decision"
   } else {
@@ -54,7 +54,7 @@ fn resume_if_free(site: Plant) -> Watcher? {
   Watcher.resume(site) catch InUse(_) { return none }
 }
 
-fn hand_over(site: Plant, request: AnyRequest) -> Answer {
+fn hand_over(site: Plant, request: Request) -> Answer {
   slot = Slot { folder: site.requests(), id: "{uuid.v4(Random.bytes(16))}" }
   io.make_private_folders(slot.folder, durable: false)
   _waiting = io.lock(slot.lock())
@@ -66,7 +66,7 @@ fn hand_over(site: Plant, request: AnyRequest) -> Answer {
   answer
 }
 
-fn wait_for_answer(site: Plant, slot: Slot, request: AnyRequest) -> Answer {
+fn wait_for_answer(site: Plant, slot: Slot, request: Request) -> Answer {
   loop {
     next_try = Clock.monotonic() + retry_interval
     while Clock.monotonic() < next_try {

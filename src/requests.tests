@@ -115,7 +115,7 @@ test "rules that aren't in force stop accept, but not holds, scrap or revoke" wi
   })
 }
 
-test "a request reads back as the kind that it was" (request: AnyRequest) {
+test "a request reads back as the kind that it was" (request: Request) {
   expect decode_request(encode_request(request)) == request
 }
 

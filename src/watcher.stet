@@ -5,7 +5,7 @@ import io
 import system
 import zone { Zone }
 import server/wal
-import ./closeout { AnyRequest }
+import ./closeout { Request }
 import ./inbox { Inbox, Survey }
 import ./ledger { Arrival, Batch, Entry, Ledger }
 import ./plant { Plant }
@@ -87,7 +87,7 @@ pub type Answer = decided(notice: Text) | refused(reason: Text)
 pub Answer is Bytes
 
 // Only answers with a notice once it's on record and in notices/.
-pub fn Watcher.decide(edit self, request: AnyRequest) -> Answer {
+pub fn Watcher.decide(edit self, request: Request) -> Answer {
   batch = @carry_out(request) catch refusal { return :refused(refusal.reason) }
   @record.append(bytes.encode(Entry.batch(batch)))
   issued = @ledger.unpublished.last() else panic("a decision has a notice")
@@ -95,7 +95,7 @@ pub fn Watcher.decide(edit self, request: AnyRequest) -> Answer {
   :decided(wording.notice_text(issued, @local))
 }
 
-fn Watcher.carry_out(edit self, request: AnyRequest) -> Batch {
+fn Watcher.carry_out(edit self, request: Request) -> Batch {
   match request {
     :decide(asked) => {
       (surveyed, on_file) = match asked.choice {

@@ -3,8 +3,8 @@ import zone { Zone }
 import ./assessment { Fault, Finding }
 import ./decisions { Breakdown, Decision, DecisionNotice, Decisions, Status }
 import ./history { Sample }
-import ./holds { Hold, Notice }
-import ./ledger { AnyNotice, Issued }
+import ./holds { Hold, HoldNotice }
+import ./ledger { Notice, Issued }
 import ./measurement { Value }
 import ./spans { Span }
 
@@ -68,7 +68,7 @@ fn decision_title(decision: Decision) -> Text {
   "Decision {decision.number} (line {decision.subject.line}{feature})"
 }
 
-pub fn headline(notice: AnyNotice) -> Text {
+pub fn headline(notice: Notice) -> Text {
   match notice {
     :hold(about_hold) => hold_headline(about_hold)
     :decision(DecisionNotice { decision, .. }) => {
@@ -77,7 +77,7 @@ pub fn headline(notice: AnyNotice) -> Text {
   }
 }
 
-fn hold_headline(notice: Notice) -> Text {
+fn hold_headline(notice: HoldNotice) -> Text {
   start = "{title(notice.hold)} {action_word(notice.action)}"
   match notice.action {
     :issued | :revised => "{start}: {span_text(notice.hold.span)}"
@@ -134,7 +134,7 @@ fn decision_fields(parts: [Span], by: Str, why: Str) -> Text {
   field("Parts", spans_text(parts)) + field("By", by) + field("Why", why)
 }
 
-fn hold_notice_fields(notice: Notice) -> Text {
+fn hold_notice_fields(notice: HoldNotice) -> Text {
   hold = notice.hold
   var text = "", accounted_for = notice.released + notice.settled
   if notice.action is :issued | :revised {

@@ -19,7 +19,7 @@ fn hold_on(parts: Span) -> Hold {
   }
 }
 
-fn text_in_japan(notice: Notice, follows_new_rules: Bool) -> Text {
+fn text_in_japan(notice: HoldNotice, follows_new_rules: Bool) -> Text {
   japan = zone.parse_posix("JST-9") else panic("that's a zone")
   notice_text(
     Issued { sequence: 7, at: Moment.epoch(), follows_new_rules, notice: :hold(notice) },
@@ -28,7 +28,7 @@ fn text_in_japan(notice: Notice, follows_new_rules: Bool) -> Text {
 }
 
 test "a revision says what to hold, why, and what has changed" {
-  notice = Notice {
+  notice = HoldNotice {
     hold: hold_on(span(16, none)),
     action: :revised,
     previous_span: span(11, 39),
@@ -53,7 +53,7 @@ test "a revision says what to hold, why, and what has changed" {
 }
 
 test "a withdrawal names the parts that other holds still cover" {
-  notice = Notice {
+  notice = HoldNotice {
     hold: hold_on(span(0, 39)),
     action: :withdrawn,
     previous_span: span(0, 39),
@@ -74,7 +74,7 @@ test "a withdrawal names the parts that other holds still cover" {
 }
 
 test "a revision shares out decided parts, and doesn't ask for scrapped ones to be kept" {
-  notice = Notice {
+  notice = HoldNotice {
     hold: Hold { ..hold_on(span(21, 39)), findings: [] },
     action: :revised,
     previous_span: span(11, 39),
@@ -103,7 +103,7 @@ test "a revision shares out decided parts, and doesn't ask for scrapped ones to 
 
 test "a merge names the hold that takes over, and releases nothing" {
   parts = span(31, 59)
-  notice = Notice { hold: hold_on(parts), action: :merged(2), previous_span: parts }
+  notice = HoldNotice { hold: hold_on(parts), action: :merged(2), previous_span: parts }
   expect text_in_japan(notice, false) == """
     Hold 3 (line A, 内径) merged into hold 2
 
@@ -116,7 +116,7 @@ test "a merge names the hold that takes over, and releases nothing" {
     """
 }
 
-fn decision_notice(status: Status) -> AnyNotice {
+fn decision_notice(status: Status) -> Notice {
   decision = Decision {
     number: 2,
     status,
@@ -193,8 +193,8 @@ test "a reason says which way a sample is wrong" {
 
 test "a notice gives back its place among the notices, by its text or else by a padded name" {
   sequence = each(1, 10, 9_999_999, 123_456_789)
-  merge = Notice { hold: hold_on(span(0, none)), action: :merged(2), previous_span: none }
-  notice = each(AnyNotice.hold(merge), decision_notice(:scrapped))
+  merge = HoldNotice { hold: hold_on(span(0, none)), action: :merged(2), previous_span: none }
+  notice = each(Notice.hold(merge), decision_notice(:scrapped))
   issued = Issued { sequence, at: Moment.epoch(), follows_new_rules: false, notice }
   name = notice_file_name(issued)
   text = notice_text(issued, zone.parse_posix("JST-9") else panic("that's a zone"))
