@@ -101,7 +101,8 @@ pub fn decide(
   }
 
   claim if succeeds {
-    known.follows(was, result) and known.allows_releases(result.notices, result.decided)
+    known.follows(was, result)
+      and known.allows_releases(result.hold_notices, result.decision_notices)
   }
 
   hold = find_hold(known, request)
@@ -116,7 +117,7 @@ pub fn decide(
   }
 
   if request.choice is :accept { check_acceptance(known, decision, surveyed, on_file) }
-  known.decide(decision, now)
+  known.record_decision(decision, now)
 }
 
 fn find_hold(known: Ledger, request: DecisionRequest) -> Hold {
@@ -214,12 +215,13 @@ pub fn revoke(edit known: Ledger, request: RevokeRequest, now: Moment) -> Batch 
   // Its one notice fetches back each of the decision's parts that's now held.
   claim if succeeds and was.decisions.numbered(request.decision) is some(named) {
     known.follows(was, result)
-      and result.notices.is_empty()
-      and result.decided.size == 1
+      and result.hold_notices.is_empty()
+      and result.decision_notices.size == 1
       and every serial: Serial {
         is_held = known.holds.is_still_held(named.subject.line, serial, known.decisions)
-        spans.is_covered(result.decided[0].held_again, serial) == (named.covers(serial) and is_held)
-          and not spans.is_covered(result.decided[0].released, serial)
+        spans.is_covered(result.decision_notices[0].held_again, serial)
+            == (named.covers(serial) and is_held)
+          and not spans.is_covered(result.decision_notices[0].released, serial)
       }
   }
 
@@ -234,7 +236,7 @@ pub fn revoke(edit known: Ledger, request: RevokeRequest, now: Moment) -> Batch 
 
   acceptance = find_acceptance(known, request.decision)
   revocation = Revocation { at: now, by: request.by, why: request.why }
-  known.decide(Decision { ..acceptance, status: :revoked(revocation) }, now)
+  known.record_decision(Decision { ..acceptance, status: :revoked(revocation) }, now)
 }
 
 fn find_acceptance(known: Ledger, number: Int) -> Decision {

@@ -303,8 +303,7 @@ pub fn Decisions.breakdown(self, subject: Subject, span: Span) -> Breakdown? {
     }
   }
 
-  decided = @parts_near(span, each => each.bears_on(subject))
-  if decided.is_empty() { return none }
+  if @parts_near(span, each => each.bears_on(subject)).is_empty() { return none }
   scrapped = span.shared_with(@scrapped_near(subject.line, span))
   still_held = span.without(@exempt_near(subject, span))
   Breakdown { accepted: span.without(scrapped + still_held), scrapped, still_held }

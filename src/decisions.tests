@@ -1,11 +1,11 @@
-import ./fixtures { decided, revoked }
+import ./fixtures { decisions_of, revoked }
 
 fn span(first: Serial, last: Serial?) -> Span { Span { first, last } }
 
 const bore = Subject { line: "A", feature: "bore" }
 
 test "a hold's parts are shared out in order, and scrapping wins over accepting" {
-  made = decided([
+  made = decisions_of([
     (:accepted, "bore", span(20, 39)),
     (:accepted, "bore", span(5, 19)),
     (:scrapped, "length", span(31, 35)),
@@ -23,16 +23,16 @@ test "a hold's parts are shared out in order, and scrapping wins over accepting"
 
 test "an acceptance counts only for its feature, and not while it's suspended" {
   parts = span(11, 29)
-  expect decided([(:accepted, "length", parts)]).breakdown(bore, parts) is none
-  expect decided([(:suspended, "bore", parts)]).breakdown(bore, parts)
+  expect decisions_of([(:accepted, "length", parts)]).breakdown(bore, parts) is none
+  expect decisions_of([(:suspended, "bore", parts)]).breakdown(bore, parts)
     == Breakdown { accepted: [], scrapped: [], still_held: [parts] }
-  expect decided([(:restored, "bore", parts)]).breakdown(bore, parts)
+  expect decisions_of([(:restored, "bore", parts)]).breakdown(bore, parts)
     == Breakdown { accepted: [parts], scrapped: [], still_held: [] }
 }
 
 test "a revoked acceptance bears on no hold, and is neither suspended nor restored" {
   parts = span(11, 29)
-  var made = decided([(revoked, "bore", parts)])
+  var made = decisions_of([(revoked, "bore", parts)])
   failures: List<Serial> = if each(true, false) { [20] } else { [] }
   expect made.update([Evidence { subject: bore, suspicions: [], failures }]).is_empty()
   expect made.breakdown(bore, parts) is none and not made.is_accepted(bore, 20)

@@ -17,7 +17,7 @@ pub const revoked: Status =
   :revoked(Revocation { at: Moment.epoch() + 1h, by: "検査課", why: "wrong range" })
 
 // Takes decisions on line A, each as its status, its hold's feature and its parts.
-pub fn decided(all: [(Status, Str, Span)]) -> Decisions {
+pub fn decisions_of(all: [(Status, Str, Span)]) -> Decisions {
   var made = Decisions.new()
   for (status, feature, span) in all {
     made.apply(Decision {

@@ -8,18 +8,18 @@ import ./spans { Span }
 // A hold keeps its number for as long as it's in force, however its span changes.
 pub data Hold { number: Int, revision: Int, subject: Subject, span: Span, findings: List<Finding> }
 
-pub fn Hold.still_holds(self, serial: Int, decided: Decisions) -> Bool {
+pub fn Hold.still_holds(self, serial: Int, decisions: Decisions) -> Bool {
   @span.covers(serial)
-    and not decided.is_scrapped(@subject.line, serial)
-    and not decided.is_accepted(@subject, serial)
+    and not decisions.is_scrapped(@subject.line, serial)
+    and not decisions.is_accepted(@subject, serial)
 }
 
-pub fn Hold.still_held(self, decided: Decisions) -> List<Span> {
+pub fn Hold.still_held(self, decisions: Decisions) -> List<Span> {
   claim every serial: Serial {
-    spans.is_covered(result, serial) == @still_holds(serial, decided)
+    spans.is_covered(result, serial) == @still_holds(serial, decisions)
   }
 
-  @span.without(decided.exempt_near(@subject, @span))
+  @span.without(decisions.exempt_near(@subject, @span))
 }
 
 pub type Action = issued | revised | merged(into: Int) | withdrawn
@@ -65,9 +65,9 @@ pub spec fn Holds.is_held(self, line: Str, serial: Int) -> Bool {
   any _, hold in @in_force { hold.subject.line == line and hold.span.covers(serial) }
 }
 
-pub spec fn Holds.is_still_held(self, line: Str, serial: Int, decided: Decisions) -> Bool {
+pub spec fn Holds.is_still_held(self, line: Str, serial: Int, decisions: Decisions) -> Bool {
   any _, hold in @in_force {
-    hold.subject.line == line and hold.still_holds(serial, decided)
+    hold.subject.line == line and hold.still_holds(serial, decisions)
   }
 }
 
@@ -129,21 +129,21 @@ pub fn Holds.apply(edit self, notice: HoldNotice) {
   }
 }
 
-pub spec fn Holds.is_free(self, line: Str, serial: Int, decided: Decisions) -> Bool {
-  not @is_still_held(line, serial, decided) and not decided.is_scrapped(line, serial)
+pub spec fn Holds.is_free(self, line: Str, serial: Int, decisions: Decisions) -> Bool {
+  not @is_still_held(line, serial, decisions) and not decisions.is_scrapped(line, serial)
 }
 
-pub spec fn Holds.allows_releases(self, notices: [HoldNotice], decided: Decisions) -> Bool {
+pub spec fn Holds.allows_releases(self, notices: [HoldNotice], decisions: Decisions) -> Bool {
   every notice in notices {
     every serial: Serial {
       not spans.is_covered(notice.released, serial)
-        or @is_free(notice.hold.subject.line, serial, decided)
+        or @is_free(notice.hold.subject.line, serial, decisions)
     }
   }
 }
 
 // Revises the holds of these subjects, and leaves the others alone.
-pub fn Holds.update(edit self, all_evidence: [Evidence], decided: Decisions) -> List<HoldNotice> {
+pub fn Holds.update(edit self, all_evidence: [Evidence], decisions: Decisions) -> List<HoldNotice> {
   proved require all_evidence.all_distinct(evidence => evidence.subject)
   proved require every evidence in all_evidence { evidence.is_in_order() }
 
@@ -156,7 +156,7 @@ pub fn Holds.update(edit self, all_evidence: [Evidence], decided: Decisions) -> 
   claim @follows(old self, result)
 
   // Nobody is told to ship a part that's scrapped or still held.
-  claim @allows_releases(result, decided)
+  claim @allows_releases(result, decisions)
 
   var notices = List<HoldNotice>()
   for at, evidence in all_evidence {
@@ -171,27 +171,27 @@ pub fn Holds.update(edit self, all_evidence: [Evidence], decided: Decisions) -> 
   }
 
   // This has to come last, since one feature's new hold may cover what another's gives up.
-  notices.map(notice => @complete(notice, decided))
+  notices.map(notice => @complete(notice, decisions))
 }
 
 // Fills in what a notice means for the parts themselves.
-fn Holds.complete(self, notice: HoldNotice, decided: Decisions) -> HoldNotice {
+fn Holds.complete(self, notice: HoldNotice, decisions: Decisions) -> HoldNotice {
   claim result.hold == notice.hold and result.action == notice.action
   claim every serial: Serial {
     spans.is_covered(result.released, serial)
       == (notice.previous_span is some(was)
         and was.covers(serial)
         and not @is_held_for(notice.hold.subject, serial)
-        and @is_free(notice.hold.subject.line, serial, decided))
+        and @is_free(notice.hold.subject.line, serial, decisions))
   }
 
   Hold { subject, span, .. } = notice.hold
   is_in_force = notice.action is :issued | :revised
-  breakdown = if is_in_force { decided.breakdown(subject, span) } else { none }
+  breakdown = if is_in_force { decisions.breakdown(subject, span) } else { none }
   previous = notice.previous_span else return HoldNotice { ..notice, released: [], breakdown }
 
-  held = @still_held_near(subject.line, previous, decided)
-  scrapped = decided.scrapped_near(subject.line, previous)
+  held = @still_held_near(subject.line, previous, decisions)
+  scrapped = decisions.scrapped_near(subject.line, previous)
   released = previous.without(held + scrapped + @spans_near(subject, previous))
   HoldNotice { ..notice, released, breakdown, settled: previous.without(held + released) }
 }
@@ -204,10 +204,10 @@ fn Holds.spans_near(self, subject: Subject, near: Span) -> List<Span> {
 
 // Returns a line's parts that are still held. It's only right within `near`, since a long hold may
 // have thousands of decisions elsewhere.
-pub fn Holds.still_held_near(self, line: Str, near: Span, decided: Decisions) -> List<Span> {
+pub fn Holds.still_held_near(self, line: Str, near: Span, decisions: Decisions) -> List<Span> {
   claim every serial: Serial {
     if near.covers(serial) {
-      spans.is_covered(result, serial) == @is_still_held(line, serial, decided)
+      spans.is_covered(result, serial) == @is_still_held(line, serial, decisions)
     }
   }
 
@@ -221,11 +221,11 @@ pub fn Holds.still_held_near(self, line: Str, near: Span, decided: Decisions) ->
         == (near.covers(serial) and any _, hold in @in_force {
           hold.subject.line == line
             and not _rest.has(hold.subject)
-            and hold.still_holds(serial, decided)
+            and hold.still_holds(serial, decisions)
         })
     }
 
-    held.append(near.without(near.without(parts) + decided.exempt_near(subject, near)))
+    held.append(near.without(near.without(parts) + decisions.exempt_near(subject, near)))
   }
 
   held

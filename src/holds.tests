@@ -1,4 +1,4 @@
-import ./fixtures { decided }
+import ./fixtures { decisions_of }
 
 fn span(first: Serial, last: Serial?) -> Span { Span { first, last } }
 
@@ -52,14 +52,14 @@ test "a part stays held for another feature, but not for another line" {
 test "no scrapped part is released, and a part that another feature has accepted is" {
   var holds = Holds.new()
   _ = holds.told([evidence("bore", [span(11, 39)]), evidence("length", [span(11, 39)])])
-  made = decided([(:accepted, "length", span(11, 29)), (:scrapped, "length", span(20, 20))])
+  made = decisions_of([(:accepted, "length", span(11, 29)), (:scrapped, "length", span(20, 20))])
   expect holds.told([evidence("bore", [])], made) == ["1.2 withdrawn 11-19 21-29"]
 }
 
 test "accepted parts aren't released again as their holds grow and merge" {
   var holds = Holds.new()
   _ = holds.told([evidence("bore", [span(11, 29), span(31, 59)])])
-  made = decided([(:accepted, "bore", span(11, 19)), (:accepted, "bore", span(31, 39))])
+  made = decisions_of([(:accepted, "bore", span(11, 19)), (:accepted, "bore", span(31, 39))])
   expect holds.told([evidence("bore", [span(11, 59)])], made) == ["1.2 revised", "2.2 merged(1)"]
 }
 

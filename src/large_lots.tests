@@ -34,7 +34,7 @@ fn measure(edit known: Ledger, feature: Str, serial: Int, value: Value, minute: 
 fn large_lot(status: Status) -> Ledger {
   var known = Ledger.new()
   for failing in ["bore", "length"] { _ = measure(edit known, failing, lot_end + 1, 25) }
-  decided = List.filled_by(decided_count, i => DecisionNotice {
+  decision_notices = List.filled_by(decided_count, i => DecisionNotice {
     decision: Decision {
       number: i + 1,
       status,
@@ -46,7 +46,14 @@ fn large_lot(status: Status) -> Ledger {
     },
   })
 
-  known.apply(:batch(Batch { at: Moment.epoch(), rules: none, arrivals: [], notices: [], decided }))
+  known.apply(:batch(Batch {
+    at: Moment.epoch(),
+    rules: none,
+    arrivals: [],
+    hold_notices: [],
+    decision_notices,
+  }))
+
   known
 }
 
@@ -61,7 +68,13 @@ fn accept_lot(edit known: Ledger, hold: Int) -> DecisionNotice {
     why: "sorted",
   }
 
-  closeout.decide(edit known, request, Survey {}, :usable(both_features), Moment.epoch()).decided[0]
+  closeout.decide(
+    edit known,
+    request,
+    Survey {},
+    :usable(both_features),
+    Moment.epoch(),
+  ).decision_notices[0]
 }
 
 test "no change to an acceptance stalls, whatever thousands of decisions it goes around" {
@@ -74,12 +87,12 @@ test "no change to an acceptance stalls, whatever thousands of decisions it goes
   accepted = accept_lot(edit known, 1)
   expect accepted.released == released
   suspended = measure(edit known, "bore", 5, 25, minute: 1)
-  expect suspended.decided.map(notice => notice.held_again) == [rest]
+  expect suspended.decision_notices.map(notice => notice.held_again) == [rest]
   restored = measure(edit known, "bore", 5, 15, minute: 2)
-  expect restored.decided.map(notice => notice.released) == [released]
+  expect restored.decision_notices.map(notice => notice.released) == [released]
 
   request = RevokeRequest { decision: accepted.decision.number, by: "QA", why: "mistyped" }
   revoked = closeout.revoke(edit known, request, Moment.epoch())
   first = if is_length_accepted { 6 } else { 1 }  // The bore's hold now starts after that pass.
-  expect revoked.decided[0].held_again == [Span { first, last: 9 }] + rest[1..]
+  expect revoked.decision_notices[0].held_again == [Span { first, last: 9 }] + rest[1..]
 }

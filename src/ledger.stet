@@ -19,19 +19,29 @@ pub data Batch {
   at: Moment,
   rules: Rules?,
   arrivals: List<Arrival>,
-  notices: List<HoldNotice>,
-  decided: List<DecisionNotice> = [],
+  hold_notices: List<HoldNotice>,
+  decision_notices: List<DecisionNotice> = [],
+}
+
+// The record has these fields under their first names.
+pub Batch is Bytes {
+  hold_notices as "notices"
+  decision_notices as "decided"
 }
 
 pub type Notice = hold(HoldNotice) | decision(DecisionNotice)
 
-fn Batch.notice_count(self) -> Int { @notices.size + @decided.size }
+fn Batch.notice_count(self) -> Int { @hold_notices.size + @decision_notices.size }
 
 // The holds' notices are issued first.
 fn Batch.notice(self, at: Int) -> Notice {
   require 0 <= at < @notice_count()
 
-  if at < @notices.size { :hold(@notices[at]) } else { :decision(@decided[at - @notices.size]) }
+  if at < @hold_notices.size {
+    :hold(@hold_notices[at])
+  } else {
+    :decision(@decision_notices[at - @hold_notices.size])
+  }
 }
 
 // :published says that every notice so far has been written out.
@@ -71,9 +81,9 @@ spec fn Ledger.is_right_about(self, subject: Subject) -> Bool {
 
 // Until it's revoked, an acceptance is suspended just while the reading that counts for one of its
 // parts is out of range.
-spec fn is_reviewed(decided: Decisions, history: History, subject: Subject, rule: Rule) -> Bool {
+spec fn is_reviewed(decisions: Decisions, history: History, subject: Subject, rule: Rule) -> Bool {
   every number: Int {
-    if decided.numbered(number) is some(each)
+    if decisions.numbered(number) is some(each)
         and each.subject == subject
         and each.is_under_review() {
       (each.status is :suspended) == any serial: Serial {
@@ -90,8 +100,12 @@ pub spec fn Ledger.has_reviewed(self, subject: Subject) -> Bool {
 }
 
 // Whether all that these notices release is neither scrapped nor still held.
-pub spec fn Ledger.allows_releases(self, notices: [HoldNotice], decided: [DecisionNotice]) -> Bool {
-  @holds.allows_releases(notices, @decisions) and every notice in decided {
+pub spec fn Ledger.allows_releases(
+  self,
+  hold_notices: [HoldNotice],
+  decision_notices: [DecisionNotice],
+) -> Bool {
+  @holds.allows_releases(hold_notices, @decisions) and every notice in decision_notices {
     every serial: Serial {
       not spans.is_covered(notice.released, serial)
         or @holds.is_free(notice.decision.subject.line, serial, @decisions)
@@ -156,8 +170,8 @@ spec fn has_recorded(history: History, earlier: History, arrivals: [Arrival], no
 // Whether this ledger is the earlier one with just the batch's changes, and has its notices queued.
 pub spec fn Ledger.follows(self, earlier: Ledger, batch: Batch) -> Bool {
   has_recorded(@history, earlier.history, batch.arrivals, batch.at)
-    and @holds.follows(earlier.holds, batch.notices)
-    and @decisions.follows(earlier.decisions, batch.decided)
+    and @holds.follows(earlier.holds, batch.hold_notices)
+    and @decisions.follows(earlier.decisions, batch.decision_notices)
     and identical(@rules, batch.rules else earlier.rules)
     and @has_queued(earlier, batch)
 }
@@ -239,12 +253,12 @@ pub fn Ledger.take_in(edit self, current: Rules, arrivals: [Arrival], now: Momen
 
   // The batch has all that changed, and releases no part that's scrapped or still held.
   claim if result is some(saved) {
-    @follows(old self, saved) and @allows_releases(saved.notices, saved.decided)
+    @follows(old self, saved) and @allows_releases(saved.hold_notices, saved.decision_notices)
   } else {
     @knows_the_same_as(old self)
   }
 
-  var batch = Batch { at: now, rules: none, arrivals: [], notices: [] }
+  var batch = Batch { at: now, rules: none, arrivals: [], hold_notices: [] }
   var affected = Set<Subject>()
   for at, arrival in arrivals {
     invariant has_recorded(@history, (old self).history, arrivals[..at], now)
@@ -278,9 +292,9 @@ pub fn Ledger.take_in(edit self, current: Rules, arrivals: [Arrival], now: Momen
     return none
   }
 
-  (notices, decided) = @judge(affected, current)
-  batch.notices = notices
-  batch.decided = decided
+  (hold_notices, decision_notices) = @judge(affected, current)
+  batch.hold_notices = hold_notices
+  batch.decision_notices = decision_notices
   @finish(batch)
   prove every subject: Subject {
     if (old self).is_right_about(subject) { @is_right_about(subject) }
@@ -315,14 +329,14 @@ pub fn Ledger.judge_all(edit self, now: Moment) -> Batch? {
   }
 
   claim if result is some(saved) {
-    @follows(old self, saved) and @allows_releases(saved.notices, saved.decided)
+    @follows(old self, saved) and @allows_releases(saved.hold_notices, saved.decision_notices)
   } else {
     @knows_the_same_as(old self)
   }
 
   measured = Set.of(@history.measured_subjects())
-  (notices, decided) = @judge(measured, @rules)
-  batch = Batch { at: now, rules: none, arrivals: [], notices, decided }
+  (hold_notices, decision_notices) = @judge(measured, @rules)
+  batch = Batch { at: now, rules: none, arrivals: [], hold_notices, decision_notices }
   @finish(batch)
   prove every subject: Subject {
     if (old self).is_right_about(subject) { @is_right_about(subject) }
@@ -361,7 +375,7 @@ fn Ledger.judge(
 
   // Each notice is worked out after both kinds of change, so that none undoes another's.
   reviewed = @decisions.update(evidence)
-  notices = @holds.update(evidence, @decisions)
+  hold_notices = @holds.update(evidence, @decisions)
   prove every found in evidence {
     current.get(found.subject) is some(rule) and is_judged(@holds, @history, found.subject, rule)
   } by {
@@ -377,28 +391,29 @@ fn Ledger.judge(
     }
   }
 
-  decided = reviewed.map(notice => @notice_of(notice.decision))
+  decision_notices = reviewed.map(notice => @notice_of(notice.decision))
   prove every number: Int {
     @decisions.numbered(number)
-      == decisions.outcome((old self).decisions.numbered(number), number, decided)
+      == decisions.outcome((old self).decisions.numbered(number), number, decision_notices)
   } by {
-    same_outcome((old self).decisions.numbered(number), number, reviewed, decided)
+    same_outcome((old self).decisions.numbered(number), number, reviewed, decision_notices)
   }
 
-  (notices, decided)
+  (hold_notices, decision_notices)
 }
 
 // Records a decision that's new or newly revoked, and returns what has to be saved.
-pub fn Ledger.decide(edit self, decision: Decision, now: Moment) -> Batch {
-  claim @follows(old self, result) and @allows_releases(result.notices, result.decided)
+pub fn Ledger.record_decision(edit self, decision: Decision, now: Moment) -> Batch {
+  claim @follows(old self, result)
+    and @allows_releases(result.hold_notices, result.decision_notices)
   claim every number: Int {
     @decisions.numbered(number)
       == if number == decision.number { decision } else { (old self).decisions.numbered(number) }
   }
 
   @decisions.apply(decision)
-  decided: List<DecisionNotice> = [@notice_of(decision)]
-  batch = Batch { at: now, rules: none, arrivals: [], notices: [], decided }
+  decision_notices: List<DecisionNotice> = [@notice_of(decision)]
+  batch = Batch { at: now, rules: none, arrivals: [], hold_notices: [], decision_notices }
   @finish(batch)
   batch
 }
@@ -453,14 +468,14 @@ pub fn Ledger.apply(edit self, entry: Entry) {
         _ = @add_readings(arrival, batch.at)
       }
 
-      for at, notice in batch.notices {
-        invariant @holds.follows((old self).holds, batch.notices[..at])
+      for at, notice in batch.hold_notices {
+        invariant @holds.follows((old self).holds, batch.hold_notices[..at])
 
         @holds.apply(notice)
       }
 
-      for at, notice in batch.decided {
-        invariant @decisions.follows((old self).decisions, batch.decided[..at])
+      for at, notice in batch.decision_notices {
+        invariant @decisions.follows((old self).decisions, batch.decision_notices[..at])
 
         @decisions.apply(notice.decision)
       }

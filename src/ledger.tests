@@ -83,13 +83,13 @@ fn expect_same_holds(ledger: Ledger, expected: Model) {
       held_for = Feature.all.filter(feature => expected.covers(line, feature, part))
       expect found.sorted() == held_for.map(feature => "{feature.name}").sorted()
 
-      decided = ledger.decisions.on_part(line.name, part)
-      standing = decided.filter(each => each.status is not :revoked(_))
+      on_part = ledger.decisions.on_part(line.name, part)
+      standing = on_part.filter(each => each.status is not :revoked(_))
       expect standing.map(each => (each.status is :scrapped, each.status is :suspended))
         == expected.rulings_on(line, part).map(each => (each.order.is_scrap, each.is_suspended))
 
       revoked = expected.revoked.filter(each => each.order.line == line and each.parts.has(part))
-      expect decided.filter(each => each.status is :revoked(_)).map(each => each.number)
+      expect on_part.filter(each => each.status is :revoked(_)).map(each => each.number)
         == revoked.map(each => each.number).sorted()
     }
   }

@@ -73,7 +73,7 @@ fn watch(site: Plant, options: WatchOptions) -> u8 {
 fn scan(site: Plant) -> u8 {
   var state = Watcher.open(site)
   state.sweep()
-  if state.has_problems() { needs_attention } else { 0 }
+  if state.inbox_needs_attention() { needs_attention } else { 0 }
 }
 
 fn list_holds(site: Plant, options: HoldsOptions) -> u8 {
@@ -118,7 +118,7 @@ fn revoke(site: Plant, decision: Int, options: RevokeOptions) -> u8 {
 
 fn submit(site: Plant, request: Request) -> u8 {
   match requests.submit(site, request) {
-    :decided(notice) => io.write_stdout(notice)
+    :carried_out(notice) => io.write_stdout(notice)
     :refused(reason) => fail error.other("refused, since {system.unquoted_line(reason)}")
   }
 

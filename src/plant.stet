@@ -37,8 +37,8 @@ pub fn Plant.survey_rules(self) -> RulesFile {
   :usable(rules.parse(contents) catch e { return :unusable("{e}") })
 }
 
-// Decisions are made one at a time.
-pub fn Plant.take_turn_to_decide(self) -> io.Lock { io.lock("{@record()}/") }
+// Decisions and revocations are made one at a time.
+pub fn Plant.take_turn_to_submit(self) -> io.Lock { io.lock("{@record()}/") }
 
 // A scan or a watcher waits for a decision, which it would otherwise take for another watcher.
 // None can be under way if there's no record, or its disk can't lock a folder.
@@ -162,10 +162,10 @@ pub fn Plant.save_problems(self, lines: [Text]) {
   io.save(@problems(), lines.join("\n") + "\n")
 }
 
-pub fn Plant.has_problems(self) -> Bool { io.exists(@problems()) }
+pub fn Plant.has_problems_file(self) -> Bool { io.exists(@problems()) }
 
 pub fn Plant.warn_of_problems(self) {
-  if @has_problems() {
+  if @has_problems_file() {
     Log.line(
       "warning: a hold may be missing, since some files need attention: {@problems().display()}"
     )

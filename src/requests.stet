@@ -45,9 +45,9 @@ pub fn submit(site: Plant, request: Request) -> Answer {
   }
 
   site.check_record_is_ours(action)
-  _turn = site.take_turn_to_decide()
+  _turn = site.take_turn_to_submit()
   var state = resume_if_free(site) else return hand_over(site, request)
-  state.decide(request)
+  state.answer(request)
 }
 
 fn resume_if_free(site: Plant) -> Watcher? {
@@ -75,7 +75,7 @@ fn wait_for_answer(site: Plant, slot: Slot, request: Request) -> Answer {
     }
 
     var state = resume_if_free(site) else continue
-    if io.exists(slot.request()) { return state.decide(request) }
+    if io.exists(slot.request()) { return state.answer(request) }
     change = if request is :revoke(_) { "revocation" } else { "decision" }
     return slot.read_answer() else fail error.other(
       "the watcher stopped before it answered, so run check to see whether the {change} is on record"
@@ -95,7 +95,7 @@ pub fn serve(site: Plant, edit state: Watcher) {
     slot = Slot { folder: site.requests(), id: name.strip_suffix(".request") else continue }
     saved = (slot.take_request() catch io.Error { reason: :missing, .. } { none }) else continue
     answer: Answer = match decode_request(saved) {
-      some(request) => state.decide(request)
+      some(request) => state.answer(request)
       none => :refused("the watcher can't understand the request")
     }
 
@@ -107,8 +107,8 @@ pub fn serve(site: Plant, edit state: Watcher) {
   }
 }
 
-// Returns none if nobody is waiting any more. A request is removed before it's decided, so that it
-// can't be decided twice.
+// Returns none if nobody is waiting any more. A request is removed before it's carried out, so that
+// it can't be carried out twice.
 fn Slot.take_request(self) -> List<u8>? {
   saved = io.read(@request())
   io.remove(@request(), durable: false)

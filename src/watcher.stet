@@ -82,17 +82,18 @@ pub fn Watcher.reload_rules(edit self) {
   @sweep()
 }
 
-pub type Answer = decided(notice: Text) | refused(reason: Text)
+pub type Answer = carried_out(notice: Text) | refused(reason: Text)
 
-pub Answer is Bytes
+// The command and the watcher may be different builds, so the case is sent under its first name.
+pub Answer is Bytes { carried_out as "decided" }
 
 // Only answers with a notice once it's on record and in notices/.
-pub fn Watcher.decide(edit self, request: Request) -> Answer {
+pub fn Watcher.answer(edit self, request: Request) -> Answer {
   batch = @carry_out(request) catch refusal { return :refused(refusal.reason) }
   @record.append(bytes.encode(Entry.batch(batch)))
   issued = @ledger.unpublished.last() else panic("a decision has a notice")
   @publish()
-  :decided(wording.notice_text(issued, @local))
+  :carried_out(wording.notice_text(issued, @local))
 }
 
 fn Watcher.carry_out(edit self, request: Request) -> Batch {
@@ -109,7 +110,7 @@ fn Watcher.carry_out(edit self, request: Request) -> Batch {
   }
 }
 
-pub fn Watcher.has_problems(self) -> Bool { not @inbox.problem_lines().is_empty() }
+pub fn Watcher.inbox_needs_attention(self) -> Bool { not @inbox.problem_lines().is_empty() }
 
 fn Watcher.take_in(edit self, arrivals: [Arrival]) {
   if @ledger.take_in(@rules, arrivals, Clock.now()) is some(batch) {
@@ -155,5 +156,7 @@ fn Watcher.report_problems(edit self) {
 fn Watcher.restore_status(self) {
   latest = @ledger.notice_count
   if not @site.has_noted_latest_notice(latest) { @site.save_latest_notice(latest) }
-  if not @site.has_problems() and @has_problems() { @site.save_problems(@inbox.problem_lines()) }
+  if not @site.has_problems_file() and @inbox_needs_attention() {
+    @site.save_problems(@inbox.problem_lines())
+  }
 }

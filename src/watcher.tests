@@ -13,7 +13,7 @@ fn record_failure_with_no_hold() {
   io.save("p/rules.json", rules_file)
   measured = measurement.parse(bore_file(20, 25)).usable else panic("25 is usable")
   failure = Arrival { file: "20", measurement: measured }
-  batch = Batch { at: Clock.now(), rules: site.read_rules(), arrivals: [failure], notices: [] }
+  batch = Batch { at: Clock.now(), rules: site.read_rules(), arrivals: [failure], hold_notices: [] }
   var known = Ledger.new()
   var record = site.open_record(edit known)
   record.append(bytes.encode(Entry.batch(batch)))

@@ -149,8 +149,8 @@ fn hold_notice_fields(notice: HoldNotice) -> Text {
   text + field("Release", spans_text(notice.released))
 }
 
-pub fn hold_text(hold: Hold, decided: Decisions) -> Text {
-  fields = hold_fields(hold, decided.breakdown(hold.subject, hold.span))
+pub fn hold_text(hold: Hold, decisions: Decisions) -> Text {
+  fields = hold_fields(hold, decisions.breakdown(hold.subject, hold.span))
   "{title(hold)}, revision {hold.revision}\n{fields}"
 }
 

@@ -47,13 +47,13 @@ proof fn is_judged_by(holds: Holds, history: History, found: Evidence, rule: Rul
   claim is_judged(holds, history, found.subject, rule)
 }
 
-proof fn is_reviewed_by(decided: Decisions, history: History, found: Evidence, rule: Rule) {
-  require decided.agrees_with(found.subject, found.failures)
+proof fn is_reviewed_by(decisions: Decisions, history: History, found: Evidence, rule: Rule) {
+  require decisions.agrees_with(found.subject, found.failures)
   require every serial: Serial {
     found.failures.has(serial) == history.is_out_of_range(found.subject, rule, serial)
   }
 
-  claim is_reviewed(decided, history, found.subject, rule)
+  claim is_reviewed(decisions, history, found.subject, rule)
 }
 
 proof fn same_outcome(was: Decision?, number: Int, one: [DecisionNotice], other: [DecisionNotice]) {
@@ -148,8 +148,8 @@ pub proof fn no_decision_frees_a_failed_part(
   prove not known.decisions.is_accepted(subject, part)
 }
 
-// take_in, decide and apply all claim `follows`, so replaying each batch keeps up with the watcher
-// that made it.
+// take_in, record_decision and apply all claim `follows`, so replaying each batch keeps up with the
+// watcher that made it.
 pub proof fn replay_keeps_up(
   live_before: Ledger,
   live: Ledger,
