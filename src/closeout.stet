@@ -2,11 +2,11 @@
 import bytes { Bytes }
 import ./assessment
 import ./decisions { Decision, Revocation }
+import ./doubts { doubts_about, is_beyond_doubt }
 import ./holds { Hold }
 import ./inbox { Survey }
 import ./ledger { Batch, Ledger }
 import ./measurement { Name, Serial }
-import ./queries
 import ./rules { RulesFile, Subject }
 import ./spans { Span }
 import ./wording
@@ -56,7 +56,7 @@ spec fn is_acceptable(
 ) -> Bool {
   known.rules.get(hold.subject) is some(rule) and every serial: Serial {
     if would_take(known, hold, request, serial) {
-      queries.is_beyond_doubt(known, surveyed, on_file, hold.subject.line, serial)
+      is_beyond_doubt(known, surveyed, on_file, hold.subject.line, serial)
         and not known.history.is_out_of_range(hold.subject, rule, serial)
     }
   }
@@ -177,8 +177,8 @@ fn check_acceptance(known: Ledger, decision: Decision, surveyed: Survey, on_file
   subject = decision.subject
   rule = known.rules.get(subject)
     else fail Refusal { reason: "line {subject.line} has no rule for {subject.feature}" }
-  doubts = queries.doubts_about(known, surveyed, on_file, subject.line, decision.parts)
-  if doubts.first() is some(reason) { fail Refusal { reason } }
+  reasons = doubts_about(known, surveyed, on_file, subject.line, decision.parts)
+  if reasons.first() is some(reason) { fail Refusal { reason } }
   failures = assessment.failures(known.history.samples(subject, rule), rule)
   if decision.first_of(failures) is some(serial) {
     fail Refusal { reason: "part {serial} is out of range on {subject.feature}" }

@@ -3,8 +3,8 @@ import io
 import sim
 import system { FakeDisk }
 import tasks
+import ./doubts
 import ./fixtures { bore_file, rules_file }
-import ./queries
 import ./spans { Span }
 
 with Fs, Disk, FileInfo, FileControl = FakeDisk.new()
@@ -89,7 +89,7 @@ test "a survey lists what may hide readings, and not a file that no scan could r
 // Why a part of this line can't be cleared, with nothing on record.
 fn doubts_on(line: Str) -> List<Text> {
   part = Span { first: 1, last: 1 }
-  queries.doubts_about(ledger.Ledger.new(), survey("inbox"), :usable(no_rules), line, [part])
+  doubts.doubts_about(ledger.Ledger.new(), survey("inbox"), :usable(no_rules), line, [part])
 }
 
 type Offset = Int where 0 <= it < 80

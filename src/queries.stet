@@ -1,6 +1,7 @@
 // Answers questions about the record, and about what has yet to reach it.
 import printf
 import zone { Zone }
+import ./doubts { doubts_about, is_beyond_doubt }
 import ./inbox { Survey }
 import ./ledger { Ledger }
 import ./measurement { Serial }
@@ -22,48 +23,6 @@ pub fn is_known_line(known: Ledger, surveyed: Survey, on_file: RulesFile, line: 
     or known.history.measured_subjects().any(subject => subject.line == line)
     or surveyed.arrivals.any(arrival => arrival.measurement.line == line)
     or surveyed.unusable.any(((_, unusable)) => unusable.line == line)
-}
-
-// Whether nothing outside the record puts a part in doubt. Both `check` and `accept` need this.
-pub spec fn is_beyond_doubt(
-  known: Ledger,
-  surveyed: Survey,
-  on_file: RulesFile,
-  line: Str,
-  serial: Serial,
-) -> Bool {
-  on_file is :usable(written)
-    and written.lines.get(line) == known.rules.lines.get(line)
-    and surveyed.unseen.is_empty()
-    and surveyed.bad_json_files.is_empty()
-    and known.is_up_to_date(line, surveyed.arrivals)
-    and every (_, unusable) in surveyed.unusable {
-      unusable.line != line or unusable.serial != serial
-    }
-}
-
-// Says what, outside the record, puts any of these parts of a line in doubt.
-pub fn doubts_about(
-  known: Ledger,
-  surveyed: Survey,
-  on_file: RulesFile,
-  line: Str,
-  parts: [Span],
-) -> List<Text> {
-  claim if any serial: Serial { spans.is_covered(parts, serial) } {
-    result.is_empty() == every serial: Serial {
-      if spans.is_covered(parts, serial) { is_beyond_doubt(known, surveyed, on_file, line, serial) }
-    }
-  }
-
-  reasons = [
-    changed_rules(known, on_file, line),
-    unseen_name(surveyed),
-    bad_json_file(surveyed),
-    unread_file(known, surveyed, line),
-    unusable_value(surveyed, line, parts),
-  ]
-  reasons.filter_map(reason => reason)
 }
 
 pub data PartReport { is_cleared: Bool, text: Text }
@@ -91,9 +50,9 @@ pub fn report_part(
   is_scrapped = known.decisions.is_scrapped(line, serial)
   state = if is_scrapped { "SCRAPPED" } else if is_held { "HELD" } else { "not held" }
   var text = "Part {serial} of line {line} is {state}.\n"
-  var doubts = doubts_about(known, surveyed, on_file, line, [Span { first: serial, last: serial }])
-  if missing_rule(known, line, serial) is some(reason) { doubts.insert(0, reason) }
-  for reason in doubts {
+  var reasons = doubts_about(known, surveyed, on_file, line, [Span { first: serial, last: serial }])
+  if missing_rule(known, line, serial) is some(reason) { reasons.insert(0, reason) }
+  for reason in reasons {
     text += "It can't be cleared, since {printf.replace_control_chars(reason)}.\n"
   }
 
@@ -106,7 +65,7 @@ pub fn report_part(
     if subject.line == line { text += readings_text(known, subject, serial, local) }
   }
 
-  PartReport { is_cleared: not is_scrapped and not is_held and doubts.is_empty(), text }
+  PartReport { is_cleared: not is_scrapped and not is_held and reasons.is_empty(), text }
 }
 
 // Whether a line has rules, and one for each of this part's readings.
@@ -134,43 +93,6 @@ fn missing_rule(known: Ledger, line: Str, serial: Serial) -> Text? {
   })
 
   "line {line} has no rule for {unjudged.feature}"
-}
-
-fn changed_rules(known: Ledger, on_file: RulesFile, line: Str) -> Text? {
-  remedy = "run scan or send the watcher SIGHUP"
-  match on_file {
-    :usable(written) if written.lines.get(line) == known.rules.lines.get(line) => none
-    :usable(_) => "line {line}'s rules in rules.json differ from those in force. "
-      + "To bring them into force, {remedy}"
-    :unusable(reason) => "rules.json can't be used: {reason}. Mend it, and then {remedy}"
-  }
-}
-
-fn unseen_name(surveyed: Survey) -> Text? {
-  unseen = try surveyed.unseen.first()
-  place = if unseen.name == "" { "the inbox" } else { "inbox/{unseen.name}" }
-  "{place} can't be read: {unseen.reason}"
-}
-
-fn bad_json_file(surveyed: Survey) -> Text? {
-  (file, complaint) = try surveyed.bad_json_files.first()
-  "inbox/{file} {complaint}"
-}
-
-fn unread_file(known: Ledger, surveyed: Survey, line: Str) -> Text? {
-  unread = try surveyed.arrivals.first_where(arrival => {
-    arrival.measurement.line == line and not known.has_on_record(arrival.measurement)
-  })
-
-  "inbox/{unread.file} has a reading that isn't on record yet"
-}
-
-fn unusable_value(surveyed: Survey, line: Str, parts: [Span]) -> Text? {
-  (file, unusable) = try surveyed.unusable.first_where(((_, each)) => {
-    each.line == line and parts.any(span => span.covers(each.serial))
-  })
-
-  "inbox/{file} {unusable.complaint()}"
 }
 
 fn readings_text(known: Ledger, subject: Subject, serial: Serial, local: Zone) -> Text {
