@@ -62,51 +62,72 @@ spec fn is_acceptable(
   }
 }
 
-// Returns what has to be saved. Only an acceptance looks at `surveyed` and `on_file`.
-pub fn decide(
+// Whether the batch adds one decision, on just the parts that were asked for, and changes nothing
+// else.
+spec fn adds_decision(known: Ledger, was: Ledger, request: DecisionRequest, batch: Batch) -> Bool {
+  number = was.decisions.last_number + 1
+  was.holds.numbered(request.hold) is some(named)
+    and known.decisions.numbered(number) is some(made)
+    and made.subject == named.subject
+    and made.status == (if request.choice is :accept { :accepted } else { :scrapped })
+    and (every serial: Serial {
+      made.covers(serial) == would_take(was, named, request, serial)
+    })
+    and (every other: Int {
+      other == number or known.decisions.numbered(other) == was.decisions.numbered(other)
+    })
+    and identical(known.holds, was.holds)
+    and identical(known.history, was.history)
+    and identical(known.rules, was.rules)
+    and (every subject: Subject {
+      if was.has_reviewed(subject) { known.has_reviewed(subject) }
+    })
+    and known.follows(was, batch)
+    and known.allows_releases(batch.hold_notices, batch.decision_notices)
+}
+
+// Accepts the parts in a range that a hold still holds, and returns what has to be saved.
+pub fn accept(
   edit known: Ledger,
   request: DecisionRequest,
   surveyed: Survey,
   on_file: RulesFile,
   now: Moment,
 ) -> Batch {
+  proved require request.choice is :accept
+
   spec was = old known
   claim succeeds
     == (was.holds.numbered(request.hold) is some(named)
       and named.revision == request.revision
       and has_sound_range(was, named, request)
-      and (request.choice is :scrap or is_acceptable(was, named, request, surveyed, on_file)))
-  claim if fails { identical(known, was) }
+      and is_acceptable(was, named, request, surveyed, on_file))
+  claim if succeeds { adds_decision(known, was, request, result) } else { identical(known, was) }
 
-  // It adds one decision, on just the parts that were asked for, and changes nothing else.
-  spec number = was.decisions.last_number + 1
-  claim if succeeds and was.holds.numbered(request.hold) is some(named) {
-    known.decisions.numbered(number) is some(made)
-      and made.subject == named.subject
-      and made.status == (if request.choice is :accept { :accepted } else { :scrapped })
-      and every serial: Serial {
-        made.covers(serial) == would_take(was, named, request, serial)
-      }
-  }
+  decision = draft_decision(known, request, now)
+  check_acceptance(known, decision, surveyed, on_file)
+  known.record_decision(decision, now)
+}
 
-  claim every other: Int {
-    other == number or known.decisions.numbered(other) == was.decisions.numbered(other)
-  }
+// Scraps the parts in a range of a hold, and returns what has to be saved. That frees no part, so
+// it needs neither the inbox nor the rules.
+pub fn scrap(edit known: Ledger, request: DecisionRequest, now: Moment) -> Batch {
+  proved require request.choice is :scrap
 
-  claim identical(known.holds, was.holds)
-    and identical(known.history, was.history)
-    and identical(known.rules, was.rules)
-  claim every subject: Subject {
-    if was.has_reviewed(subject) { known.has_reviewed(subject) }
-  }
+  spec was = old known
+  claim succeeds
+    == (was.holds.numbered(request.hold) is some(named)
+      and named.revision == request.revision
+      and has_sound_range(was, named, request))
+  claim if succeeds { adds_decision(known, was, request, result) } else { identical(known, was) }
 
-  claim if succeeds {
-    known.follows(was, result)
-      and known.allows_releases(result.hold_notices, result.decision_notices)
-  }
+  decision = draft_decision(known, request, now)
+  known.record_decision(decision, now)
+}
 
+fn draft_decision(known: Ledger, request: DecisionRequest, now: Moment) -> Decision {
   hold = find_hold(known, request)
-  decision = Decision {
+  Decision {
     number: known.decisions.last_number + 1,
     status: if request.choice is :accept { :accepted } else { :scrapped },
     subject: hold.subject,
@@ -115,9 +136,6 @@ pub fn decide(
     by: request.by,
     why: request.why,
   }
-
-  if request.choice is :accept { check_acceptance(known, decision, surveyed, on_file) }
-  known.record_decision(decision, now)
 }
 
 fn find_hold(known: Ledger, request: DecisionRequest) -> Hold {

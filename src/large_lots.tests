@@ -68,13 +68,8 @@ fn accept_lot(edit known: Ledger, hold: Int) -> DecisionNotice {
     why: "sorted",
   }
 
-  closeout.decide(
-    edit known,
-    request,
-    Survey {},
-    :usable(both_features),
-    Moment.epoch(),
-  ).decision_notices[0]
+  batch = closeout.accept(edit known, request, Survey {}, :usable(both_features), Moment.epoch())
+  batch.decision_notices[0]
 }
 
 test "no change to an acceptance stalls, whatever thousands of decisions it goes around" {

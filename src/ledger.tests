@@ -59,7 +59,10 @@ fn Pair.take_order(edit self, order: Order) -> Batch? {
   }
 
   on_file = rules.RulesFile.usable(rules_of(@expected))
-  batch = some(closeout.decide(edit @ledger, request, Survey {}, on_file, time_of(0))) catch _ {
+  batch = some(match request.choice {
+    :accept => closeout.accept(edit @ledger, request, Survey {}, on_file, time_of(0))
+    :scrap => closeout.scrap(edit @ledger, request, time_of(0))
+  }) catch _ {
     none
   }
 

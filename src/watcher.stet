@@ -6,10 +6,10 @@ import system
 import zone { Zone }
 import server/wal
 import ./closeout { Request }
-import ./inbox { Inbox, Survey }
+import ./inbox { Inbox }
 import ./ledger { Arrival, Batch, Entry, Ledger }
 import ./plant { Plant }
-import ./rules { Rules, RulesFile }
+import ./rules { Rules }
 import ./wording
 
 pub type Watcher {
@@ -98,13 +98,12 @@ pub fn Watcher.answer(edit self, request: Request) -> Answer {
 
 fn Watcher.carry_out(edit self, request: Request) -> Batch {
   match request {
-    :decide(asked) => {
-      (surveyed, on_file) = match asked.choice {
-        :accept => (inbox.survey(@site.inbox()), @site.survey_rules())
-        :scrap => (Survey {}, RulesFile.usable(@rules))
+    :decide(asked) => match asked.choice {
+      :accept => {
+        (surveyed, on_file) = (inbox.survey(@site.inbox()), @site.survey_rules())
+        closeout.accept(edit @ledger, asked, surveyed, on_file, Clock.now())
       }
-
-      closeout.decide(edit @ledger, asked, surveyed, on_file, Clock.now())
+      :scrap => closeout.scrap(edit @ledger, asked, Clock.now())
     }
     :revoke(asked) => closeout.revoke(edit @ledger, asked, Clock.now())
   }
