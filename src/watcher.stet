@@ -40,10 +40,8 @@ pub fn Watcher.resume(site: Plant) -> Watcher {
 
   local = zone.local(system.time_zone())
   var known = Ledger.new()
-  var record = site.open_record(edit known)
-  if known.judge_all(Clock.now()) is some(batch) { record.append(bytes.encode(Entry.batch(batch))) }
-  io.make_folders(site.notices())
-
+  record = site.open_record(edit known)
+  missed = known.judge_all(Clock.now())
   var watcher = Watcher {
     site,
     local,
@@ -53,7 +51,8 @@ pub fn Watcher.resume(site: Plant) -> Watcher {
     inbox: Inbox.new(site.inbox()),
   }
 
-  watcher.publish()
+  if missed is some(batch) { watcher.save_and_publish(batch) } else { watcher.publish() }
+  io.make_folders(site.notices())
   watcher
 }
 
@@ -90,9 +89,8 @@ pub Answer is Bytes { carried_out as "decided" }
 // Only answers with a notice once it's on record and in notices/.
 pub fn Watcher.answer(edit self, request: Request) -> Answer {
   batch = @carry_out(request) catch refusal { return :refused(refusal.reason) }
-  @record.append(bytes.encode(Entry.batch(batch)))
-  issued = @ledger.unpublished.last() else panic("a decision has a notice")
-  @publish()
+  issued = @ledger.unpublished.last() else panic("a request that's carried out has a notice")
+  @save_and_publish(batch)
   :carried_out(wording.notice_text(issued, @local))
 }
 
@@ -112,12 +110,13 @@ fn Watcher.carry_out(edit self, request: Request) -> Batch {
 pub fn Watcher.inbox_needs_attention(self) -> Bool { not @inbox.problem_lines().is_empty() }
 
 fn Watcher.take_in(edit self, arrivals: [Arrival]) {
-  if @ledger.take_in(@rules, arrivals, Clock.now()) is some(batch) {
-    @record.append(bytes.encode(Entry.batch(batch)))
-    @publish()  // This has to come second, or a crash could leave a notice that we know nothing of.
-  }
-
+  if @ledger.take_in(@rules, arrivals, Clock.now()) is some(batch) { @save_and_publish(batch) }
   @report_problems()
+}
+
+fn Watcher.save_and_publish(edit self, take batch: Batch) {
+  @record.append(bytes.encode(Entry.batch(batch)))
+  @publish()  // This has to come second, or a crash could leave a notice that we know nothing of.
 }
 
 // After a crash, a notice may be written again, with the same name and text.
