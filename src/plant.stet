@@ -3,18 +3,14 @@ import bytes
 import error
 import file_details
 import io
-import system
 import unix
 import server/wal
 import ./ledger { Entry, Ledger }
 import ./rules { Rules, RulesFile }
-import ./wording
+import ./sent_notices { SentNotices }
 
 const log_name = "ledger"
 const max_read_attempts = 10
-
-// More than any notice has, even if its feature's name filled a whole measurement file.
-const max_notice_bytes = 32 << 20
 
 pub data Plant { top: Path }
 
@@ -25,7 +21,10 @@ fn Plant.record(self) -> Path { "{@top}/record" }
 pub fn Plant.requests(self) -> Path { "{@record()}/requests" }
 fn Plant.status(self) -> Path { "{@top}/status" }
 fn Plant.problems(self) -> Path { "{@status()}/problems.txt" }
-fn Plant.latest_notice(self) -> Path { "{@status()}/latest-notice.txt" }
+
+pub fn Plant.sent_notices(self) -> SentNotices {
+  SentNotices { notices: @notices(), status: @status() }
+}
 
 pub fn Plant.read_rules(self) -> Rules {
   contents = io.read(@rules())
@@ -56,7 +55,7 @@ pub InUse is Shown {
 
 // Replays the record into `into`, and locks it against other watchers until the process ends.
 pub fn Plant.open_record(self, edit into: Ledger) -> wal.BlockingLog {
-  sent = @notices_sent()
+  latest = @sent_notices().find_latest()
   record = wal.open_blocking(@record(), log_name, saved => replay(edit into, saved)) catch e {
     if e.cause is :busy {
       fail InUse { message: "another process is watching {@top.display()}" }
@@ -65,13 +64,14 @@ pub fn Plant.open_record(self, edit into: Ledger) -> wal.BlockingLog {
     fail e
   }
 
-  refuse_if_behind(into, sent)
+  latest.check_is_on_record(into)
   record
 }
 
 // Reads the record without a lock, so it works beside a watcher.
 pub fn Plant.read_record(self) -> Ledger {
-  sent = @notices_sent()  // This has to come first, since a watcher may send more at any time.
+  // This has to come first, since a watcher may send more at any time.
+  latest = @sent_notices().find_latest()
   var attempts = 0
   loop {
     attempts += 1
@@ -83,7 +83,7 @@ pub fn Plant.read_record(self) -> Ledger {
       fail e
     }
 
-    refuse_if_behind(known, sent)
+    latest.check_is_on_record(known)
     return known
   }
 }
@@ -98,57 +98,6 @@ pub fn Plant.check_record_is_ours(self, action: LogLine) {
   if log.user != Process.user() {
     fail error.other("only the user who owns {@record().display()} may {action}")
   }
-}
-
-// A record that's been lost, cut short or restored from an older backup would silently drop each
-// later hold whose file has been deleted, and would use its numbers again.
-fn refuse_if_behind(known: Ledger, sent: Sent) {
-  if known.notice_count >= sent.count { return }
-  fault = "{sent.shown_by} shows that notice {sent.count} has gone out but isn't on record"
-  fail error.other("{system.unquoted_line(fault)}, so restore record/ from a later backup")
-}
-
-// How many notices have gone out, and the file outside record/ that says so.
-data Sent { count: Int, shown_by: Text }
-
-fn Plant.notices_sent(self) -> Sent {
-  noted = io.read_text(@latest_notice()) catch io.Error { reason: :missing, .. } { "0" }
-  number = noted.trim().to_int()
-    else fail error.other("{@latest_notice().display()} should have a notice's number")
-  var latest = Sent { count: number, shown_by: "status/latest-notice.txt" }
-  folder = io.Folder.open_to_read(@notices()) catch io.Error { reason: :missing, .. } {
-    return latest
-  }
-
-  for name in folder.list_names() {
-    count = wording.notices_shown_by(name, read_notice(folder, name))
-    if count >= latest.count { latest = Sent { count, shown_by: "notices/{name}" } }
-  }
-
-  latest
-}
-
-// People may put anything among the notices, or take one away as we look, and then there's no text.
-// But a disk that fails could be hiding a notice.
-fn read_notice(folder: io.Folder, name: Str) -> List<u8> {
-  folder.read(name, max_notice_bytes) catch e {
-    if e.reason is not :missing | :denied | :is_folder | :link | :not_file | :too_large | :changed {
-      fail e
-    }
-
-    []
-  }
-}
-
-// People may take the notices away, so we keep the latest one's number apart from them.
-pub fn Plant.save_latest_notice(self, sequence: Int) {
-  io.make_folders(@status())
-  io.save(@latest_notice(), "{sequence}\n")
-}
-
-pub fn Plant.has_noted_latest_notice(self, sequence: Int) -> Bool {
-  noted = io.read(@latest_notice()) catch io.Error { reason: :missing, .. } { return sequence == 0 }
-  noted.trim().to_int() == sequence
 }
 
 fn replay(edit into: Ledger, saved: [u8]) -> Bool {

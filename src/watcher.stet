@@ -126,7 +126,7 @@ fn Watcher.publish(edit self) {
   if @ledger.unpublished.is_empty() { return }
 
   // A notice may be taken away as soon as it's there.
-  @site.save_latest_notice(@ledger.notice_count)
+  @site.sent_notices().save_note(@ledger.notice_count)
   io.make_folders(@site.notices())
   for issued in @ledger.unpublished {
     name = wording.notice_file_name(issued)
@@ -152,8 +152,7 @@ fn Watcher.report_problems(edit self) {
 
 // Other commands rely on the files in status/, so we put back any that someone has deleted.
 fn Watcher.restore_status(self) {
-  latest = @ledger.notice_count
-  if not @site.has_noted_latest_notice(latest) { @site.save_latest_notice(latest) }
+  @site.sent_notices().restore_note(@ledger.notice_count)
   if not @site.has_problems_file() and @inbox_needs_attention() {
     @site.save_problems(@inbox.problem_lines())
   }

@@ -73,3 +73,12 @@ test "after any sweep status/ is up to date, whatever has been deleted from it" 
     }
   }
 }
+
+test "a sweep rewrites a note of the latest notice that has been garbled" {
+  record_failure_with_no_hold()
+  var watcher = Watcher.open(site)
+  garbled: List<u8> = [each('?', '7', 0xff)]
+  io.save("p/status/latest-notice.txt", garbled)
+  watcher.sweep()
+  expect status_file("latest-notice.txt") == "1\n"
+}

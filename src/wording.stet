@@ -8,7 +8,7 @@ import ./ledger { Notice, Issued }
 import ./measurement { Value }
 import ./spans { Span }
 
-// The names sort in the order that the notices were issued.
+// The names sort in the order that the notices were issued. sent_notices.stet reads them back.
 pub fn notice_file_name(issued: Issued) -> Text {
   topic = match issued.notice {
     :hold(notice) => "hold-{notice.hold.number}-{action_word(notice.action)}"
@@ -16,32 +16,6 @@ pub fn notice_file_name(issued: Issued) -> Text {
   }
 
   "{issued.sequence.zero_pad(8)}-{topic}.txt"
-}
-
-// Returns how many notices a file shows there to have been. People rename notices, so the name only
-// counts if the text has no number.
-pub fn notices_shown_by(name: Str, contents: [u8]) -> Int {
-  contents.split('\n').filter_map(sequence_in_line).max() else sequence_in_name(name) else 0
-}
-
-// A memo's line may start as ours does, so the whole of it has to match.
-fn sequence_in_line(line: [u8]) -> Int? {
-  (sequence, some(topic)) = (try line.strip_prefix("Notice:")).trim().cut(',') else return none
-  number = match topic.strip_suffix(" of this hold") {
-    some(revision) => try revision.strip_prefix(" revision ")
-    none => try topic.strip_prefix(" decision ")
-  }
-
-  if number.parse_digits(10) is none { none } else { sequence.parse_digits(10) }
-}
-
-// Only our padding tells a notice's number from a date.
-fn sequence_in_name(name: Str) -> Int? {
-  topic = if name.contains("-hold-") { "-hold-" } else { "-decision-" }
-  (sequence, some(rest)) = name.cut_text(topic) else return none
-  (number, _) = rest.cut('-')
-  is_padded = sequence.size == 8 and sequence.starts_with("0")
-  if not is_padded or number.parse_digits(10) is none { none } else { sequence.parse_digits(10) }
 }
 
 table action_word(action: holds.Action) -> Str {
@@ -86,6 +60,7 @@ fn hold_headline(notice: HoldNotice) -> Text {
   }
 }
 
+// sent_notices.stet knows a renamed notice by its Notice line.
 pub fn notice_text(issued: Issued, local: Zone) -> Text {
   (topic, fields) = match issued.notice {
     :hold(notice) => ("revision {notice.hold.revision} of this hold", hold_notice_fields(notice))

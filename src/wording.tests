@@ -1,6 +1,7 @@
 import ./decisions { Status }
 import ./fixtures
 import ./rules { Subject }
+import ./sent_notices { notices_shown_by }
 
 fn span(first: Int, last: measurement.Serial?) -> Span { Span { first, last } }
 
@@ -201,47 +202,4 @@ test "a notice gives back its place among the notices, by its text or else by a 
   expect notices_shown_by(name, text) == sequence
   expect notices_shown_by("done", "Seen by Sato\n{text}".replace("\n", "\r\n")) == sequence
   expect notices_shown_by(name, "") == if sequence == 123_456_789 { 0 } else { sequence }
-}
-
-test "a line counts just if it's a notice's from end to end" {
-  start = each("Notice:", "> Notice:", "notice:", "Notice")
-  number = each("4711", "+4711", "4711b", "47 11", "")
-  (topic, is_ours) = each(
-    (", revision 2 of this hold", true),
-    (", decision 12", true),
-    (", revision B", false),
-    (", revision 2", false),
-    (", revision B of this hold", false),
-    (", revision 2 of this holder", false),
-    (", revision 2 of this drawing", false),
-    (", decision pending", false),
-    (", decision 12 is pending", false),
-    (", decision 12 of this hold", false),
-    (", decision ", false),
-    ("", false),
-  )
-  line = "{start.pad_end(22)}{number}{topic}{each("", "\n", "\r\nmore")}"
-  expect notices_shown_by("memo.txt", "Engineering change\n{line}")
-    == if start == "Notice:" and number == "4711" and is_ours { 4711 } else { 0 }
-}
-
-test "a name counts just if it starts as a notice's does, with a padded number" {
-  number = each("00000007", "", "parts-on", "7", "007", "20270108", "0000000x", "PO-00000007")
-  (topic, is_ours) = each(
-    ("-hold-3-issued", true),
-    ("-decision-2-accepted", true),
-    ("-hold-list", false),
-    ("-decision-meeting", false),
-    ("", false),
-  )
-  expect notices_shown_by("{number}{topic}{each("", ".txt", ".pdf")}", "hello")
-    == if number == "00000007" and is_ours { 7 } else { 0 }
-}
-
-test notices_shown_by {
-  "readme.txt", "Notice: 20270108"         => 0
-  "copy of 00000007-hold-3-issued.txt", "" => 0
-  "20270107-hold-meeting.txt", ""          => 0
-  "20270108-hold-3-issued.pdf", "%PDF"     => 0
-  "20270107-decision-meeting.txt", ""      => 0
 }
