@@ -114,7 +114,7 @@ fn Watcher.take_in(edit self, arrivals: [Arrival]) {
   @report_problems()
 }
 
-fn Watcher.save_and_publish(edit self, take batch: Batch) {
+fn Watcher.save_and_publish(edit self, batch: Batch) {
   @record.append(bytes.encode(Entry.batch(batch)))
   @publish()  // This has to come second, or a crash could leave a notice that we know nothing of.
 }
