@@ -71,17 +71,17 @@ pub fn Decisions.new() -> Decisions { Decisions { made: Map(), last_number: 0 } 
 
 pub fn Decisions.numbered(self, number: Int) -> Decision? { @made.get(number) }
 
-// The decision with this number, given what it was before these notices.
-pub spec fn outcome(was: Decision?, number: Int, notices: [DecisionNotice]) -> Decision? {
-  last = notices.last() else return was
-  if last.decision.number == number { return last.decision }
-  outcome(was, number, notices[..notices.size - 1])
+// The decision with this number, given what it was before these changes.
+pub spec fn outcome(was: Decision?, number: Int, changed: [Decision]) -> Decision? {
+  last = changed.last() else return was
+  if last.number == number { return last }
+  outcome(was, number, changed[..changed.size - 1])
 }
 
-// Whether the notices say all that has changed.
-pub spec fn Decisions.follows(self, earlier: Decisions, notices: [DecisionNotice]) -> Bool {
+// Whether these decisions are all that has changed.
+pub spec fn Decisions.follows(self, earlier: Decisions, changed: [Decision]) -> Bool {
   every number: Int {
-    @numbered(number) == outcome(earlier.numbered(number), number, notices)
+    @numbered(number) == outcome(earlier.numbered(number), number, changed)
   }
 }
 
@@ -132,8 +132,8 @@ pub spec fn Decisions.agrees_with(self, subject: Subject, failures: [Serial]) ->
   }
 }
 
-// Reviews the acceptances of these subjects. The notices don't yet say what to hold or release.
-pub fn Decisions.update(edit self, all_evidence: [Evidence]) -> List<DecisionNotice> {
+// Reviews the acceptances of these subjects, and returns those whose status has changed.
+pub fn Decisions.update(edit self, all_evidence: [Evidence]) -> List<Decision> {
   proved require all_evidence.all_distinct(evidence => evidence.subject)
   proved require every evidence in all_evidence { evidence.failures.is_sorted() }
 
@@ -145,18 +145,18 @@ pub fn Decisions.update(edit self, all_evidence: [Evidence]) -> List<DecisionNot
 
   claim @keeps(old self) and @follows(old self, result)
 
-  var notices = List<DecisionNotice>()
+  var changed = List<Decision>()
   for evidence in all_evidence {
-    invariant @keeps(old self) and @follows(old self, notices)
+    invariant @keeps(old self) and @follows(old self, changed)
 
-    notices.append(@review(evidence.subject, evidence.failures))
+    changed.append(@review(evidence.subject, evidence.failures))
   }
 
-  notices
+  changed
 }
 
 // Suspends each of a subject's acceptances that has one of these parts, and restores the others.
-fn Decisions.review(edit self, subject: Subject, failures: [Serial]) -> List<DecisionNotice> {
+fn Decisions.review(edit self, subject: Subject, failures: [Serial]) -> List<Decision> {
   proved require failures.is_sorted()
 
   claim @agrees_with(subject, failures) and @keeps(old self) and @follows(old self, result)
@@ -169,9 +169,9 @@ fn Decisions.review(edit self, subject: Subject, failures: [Serial]) -> List<Dec
     stale.has(number) == (@numbered(number) is some(each) and each.is_stale(subject, failures))
   }
 
-  var notices = List<DecisionNotice>()
+  var changed = List<Decision>()
   for at, next in stale {
-    invariant @follows(old self, notices)
+    invariant @follows(old self, changed)
     invariant every i in 0..at {
       is_toggled(@numbered(stale[i]), (old self).numbered(stale[i]))
     }
@@ -180,10 +180,10 @@ fn Decisions.review(edit self, subject: Subject, failures: [Serial]) -> List<Dec
       (any i in 0..at { stale[i] == number }) or @numbered(number) == (old self).numbered(number)
     }
 
-    notices.push(DecisionNotice { decision: @toggle(next) })
+    changed.push(@toggle(next))
   }
 
-  notices
+  changed
 }
 
 spec fn is_toggled(after: Decision?, before: Decision?) -> Bool {

@@ -167,11 +167,15 @@ spec fn has_recorded(history: History, earlier: History, arrivals: [Arrival], no
   }
 }
 
+spec fn decisions_in(notices: [DecisionNotice]) -> [Decision] {
+  notices.map(notice => notice.decision)
+}
+
 // Whether this ledger is the earlier one with just the batch's changes, and has its notices queued.
 pub spec fn Ledger.follows(self, earlier: Ledger, batch: Batch) -> Bool {
   has_recorded(@history, earlier.history, batch.arrivals, batch.at)
     and @holds.follows(earlier.holds, batch.hold_notices)
-    and @decisions.follows(earlier.decisions, batch.decision_notices)
+    and @decisions.follows(earlier.decisions, decisions_in(batch.decision_notices))
     and identical(@rules, batch.rules else earlier.rules)
     and @has_queued(earlier, batch)
 }
@@ -368,13 +372,13 @@ fn Ledger.judge(
   }
 
   claim @holds.follows((old self).holds, result.0) and @allows_releases(result.0, result.1)
-  claim @decisions.follows((old self).decisions, result.1)
+  claim @decisions.follows((old self).decisions, decisions_in(result.1))
     and @decisions.keeps((old self).decisions)
 
   evidence = affected.filter_map(subject => @evidence(subject, current))
 
   // Each notice is worked out after both kinds of change, so that none undoes another's.
-  reviewed = @decisions.update(evidence)
+  changed = @decisions.update(evidence)
   hold_notices = @holds.update(evidence, @decisions)
   prove every found in evidence {
     current.get(found.subject) is some(rule) and is_judged(@holds, @history, found.subject, rule)
@@ -391,15 +395,7 @@ fn Ledger.judge(
     }
   }
 
-  decision_notices = reviewed.map(notice => @notice_of(notice.decision))
-  prove every number: Int {
-    @decisions.numbered(number)
-      == decisions.outcome((old self).decisions.numbered(number), number, decision_notices)
-  } by {
-    same_outcome((old self).decisions.numbered(number), number, reviewed, decision_notices)
-  }
-
-  (hold_notices, decision_notices)
+  (hold_notices, changed.map(decision => @notice_of(decision)))
 }
 
 // Records a decision that's new or newly revoked, and returns what has to be saved.
@@ -475,7 +471,10 @@ pub fn Ledger.apply(edit self, entry: Entry) {
       }
 
       for at, notice in batch.decision_notices {
-        invariant @decisions.follows((old self).decisions, batch.decision_notices[..at])
+        invariant @decisions.follows(
+          (old self).decisions,
+          decisions_in(batch.decision_notices)[..at],
+        )
 
         @decisions.apply(notice.decision)
       }

@@ -56,16 +56,6 @@ proof fn is_reviewed_by(decisions: Decisions, history: History, found: Evidence,
   claim is_reviewed(decisions, history, found.subject, rule)
 }
 
-proof fn same_outcome(was: Decision?, number: Int, one: [DecisionNotice], other: [DecisionNotice]) {
-  require one.size == other.size, every i in 0..one.size { one[i].decision == other[i].decision }
-
-  claim decisions.outcome(was, number, one) == decisions.outcome(was, number, other)
-
-  if one.size > 0 {
-    same_outcome(was, number, one[..one.size - 1], other[..other.size - 1])
-  }
-}
-
 // A part has failed, and each of its passes can't be believed or came no later than the failure. A
 // pass's own time can show that, and so can its having been on record already.
 spec fn has_standing_failure(readings: [Reading], rule: Rule) -> Bool {
