@@ -225,7 +225,8 @@ pub fn Holds.still_held_near(self, line: Str, near: Span, decisions: Decisions) 
         })
     }
 
-    held.append(near.without(near.without(parts) + decisions.exempt_near(subject, near)))
+    not_exempt = near.without(decisions.exempt_near(subject, near))
+    held.append(spans.in_both(not_exempt, parts))
   }
 
   held

@@ -436,13 +436,13 @@ fn Ledger.notice_of(self, decision: Decision) -> DecisionNotice {
 
   // A decision may have thousands of ranges, so they're worked out together.
   whole = spans.extent(decision.parts) else return notice
-  gaps = whole.without(decision.parts)
   held = @holds.still_held_near(line, whole, @decisions)
   match decision.status {
     :scrapped => {}
-    :suspended | :revoked(_) => notice.held_again = whole.without(gaps + whole.without(held))
+    :suspended | :revoked(_) => notice.held_again = spans.in_both(decision.parts, held)
     :accepted | :restored => {
-      notice.released = whole.without(gaps + held + @decisions.scrapped_near(line, whole))
+      free = whole.without(held + @decisions.scrapped_near(line, whole))
+      notice.released = spans.in_both(decision.parts, free)
     }
   }
 

@@ -137,6 +137,18 @@ pub fn Span.shared_with(self, others: [Span]) -> List<Span> {
   @without(@without(others))
 }
 
+// Returns the parts that both lists cover, in order and in the fewest ranges. Each list may have
+// thousands of spans, so we don't compare them in pairs.
+pub fn in_both(one: [Span], other: [Span]) -> List<Span> {
+  claim every serial: Serial {
+    is_covered(result, serial) == (is_covered(one, serial) and is_covered(other, serial))
+  }
+
+  whole = extent(one) else return []
+  gaps_in_either = whole.without(one) + whole.without(other)
+  whole.without(gaps_in_either)
+}
+
 // Returns one span that covers all of these, if there are any.
 pub fn extent(all: [Span]) -> Span? {
   claim every serial: Serial {

@@ -35,3 +35,11 @@ test "those gaps are in order, and no two could be one range" (holes: List<(Part
     expect gaps[i - 1].last is some(last) and last + 1 < gaps[i].first
   }
 }
+
+test "the parts in both lists come in order, and are joined up" {
+  one = [span(30, none), span(15, 19), span(10, 14)]
+  expect in_both(one, [span(40, none), span(12, 35)])
+    == [span(12, 19), span(30, 35), span(40, none)]
+  expect in_both(one, [span(20, 29)]).is_empty()
+  expect in_both([], one).is_empty() and in_both(one, []).is_empty()
+}
