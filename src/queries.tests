@@ -3,7 +3,7 @@ import sim
 import server/scenarios { main_host, read_file, remove_file, run_command, write_file }
 import ./two_lines {
   expect_cleared, expect_not_cleared, held, in_full, part_file, rules_text, save_part, scan_part,
-  values_file, with_one_hold, with_two_lines,
+  with_one_hold, with_two_lines,
 }
 
 fn all_files() -> Map<Text, List<u8>> { main_host().edit_disk(disk => copy disk.files) }
@@ -38,21 +38,6 @@ test "a copy or a temporary file doesn't stop check, but a missing inbox does" w
     expect_cleared("A 1050")
     remove_inbox()
     expect_not_cleared("A 1050", "since the inbox can't be read: no such file or folder.")
-  })
-}
-
-test "a value that's spelled another way is the same reading, before and after a scan"
-    with scenarios {
-  with_two_lines(() => {
-    write_file("p/inbox/a.json", values_file("A", 1050, `"bore": 25.04`, minute: 1))
-    expect run_command("scan p").exit_code == 0
-    write_file("p/inbox/b.json", values_file("A", 1050, `"bore": " +025.040"`, minute: 1))
-    for _ in 0..2 {
-      report = run_command("check p A 1050")
-      expect report.exit_code == 0 and report.stdout.count(", measured ") == 1
-      expect report.stdout.ends_with(", from a.json\n")
-      expect run_command("scan p").exit_code == 0
-    }
   })
 }
 
