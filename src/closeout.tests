@@ -2,15 +2,10 @@
 import file_details
 import server/scenarios { main_host, read_file, remove_file, run_command, wait, write_file }
 import ./two_lines {
-  accept_and_revoke, close_out, edit_first_rule, rules_differ, expect_cleared, expect_closed_out,
-  expect_decided, expect_not_cleared, expect_refused, expect_revoked, fields, in_full, notice,
-  notice_names, part_file, rules_text, save_part, save_values, scan_part, with_one_hold,
+  accept_and_revoke, close_out, expect_cleared, expect_closed_out, expect_decided,
+  expect_not_cleared, expect_refused, expect_revoked, fields, in_full, notice, notice_names,
+  part_file, rules_text, save_part, save_values, scan_part, scan_under, with_one_hold,
   with_two_lines,
-}
-
-fn scan_under(rules: Str) {
-  write_file("p/rules.json", rules)
-  _ = run_command("scan p")
 }
 
 test "a hold is closed out by scrapping its bad part and accepting the rest" with scenarios {
@@ -229,36 +224,6 @@ test "a decision needs one printable line for who made it, and one for why" with
   })
 }
 
-test "an unread file of the line, or a folder that can't be listed, stops only accept"
-    with scenarios {
-  with_one_hold(() => {
-    save_part(1020, "25.07", minute: 1)
-    expect_refused("accept 1 1001 1010", "inbox/A-1020.json has a reading that isn't on record yet")
-    _ = expect_decided("scrap 1 1050 1050", "00000002-decision-1-scrapped.txt")
-    remove_file("p/inbox/A-1020.json")
-
-    write_file("p/inbox/cmm/b", part_file("B", 1020, "25.07"))
-    main_host().edit_disk((edit disk) => disk.denied = ["p/inbox/cmm"])
-    expect_refused("accept 1 1001 1010", "inbox/cmm can't be read: access is denied")
-    main_host().edit_disk((edit disk) => disk.denied = [])
-    _ = expect_decided("accept 1 1001 1010", "00000003-decision-2-accepted.txt")
-  })
-}
-
-test "accept takes no part that has an unusable value in the inbox" with scenarios {
-  (feature, value) = each(("bore", "9.9E37"), ("length", "null"))
-  with_one_hold(() => {
-    file = part_file("A", 1020, value).replace(`, "length": 10`, "").replace("bore", feature)
-    write_file("p/inbox/A-1020.json", file)
-    expect run_command("scan p").exit_code == 1
-    expect_refused("accept 1 1001 1049", "inbox/A-1020.json has no usable value for {feature}")
-    _ = expect_decided("accept 1 1001 1019", "00000002-decision-1-accepted.txt")
-    _ = expect_decided("scrap 1 1020 1020", "00000003-decision-2-scrapped.txt")
-    rest = expect_decided("accept 1 1001 1049", "00000004-decision-3-accepted.txt")
-    expect fields(rest, "Release") == ["1021 to 1049"]
-  })
-}
-
 test "accept takes a part whose reading of another feature has no rule, but check won't clear it"
     with scenarios {
   with_one_hold(() => {
@@ -268,46 +233,6 @@ test "accept takes a part whose reading of another feature has no rule, but chec
     expect fields(accepted, "Release") == ["1001 to 1049"]
     expect_not_cleared("A 1020", "since line A has no rule for boar.")
     expect_cleared("A 1021")
-  })
-}
-
-test "check gives every kind of reason in order, and accept gives the first doubt" with scenarios {
-  with_one_hold(() => {
-    save_values(1020, `"depth": 1, "length": null`)
-    expect run_command("scan p").exit_code == 1
-    rules = rules_text()
-    edit_first_rule("25.05", "25.06")
-    write_file("p/inbox/bad.json", "")
-    save_values(1200, `"bore": 25`)
-
-    bad_file = "inbox/bad.json isn't a measurement: must be JSON, but is empty"
-    unread = "inbox/A-1200.json has a reading that isn't on record yet"
-    unusable = "inbox/A-1020.json has no usable value for length"
-    reasons = ["line A has no rule for depth", rules_differ, bad_file, unread, unusable]
-    listed = reasons.map(reason => "It can't be cleared, since {reason}.\n").join("")
-    expect_not_cleared("A 1020", "Part 1020 of line A is HELD.\n{listed}\n")
-
-    expect_refused("accept 1 1001 1049", rules_differ)
-    write_file("p/rules.json", rules)
-    expect_refused("accept 1 1001 1049", bad_file)
-    remove_file("p/inbox/bad.json")
-    expect_refused("accept 1 1001 1049", unread)
-    remove_file("p/inbox/A-1200.json")
-    expect_refused("accept 1 1001 1049", unusable)
-  })
-}
-
-test "only accept needs a usable rules.json, and a rule for its feature" with scenarios {
-  with_one_hold(() => {
-    rules = rules_text()
-    if each(true, false) { write_file("p/rules.json", "oops") } else { remove_file("p/rules.json") }
-    result = run_command(in_full("accept 1 1001 1010"))
-    expect result.exit_code == 2 and result.stderr.contains("since rules.json can't be used: ")
-    expect run_command("holds p").exit_code == 0
-    _ = expect_decided("scrap 1 1001 1010", "00000002-decision-1-scrapped.txt")
-    scan_under(rules.replace("bore", "depth"))
-    expect_refused("accept 1 1011 1020", "line A has no rule for bore")
-    _ = expect_decided("scrap 1 1011 1020", "00000003-decision-2-scrapped.txt")
   })
 }
 

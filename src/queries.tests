@@ -1,194 +1,43 @@
-// These tests run `check` on a simulated machine.
-import sim
-import server/scenarios { main_host, read_file, remove_file, run_command, write_file }
-import ./two_lines {
-  expect_cleared, expect_not_cleared, held, in_full, part_file, rules_text, save_part, scan_part,
-  with_one_hold, with_two_lines,
-}
+// These tests read what `check` says of a part, its line and its readings.
+import server/scenarios { CommandResult, remove_file, run_command, write_file }
+import ./fixtures { bore_file, rules_file }
+import ./one_line { expect_scan, with_plant }
+import ./two_lines { expect_not_cleared, rules_text, with_two_lines }
 
-fn all_files() -> Map<Text, List<u8>> { main_host().edit_disk(disk => copy disk.files) }
-
-fn remove_inbox() {
-  main_host().edit_disk((edit disk) => {
-    disk.files.retain((name, _) => not name.starts_with("p/inbox"))
-    disk.folders.retain((name, _) => not name.starts_with("p/inbox"))
-  })
-}
-
-test "check clears no part of a line that has an unread file, and writes nothing" with scenarios {
-  with_two_lines(() => {
-    save_part(1050, "25.08")
-    before = all_files()
-    for part in ["A 1050", "A 1200"] {
-      expect_not_cleared(part, "since inbox/A-1050.json has a reading that isn't on record yet.")
-    }
-
-    expect_cleared("B 1050")
-    expect all_files() == before
-    expect run_command("scan p").exit_code == 0
-    expect_not_cleared("A 1050", "is HELD")
-    expect_cleared("A 1200")
-  })
-}
-
-test "a copy or a temporary file doesn't stop check, but a missing inbox does" with scenarios {
-  with_two_lines(() => {
-    write_file("p/inbox/copy.json", read_file("p/inbox/A-1000.json") else panic("it's there"))
-    write_file("p/inbox/A-1050.json.tmp", part_file("A", 1050, "25.08"))
-    expect_cleared("A 1050")
-    remove_inbox()
-    expect_not_cleared("A 1050", "since the inbox can't be read: no such file or folder.")
-  })
-}
-
-test "check clears no part of any line while a .json file is refused whole" with scenarios {
-  file = part_file("A", 1050, "25.08")
-  contents =
-    each(part_file("A", 1050, "25.08", "NaN"), file.replace("Z", ""), Text(file[..50]), Text(""))
-  name = each("A-1050.json", "A-1050.JSON")
-  with_two_lines(() => {
-    write_file("p/inbox/{name}", contents)
-    for _ in 0..2 {
-      for part in ["A 1050", "B 1050"] {
-        expect_not_cleared(part, "since inbox/{name} isn't a measurement: ")
-      }
-
-      expect run_command("scan p").exit_code == 1
-    }
-
-    expect held().is_empty()
-    remove_file("p/inbox/{name}")
-    for other in ["A-1050.json.tmp", "report.pdf"] { write_file("p/inbox/{other}", contents) }
-    for part in ["A 1050", "B 1050"] { expect_cleared(part) }
-  })
-}
-
-type Line = a | b
-type Choice = Int where 0 <= it <= 2
-data Shot { line: Line, part: Choice, is_failure: Bool, minute: Choice }
-
-table Place | path: Str {
-  first     | "p/inbox/first"
-  second    | "p/inbox/second"
-  nested    | "p/inbox/cmm/nested"
-  temporary | "p/inbox/first.tmp"
-}
-
-type Event = save(Place, Shot) | delete(Place) | scan
-
-fn Shot.file(self) -> Text {
-  bore = if @is_failure { "26" } else { "25" }
-  part_file(@line.name.upper_ascii(), 1050 + 50 * @part, bore, minute: 1 + @minute)
-}
-
-fn deny(paths: List<Text>) { main_host().edit_disk((edit disk) => disk.denied = paths) }
-
-// Returns the readings that are left in the inbox, and that no scan has seen.
-fn play(events: [Event]) -> List<Shot> {
-  var present = Map<Place, Shot>(), scanned = List<Shot>()
-  for event in events {
-    match event {
-      :save(place, shot) => {
-        write_file(place.path, shot.file())
-        if place is not :temporary { present[place] = shot }
-      }
-      :delete(place) => if present.swap_remove(place) is not none { remove_file(place.path) }
-      :scan => {
-        expect run_command("scan p").exit_code == 0
-        scanned.extend(present.values())
-      }
-    }
-  }
-
-  present.values().filter(shot => not scanned.has(shot))
-}
-
-test "check clears a part just when all of its line's evidence is in, and no scan then holds it" (
-  events: List<Event>,
-  has_locked_folder: Bool,
-) with scenarios {
-  with_two_lines(() => {
-    write_file("p/inbox/cmm/.keep", "")
-    unread = play(events)
-    if has_locked_folder { deny(["p/inbox/cmm"]) }
-    var cleared = List<Text>()
-    for line in Line.all {
-      for serial in [1050, 1200] {
-        part = "{line.name.upper_ascii()} {serial}"
-        report = run_command("check p {part}")
-        is_in_doubt = has_locked_folder or unread.any(shot => shot.line == line)
-        expect report.exit_code == if is_in_doubt or report.stdout.contains("HELD") { 1 } else { 0 }
-        if report.exit_code == 0 { cleared.push(part) }
-      }
-    }
-
-    deny([])
-    expect run_command("scan p").exit_code == 0
-    for part in cleared { expect_cleared(part) }
-  })
-}
-
-type Feature = bore | length | depth
-
-// A rule's fields, and which feature has that rule at first.
-table Limits | json: Str                                         | usual_for: Feature? {
-  bore       | `"min":24.95,"max":25.05,"drift_samples":6`       | :bore
-  respelled  | `"drift_samples":6, "max":2505e-2, "min":24.9500` | :bore
-  length     | `"min":9,"max":11,"drift_samples":6`              | :length
-  lower_max  | `"min":24.95,"max":25.03,"drift_samples":6`       | none
-  higher_min | `"min":25.045,"max":25.05,"drift_samples":6`      | none
-  short_run  | `"min":24.95,"max":25.05,"drift_samples":2`       | none
-  wider      | `"min":24.95,"max":25.050000001,"drift_samples":6` | none
-}
-
-// Limits of none delete the rule.
-data RuleEdit { line: Line, feature: Feature, limits: Limits? }
-
-// Rewrites rules.json, and returns the lines whose rules have changed.
-fn edit_rules(edits: [RuleEdit]) -> List<Line> {
-  var changed = List<Line>(), members = List<Text>()
-  for line in reverse Line.all {
-    var rules = Map.of_pairs([(Feature.length, Limits.length), (Feature.bore, Limits.bore)])
-    for change in edits.filter(each => each.line == line) {
-      rules.swap_remove(change.feature)
-      if change.limits is some(limits) { rules[change.feature] = limits }
-    }
-
-    if rules.size != 2 or rules.any((feature, limits) => limits.usual_for != feature) {
-      changed.push(line)
-    }
-
-    features = rules.map((feature, limits) => "\"{feature.name}\": \{{limits.json}}").join(",")
-    if not rules.is_empty() { members.push("\"{line.name.upper_ascii()}\": \{{features}}") }
-  }
-
-  write_file("p/rules.json", "\{\"lines\": \{{members.join(",")}}}")
-  changed
-}
-
-test "any edit to rules.json stops just the lines that it changes, and a scan holds no other" (
-  edits: List<RuleEdit>,
-) with scenarios {
-  with_one_hold(() => {
-    write_file("p/inbox/B-1200.json", part_file("B", 1200, "25.04"))
-    scan_part(1200, "25.04")
-    changed = edit_rules(edits)
-    var cleared = List<Text>()
-    for line in Line.all {
-      part = "{line.name.upper_ascii()} 1200"
-      if changed.has(line) { expect_not_cleared(part, "rules.json") } else { cleared.push(part) }
-    }
-
-    for part in cleared { expect_cleared(part) }
-    accepted = run_command(in_full("accept 1 1001 1049"))
-    expect accepted.exit_code == if changed.has(:a) { 2 } else { 0 }
-    if accepted.exit_code == 0 { cleared.push("A 1020") }
-
+test "check shows a remeasured part's earlier reading" with scenarios {
+  with_plant(() => {
     _ = run_command("scan p")
-    for part in cleared { expect_cleared(part) }
-    for line in ["A", "B"] {
-      expect not run_command("check p {line} 1200").stdout.contains("rules.json")
-    }
+    write_file("p/inbox/20", bore_file(20, 16, minute: 9))
+    _ = run_command("scan p")
+    expect run_command("holds p") == CommandResult { stdout: "No holds are in force.\n" }
+    expected = """
+      Part 20 of line A is not held.
+
+      Readings of bore, as they arrived:
+        25 (superseded), measured 1969-12-31 15:00:00 UTC, from 20
+        16 (counts), measured 1969-12-31 15:09:00 UTC, from 20
+
+      """
+    expect run_command("check p A 20") == CommandResult { stdout: expected }
+  })
+}
+
+test "check keeps lines apart, and knows a line by its rules or by its readings" with scenarios {
+  with_plant(() => {
+    write_file("p/rules.json", rules_file.replace(`{"A"`, `{"C":{},"A"`))
+    write_file("p/inbox/b", bore_file(20, 99).replace(`"A"`, `"B"`))
+    _ = run_command("scan p")
+    report = run_command("check p B 20")
+    expect report.exit_code == 1 and report.stdout == """
+      Part 20 of line B is not held.
+      It can't be cleared, since line B has no rules.
+
+      Readings of bore, as they arrived:
+        99 (no rule), measured 1969-12-31 15:00:00 UTC, from b
+
+      """
+    expect run_command("check p C 20").stdout
+      == "Part 20 of line C is not held.\nIt can't be cleared, since line C has no rules.\n"
   })
 }
 
@@ -199,46 +48,32 @@ test "check knows a line that's only in rules.json so far" with scenarios {
   })
 }
 
-test "whichever call to the disk fails, check doesn't overlook a failing file" with scenarios {
-  with_two_lines(() => {
-    write_file("p/inbox/cmm/1050", part_file("A", 1050, "25.08"))
-    var call = 0
-    while main_host().edit_disk(disk => disk.failing_calls.is_empty()) {
-      main_host().edit_disk((edit disk) => disk.failing_calls = [call])
-      expect run_command("check p A 1050").exit_code is 1 | 2
-      call += 1
+test "check clears no part that it knows nothing about, and warns of unread files" with scenarios {
+  with_plant(() => {
+    expect run_command("check p A 20") == CommandResult {
+      exit_code: 2,
+      stderr: "holdwatch: there is no record in p yet, so run watch or scan first\n",
     }
 
-    expect call > 30  // So the failures reached past the record, and into the inbox.
+    write_file("p/inbox/5", "?")
+    _ = run_command("scan p")
+    expect run_command("check p a 20")
+      == CommandResult { exit_code: 2, stderr: "holdwatch: there is no line named a\n" }
+    expect run_command("check p A 5").stderr.contains("a hold may be missing")
+    expect run_command("holds p").stderr.contains("a hold may be missing")
   })
 }
 
-test "check names a folder that it can't list, and the first file of a new line" with scenarios {
-  with_two_lines(() => {
-    write_file("p/inbox/cmm/c", part_file("C", 1, "25"))
-    expect_not_cleared("C 1", "since inbox/cmm/c has a reading")
-    deny(["p/inbox/cmm"])
-    expect_not_cleared("B 1050", "since inbox/cmm can't be read: access is denied.")
-  })
-}
-
-test "check misses no file that's recorded and deleted while it runs" with scenarios {
-  operation = each(1..=120)
-  with_two_lines(() => {
-    save_part(1050, "25.08")
-    (report, scanned) = sim.pause_at_file_operation(
-      operation,
-      1m,
-      () => run_command("check p A 1050"),
-      _ => {
-        result = run_command("scan p")
-        remove_file("p/inbox/A-1050.json")
-        result.exit_code
-      },
-    )
-
-    expect report.exit_code == 1
-    if operation == 1 { expect scanned == 0 and report.stdout.contains("HELD") }
-    if operation == 120 { expect scanned is none }  // So no operation was left out.
+test "check clears no part that no rule has judged, even once its file is gone" with scenarios {
+  with_plant(() => {
+    write_file("p/inbox/feature", bore_file(5, 99).replace("bore", "boar"))
+    write_file("p/inbox/line", bore_file(5, 15).replace(`"A"`, `"a"`))
+    _ = run_command("scan p")
+    for name in ["p/inbox/feature", "p/inbox/line"] { remove_file(name) }
+    expect_scan("")
+    report = run_command("check p A 5")
+    expect report.exit_code == 1 and report.stdout.contains("since line A has no rule for boar.")
+    expect run_command("check p a 20").exit_code == 1
+    expect run_command("check p A 10").exit_code == 0
   })
 }

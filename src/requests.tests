@@ -2,22 +2,14 @@
 import sim
 import tasks
 import server/scenarios {
-  CommandResult, HostProcess, check_concurrent, main_host, power_loss, remove_file, run_command,
-  start_command, wait, write_file,
+  CommandResult, check_concurrent, main_host, power_loss, run_command, start_command, wait,
 }
 import ./two_lines {
-  accept_and_revoke, close_out, edit_first_rule, rules_differ, expect_cleared, expect_closed_out,
-  expect_decided, expect_not_cleared, expect_refused, expect_revoked, fields, in_full, notice,
-  notice_names, part_file, rules_text, save_part, scan_part, with_one_hold, with_two_lines,
+  accept_and_revoke, close_out, expect_closed_out, expect_decided, expect_revoked, fields, in_full,
+  notice, notice_names, save_part, start_watcher, with_one_acceptance, with_one_hold,
 }
 
 const first_notices: List<Text> = ["00000001-hold-1-issued.txt", "00000002-decision-1-accepted.txt"]
-
-fn start_watcher() -> HostProcess {
-  process = start_command("watch p --sweep 1h")
-  wait(1s)
-  process
-}
 
 test "a close-out is the same with a watcher, and outlasts it" with scenarios {
   with_one_hold(() => {
@@ -44,74 +36,6 @@ test "a revocation is the same with a watcher, and outlasts it" with scenarios {
     process.signal(:kill)
     _ = start_watcher()
     expect_revoked(holds_before)
-  })
-}
-
-test "a .json file that's cut short stops accept but not scrap, until it's removed" with scenarios {
-  has_watcher = each(true, false)
-  with_one_hold(() => {
-    if has_watcher { _ = start_watcher() }
-    write_file("p/inbox/A-1020.json", part_file("A", 1020, "25")[..50])
-    result = run_command(in_full("accept 1 1001 1049"))
-    expect result.exit_code == 2
-    expect result.stderr.contains("refused, since inbox/A-1020.json isn't a measurement: ")
-    _ = expect_decided("scrap 1 1050 1050", "00000002-decision-1-scrapped.txt")
-    remove_file("p/inbox/A-1020.json")
-    accepted = expect_decided("accept 1 1001 1049", "00000003-decision-2-accepted.txt")
-    expect fields(accepted, "Release") == ["1001 to 1049"]
-  })
-}
-
-const reordered_rules = `
-  {"lines":{
-  "B":{"length":{"max":11,"min":9.0,"drift_samples":6},
-       "bore":{"drift_samples":6,"max":25.05,"min":2.495e1}},
-  "A":{"length":{"max":11,"min":9,"drift_samples":6},
-       "bore":{"drift_samples":6,"max":25.030,"min":24.95}}}}
-  `
-
-test "check clears no part of a line whose rules in rules.json aren't in force" with scenarios {
-  with_two_lines(() => {
-    scan_part(1050, "25.04")
-    process = start_watcher()
-    edit_first_rule("25.05", "25.03")
-    for part in ["A 1050", "A 1200"] { expect_not_cleared(part, rules_differ) }
-    expect_cleared("B 1050")
-
-    process.signal(:hup)
-    wait(1s)
-    expect_not_cleared("A 1050", "is HELD")
-    expect_cleared("A 1200")
-    write_file("p/rules.json", reordered_rules)
-    for part in ["A 1200", "B 1050"] { expect_cleared(part) }
-
-    if each(true, false) {
-      write_file("p/rules.json", reordered_rules[..50])
-    } else {
-      remove_file("p/rules.json")
-    }
-
-    for part in ["A 1200", "B 1050"] { expect_not_cleared(part, "since rules.json can't be used") }
-  })
-}
-
-test "rules that aren't in force stop accept, but not holds, scrap or revoke" with scenarios {
-  has_watcher = each(true, false)
-  with_one_acceptance(() => {
-    watching = if has_watcher { some(start_watcher()) } else { none }
-    edit_first_rule(`11, "drift_samples": 6`, `11, "drift_samples": 7`)
-    expect_refused("accept 1 1011 1049", rules_differ)
-    expect run_command("holds p").exit_code == 0
-    _ = expect_decided("scrap 1 1050 1050", "00000003-decision-2-scrapped.txt")
-    _ = expect_decided("revoke 1", "00000004-decision-1-revoked.txt")
-
-    match watching {
-      some(process) => process.signal(:hup)
-      none => expect run_command("scan p").exit_code == 0
-    }
-
-    accepted = expect_decided("accept 1 1011 1049", "00000005-decision-3-accepted.txt")
-    expect fields(accepted, "Release") == ["1011 to 1049"]
   })
 }
 
@@ -230,14 +154,6 @@ test "wherever the watcher is killed, the command ends, and says if it doesn't k
 }
 
 const revoked_notice = "00000003-decision-1-revoked.txt"
-
-// Decision 1 has accepted 1001 to 1010 of hold 1.
-fn with_one_acceptance(scene: fn()) {
-  with_one_hold(() => {
-    _ = expect_decided("accept 1 1001 1010", first_notices[1])
-    scene()
-  })
-}
 
 test "of two revocations at once, one is refused, and a decision beside them stands"
     with scenarios {

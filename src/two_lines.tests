@@ -1,6 +1,8 @@
 // A simulated plant for the tests to share, in the folder p. Lines A and B each have a bore of
 // 24.95 to 25.05 and a length of 9 to 11.
-import server/scenarios { CommandResult, main_host, read_file, run_command, write_file }
+import server/scenarios {
+  CommandResult, HostProcess, main_host, read_file, run_command, start_command, wait, write_file,
+}
 import ./main
 
 const features = `
@@ -49,15 +51,10 @@ pub fn with_two_lines(scene: fn()) {
 
 pub fn rules_text() -> Text { read_file("p/rules.json") else panic("there are rules") }
 
-// Line A's rules come first.
-pub fn edit_first_rule(from: Str, to: Str) {
-  rules = rules_text()
-  (before, some(after)) = rules.cut_text(from) else panic("the rules have it")
-  write_file("p/rules.json", "{before}{to}{after}")
+pub fn scan_under(rules: Str) {
+  write_file("p/rules.json", rules)
+  _ = run_command("scan p")
 }
-
-pub const rules_differ = "line A's rules in rules.json differ from those in force. "
-  + "To bring them into force, run scan or send the watcher SIGHUP"
 
 // A part is given as on the command line, such as "A 1050".
 pub fn expect_cleared(part: Str) { expect run_command("check p {part}").exit_code == 0 }
@@ -90,6 +87,20 @@ pub fn with_one_hold(scene: fn()) {
     scan_part(1050, "25.08")
     scene()
   })
+}
+
+// Decision 1 has accepted 1001 to 1010 of hold 1.
+pub fn with_one_acceptance(scene: fn()) {
+  with_one_hold(() => {
+    _ = expect_decided("accept 1 1001 1010", "00000002-decision-1-accepted.txt")
+    scene()
+  })
+}
+
+pub fn start_watcher() -> HostProcess {
+  process = start_command("watch p --sweep 1h")
+  wait(1s)
+  process
 }
 
 // Spells out a decision such as "accept 1 1001 1099", or a revocation such as "revoke 1".

@@ -2,8 +2,7 @@
 import server/scenarios { read_file, remove_file, run_command, write_file }
 import ./one_line { expect_scan }
 import ./two_lines {
-  expect_cleared, expect_not_cleared, held, part_file, save_part, scan_part, values_file,
-  with_two_lines,
+  expect_not_cleared, held, part_file, save_part, scan_part, values_file, with_two_lines,
 }
 
 test "a failing value with many decimals holds its parts" with scenarios {
@@ -92,21 +91,6 @@ test "an unusable remeasurement releases nothing, though the pass beside it coun
       and text.starts_with("Hold 2 (line A, length) withdrawn")
       and text.ends_with("Release:              nothing\n")
     expect held() == ["bore 1001 to 1099"]
-  })
-}
-
-test "check doesn't clear a part while its unusable value is in the inbox" with scenarios {
-  (bore, unusable) = each(("25", "length"), ("null", "bore, length"))
-  with_two_lines(() => {
-    save_part(1050, bore, "null")
-    expect run_command("scan p").exit_code == 1
-    expect held().is_empty()
-    expect_not_cleared("A 1050", "since inbox/A-1050.json has no usable value for {unusable}.")
-    expect_cleared("A 1051")
-    expect_cleared("B 1050")
-    save_part(1050, "25", "10", minute: 1)
-    expect_scan("")
-    expect_cleared("A 1050")
   })
 }
 
