@@ -1,6 +1,4 @@
-import ./fixtures { decisions_of, revoked }
-
-fn span(first: Serial, last: Serial?) -> Span { Span { first, last } }
+import ./fixtures { decisions_of, revoked, span }
 
 const bore = Subject { line: "A", feature: "bore" }
 

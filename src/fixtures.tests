@@ -1,5 +1,7 @@
-// Files and decisions for the tests to share.
+// Files, spans, decisions and a time zone for the tests to share.
+import zone { Zone }
 import ./decisions { Decision, Decisions, Revocation, Status }
+import ./measurement { Serial }
 import ./rules { Subject }
 import ./spans { Span }
 
@@ -12,6 +14,10 @@ pub fn bore_file(serial: Int, value: Int, minute: Int = 0) -> Text {
     .replace("MINUTE", minute.zero_pad(2))
     .replace("VALUE", "{value}")
 }
+
+pub fn span(first: Serial, last: Serial?) -> Span { Span { first, last } }
+
+pub fn japan() -> Zone { zone.parse_posix("JST-9") else panic("that's a zone") }
 
 pub const revoked: Status =
   :revoked(Revocation { at: Moment.epoch() + 1h, by: "検査課", why: "wrong range" })

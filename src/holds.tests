@@ -1,6 +1,4 @@
-import ./fixtures { decisions_of }
-
-fn span(first: Serial, last: Serial?) -> Span { Span { first, last } }
+import ./fixtures { decisions_of, span }
 
 fn evidence(feature: Str, suspect: [Span], line: Str = "A") -> Evidence {
   Evidence {

@@ -1,5 +1,5 @@
-import zone
 import ./closeout { DecisionRequest, RevokeRequest }
+import ./fixtures { japan }
 import ./inbox { Survey }
 import ./measurement { Name, NinePlaces, Value }
 import ./model {
@@ -160,25 +160,24 @@ fn instructions(notice: Notice, text: Str, serial: Int) -> (Bool, Bool) {
 }
 
 fn expect_notices_can_be_obeyed(steps: [Step]) {
-  japan = zone.parse_posix("JST-9") else panic("that's a zone")
   var pair = Pair {}, tagged = Set<(Line, Int)>()
   for step in steps {
     _ = pair.take_step(step)
-    expect_obeyed(edit pair, edit tagged, japan)
+    expect_obeyed(edit pair, edit tagged)
     for order in step.orders {
-      if pair.take_order(order) is not none { expect_obeyed(edit pair, edit tagged, japan) }
+      if pair.take_order(order) is not none { expect_obeyed(edit pair, edit tagged) }
     }
 
     for number in step.to_revoke {
-      if pair.revoke(number) is not none { expect_obeyed(edit pair, edit tagged, japan) }
+      if pair.revoke(number) is not none { expect_obeyed(edit pair, edit tagged) }
     }
   }
 }
 
-fn expect_obeyed(edit pair: Pair, edit tagged: Set<(Line, Int)>, local: zone.Zone) {
+fn expect_obeyed(edit pair: Pair, edit tagged: Set<(Line, Int)>) {
   expected = pair.expected
   for issued in pair.ledger.unpublished {
-    text = wording.notice_text(issued, local)
+    text = wording.notice_text(issued, japan())
     line: Line = if text.contains("(line a") { :a } else { :b }
     for serial in parts_to_check {
       (is_to_hold, is_to_untag) = instructions(issued.notice, text, serial)

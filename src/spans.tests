@@ -1,4 +1,4 @@
-fn span(first: Serial, last: Serial?) -> Span { Span { first, last } }
+import ./fixtures { span }
 
 // The samples are parts 10, 20, 30 and so on, and each x is a bad one.
 fn spans_for(samples: Str) -> List<Span> {

@@ -1,9 +1,7 @@
 import ./decisions { Status }
-import ./fixtures
+import ./fixtures { japan, span }
 import ./rules { Subject }
 import ./sent_notices { notices_shown_by }
-
-fn span(first: Int, last: measurement.Serial?) -> Span { Span { first, last } }
 
 fn hold_on(parts: Span) -> Hold {
   first = Sample { serial: 20, value: 25 }
@@ -21,10 +19,9 @@ fn hold_on(parts: Span) -> Hold {
 }
 
 fn text_in_japan(notice: HoldNotice, follows_new_rules: Bool) -> Text {
-  japan = zone.parse_posix("JST-9") else panic("that's a zone")
   notice_text(
     Issued { sequence: 7, at: Moment.epoch(), follows_new_rules, notice: :hold(notice) },
-    japan,
+    japan(),
   )
 }
 
@@ -141,7 +138,7 @@ test "a decision's notice has its own date, and ends with what to do" {
   notice = decision_notice(status)
   issued = Issued { sequence: 7, at: Moment.epoch() + 1h, follows_new_rules: false, notice }
   expect notice_file_name(issued) == "00000007-decision-2-{word}.txt"
-  expect notice_text(issued, zone.parse_posix("JST-9") else panic("that's a zone")) == """
+  expect notice_text(issued, japan()) == """
     Decision 2 {subject} {word}: 11 to 19, 21 to 29
 
     Notice:               7, decision 2
@@ -155,11 +152,10 @@ test "a decision's notice has its own date, and ends with what to do" {
 }
 
 test "a revocation's notice has its own name and reason, and the decision keeps both" {
-  japan = zone.parse_posix("JST-9") else panic("that's a zone")
   notice = decision_notice(fixtures.revoked)
   issued = Issued { sequence: 7, at: Moment.epoch() + 1h, follows_new_rules: false, notice }
   expect notice_file_name(issued) == "00000007-decision-2-revoked.txt"
-  expect notice_text(issued, japan) == """
+  expect notice_text(issued, japan()) == """
     Decision 2 (line A, 内径) revoked: 11 to 19, 21 to 29
 
     Notice:               7, decision 2
@@ -171,7 +167,7 @@ test "a revocation's notice has its own name and reason, and the decision keeps 
 
     """
   :decision(DecisionNotice { decision, .. }) = notice else panic("it's a decision's")
-  expect decision_text(decision, japan) == """
+  expect decision_text(decision, japan()) == """
     Decision 2 (line A, 内径) accepted, but revoked
     Date:                 1970-01-01 09:00:00 JST
     Parts:                11 to 19, 21 to 29
@@ -198,7 +194,7 @@ test "a notice gives back its place among the notices, by its text or else by a 
   notice = each(Notice.hold(merge), decision_notice(:scrapped))
   issued = Issued { sequence, at: Moment.epoch(), follows_new_rules: false, notice }
   name = notice_file_name(issued)
-  text = notice_text(issued, zone.parse_posix("JST-9") else panic("that's a zone"))
+  text = notice_text(issued, japan())
   expect notices_shown_by(name, text) == sequence
   expect notices_shown_by("done", "Seen by Sato\n{text}".replace("\n", "\r\n")) == sequence
   expect notices_shown_by(name, "") == if sequence == 123_456_789 { 0 } else { sequence }
