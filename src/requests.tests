@@ -1,4 +1,4 @@
-// These tests make decisions beside a watcher, beside other commands, and through crashes.
+// These tests decide and revoke beside a watcher, beside other commands, and through crashes.
 import sim
 import tasks
 import server/scenarios {
@@ -63,6 +63,27 @@ test "of several decisions at once, each gets its own answer, and no part is tak
   })
 }
 
+test "of two revocations at once, one is refused, and a decision beside them stands"
+    with scenarios {
+  has_watcher = each(true, false)
+  with_one_acceptance(() => {
+    if has_watcher { _ = start_watcher() }
+    (first, repeat, other) = simulate(
+      only: [],
+      () => tasks.all(
+        () => run_command(in_full("revoke 1")),
+        () => run_command(in_full("revoke 1")),
+        () => run_command(in_full("accept 1 1060 1099")),
+      ),
+    )
+    expect [first.exit_code, repeat.exit_code].sorted() == [0, 2] and other.exit_code == 0
+    expect fields(first.stdout + repeat.stdout, "Hold again") == ["1001 to 1010"]
+    expect other.stdout.starts_with("Decision 2 ")
+    expect fields(run_command("holds p").stdout, "Still held") == ["1001 to 1059"]
+    expect notice_names().size == 4
+  })
+}
+
 test "a decision and a scan wait for each other" with scenarios {
   set_time_limit(120s)
   decision = in_full("scrap 1 1050 1050")
@@ -98,20 +119,49 @@ test "a request is dropped if its command is killed before the watcher gets to i
   })
 }
 
-// Cuts the power, and then expects the decision to be on record and in notices/, or in neither.
-fn expect_whole_or_absent(exit_code: Int) {
+// A request on 1001 to 1010, and what shows that it has been carried out.
+data Attempt {
+  command: Text,
+  notices: List<Text>,  // all that are then in notices/, ending with its own
+  instruction: Text,    // the field of its notice that names those parts
+  check_shows: Text,
+  check_clears: Bool,
+}
+
+const acceptance = Attempt {
+  command: "accept 1 1001 1010",
+  notices: first_notices,
+  instruction: "Release",
+  check_shows: "Decision ",
+  check_clears: true,
+}
+
+const revocation = Attempt {
+  command: "revoke 1",
+  notices: first_notices + ["00000003-decision-1-revoked.txt"],
+  instruction: "Hold again",
+  check_shows: "\nRevoked by:",
+  check_clears: false,
+}
+
+// Cuts the power, and then expects the request to be on record and in notices/, or in neither.
+fn expect_whole_or_absent(attempt: Attempt, exit_code: Int) {
+  Attempt { command, notices, instruction, check_shows, check_clears } = attempt
+  earlier_count = notices.size - 1
+  own_notice = notices[earlier_count]
   power_loss()
-  had_notice = notice_names() == first_notices
-  expect had_notice or exit_code != 0
+  had_notice = notice_names().has(own_notice)
+  expect notice_names() == notices or exit_code != 0
   expect run_command("scan p").exit_code == 0
   report = run_command("check p A 1005")
-  count = report.stdout.count("Decision ")
+  count = report.stdout.count(check_shows)
   expect count == 1 or (count == 0 and not had_notice)
-  expect report.exit_code == 1 - count and notice_names() == first_notices[..1 + count]
+  expect report.exit_code == if check_clears { 1 - count } else { count }
+  expect notice_names() == notices[..earlier_count + count]
 
-  expect run_command(in_full("accept 1 1001 1010")).exit_code == 2 * count
-  expect notice_names() == first_notices
-  expect fields(notice(first_notices[1]), "Release") == ["1001 to 1010"]
+  expect run_command(in_full(command)).exit_code == 2 * count
+  expect notice_names() == notices
+  expect fields(notice(own_notice), instruction) == ["1001 to 1010"]
 }
 
 test "whatever fails, a decision is wholly on record, once, or not at all" with scenarios {
@@ -119,23 +169,35 @@ test "whatever fails, a decision is wholly on record, once, or not at all" with 
   with_one_hold(() => {
     result = simulate(() => {
       if has_watcher { _ = start_watcher() }
-      run_command(in_full("accept 1 1001 1010"))
+      run_command(in_full(acceptance.command))
     })
 
-    expect_whole_or_absent(result.exit_code)
+    expect_whole_or_absent(acceptance, result.exit_code)
+  })
+}
+
+test "whatever fails, a revocation is wholly on record, once, or not at all" with scenarios {
+  has_watcher = each(true, false)
+  with_one_acceptance(() => {
+    result = simulate(() => {
+      if has_watcher { _ = start_watcher() }
+      run_command(in_full(revocation.command))
+    })
+
+    expect_whole_or_absent(revocation, result.exit_code)
   })
 }
 
 const last_operation = 400
 
-// Hands a decision to a watcher, which is killed at this file operation.
-fn run_and_kill_watcher(decision: Str, operation: Int) -> CommandResult {
+// Hands a request to a watcher, which is killed at this file operation.
+fn run_and_kill_watcher(command: Str, operation: Int) -> CommandResult {
   process = start_watcher()
   wait(980ms)
   (result, killed) = sim.pause_at_file_operation(
     operation,
     1m,
-    () => run_command(in_full(decision)),
+    () => run_command(in_full(command)),
     _ => process.signal(:kill),
   )
   if operation == last_operation { expect killed is none }  // So no operation was left out.
@@ -147,60 +209,9 @@ test "wherever the watcher is killed, the command ends, and says if it doesn't k
   set_time_limit(120s)
   operation = each(1..=last_operation)
   with_one_hold(() => {
-    result = run_and_kill_watcher("accept 1 1001 1010", operation)
+    result = run_and_kill_watcher(acceptance.command, operation)
     expect result.exit_code == 0 or result.stderr.contains("the watcher stopped before it answered")
-    expect_whole_or_absent(result.exit_code)
-  })
-}
-
-const revoked_notice = "00000003-decision-1-revoked.txt"
-
-test "of two revocations at once, one is refused, and a decision beside them stands"
-    with scenarios {
-  has_watcher = each(true, false)
-  with_one_acceptance(() => {
-    if has_watcher { _ = start_watcher() }
-    (first, repeat, other) = simulate(
-      only: [],
-      () => tasks.all(
-        () => run_command(in_full("revoke 1")),
-        () => run_command(in_full("revoke 1")),
-        () => run_command(in_full("accept 1 1060 1099")),
-      ),
-    )
-    expect [first.exit_code, repeat.exit_code].sorted() == [0, 2] and other.exit_code == 0
-    expect fields(first.stdout + repeat.stdout, "Hold again") == ["1001 to 1010"]
-    expect other.stdout.starts_with("Decision 2 ")
-    expect fields(run_command("holds p").stdout, "Still held") == ["1001 to 1059"]
-    expect notice_names().size == 4
-  })
-}
-
-// Cuts the power, and then expects the revocation to be on record and in notices/, or in neither.
-fn expect_revoked_or_untouched(exit_code: Int) {
-  power_loss()
-  had_notice = notice_names().has(revoked_notice)
-  expect had_notice or exit_code != 0
-  expect run_command("scan p").exit_code == 0
-  report = run_command("check p A 1005")
-  count = fields(report.stdout, "Revoked by").size
-  expect count == 1 or (count == 0 and not had_notice)
-  expect report.exit_code == count and notice_names().size == 2 + count
-
-  expect run_command(in_full("revoke 1")).exit_code == 2 * count
-  expect notice_names() == first_notices + [revoked_notice]
-  expect fields(notice(revoked_notice), "Hold again") == ["1001 to 1010"]
-}
-
-test "whatever fails, a revocation is wholly on record, once, or not at all" with scenarios {
-  has_watcher = each(true, false)
-  with_one_acceptance(() => {
-    result = simulate(() => {
-      if has_watcher { _ = start_watcher() }
-      run_command(in_full("revoke 1"))
-    })
-
-    expect_revoked_or_untouched(result.exit_code)
+    expect_whole_or_absent(acceptance, result.exit_code)
   })
 }
 
@@ -208,8 +219,8 @@ test "wherever the watcher is killed, revoke ends, and says if it doesn't know" 
   set_time_limit(120s)
   operation = each(1..=last_operation)
   with_one_acceptance(() => {
-    result = run_and_kill_watcher("revoke 1", operation)
+    result = run_and_kill_watcher(revocation.command, operation)
     expect result.exit_code == 0 or result.stderr.contains("whether the revocation is on record")
-    expect_revoked_or_untouched(result.exit_code)
+    expect_whole_or_absent(revocation, result.exit_code)
   })
 }
