@@ -79,6 +79,27 @@ fn Pair.revoke(edit self, number: Int) -> Batch? {
   batch
 }
 
+// Plays each step's files, orders and revocations in turn. After each of those, it passes on the
+// batch, or none if nothing changed.
+fn play(steps: [Step], after_each: fn(edit Pair, Batch?)) -> Pair {
+  var pair = Pair {}
+  for step in steps {
+    taken_in = pair.take_step(step)
+    after_each(edit pair, taken_in)
+    for order in step.orders {
+      batch = pair.take_order(order)
+      after_each(edit pair, batch)
+    }
+
+    for number in step.to_revoke {
+      batch = pair.revoke(number)
+      after_each(edit pair, batch)
+    }
+  }
+
+  pair
+}
+
 fn expect_same_holds(ledger: Ledger, expected: Model) {
   for line in Line.all {
     for part in parts_to_check {
@@ -99,14 +120,7 @@ fn expect_same_holds(ledger: Ledger, expected: Model) {
 }
 
 fn expect_matches_model(steps: [Step]) {
-  var pair = Pair {}
-  for step in steps {
-    _ = pair.take_step(step)
-    for order in step.orders { _ = pair.take_order(order) }
-    for number in step.to_revoke { _ = pair.revoke(number) }
-    expect_same_holds(pair.ledger, pair.expected)
-  }
-
+  pair = play(steps, (so_far, _) => expect_same_holds(so_far.ledger, so_far.expected))
   for (line, feature, part), seen in pair.expected.seen {
     kept = pair.ledger.history.of_part(Subject { line: line.name, feature: feature.name }, part)
     expect kept.map(each => (each.value, each.measured_at, each.received_at))
@@ -160,18 +174,8 @@ fn instructions(notice: Notice, text: Str, serial: Int) -> (Bool, Bool) {
 }
 
 fn expect_notices_can_be_obeyed(steps: [Step]) {
-  var pair = Pair {}, tagged = Set<(Line, Int)>()
-  for step in steps {
-    _ = pair.take_step(step)
-    expect_obeyed(edit pair, edit tagged)
-    for order in step.orders {
-      if pair.take_order(order) is not none { expect_obeyed(edit pair, edit tagged) }
-    }
-
-    for number in step.to_revoke {
-      if pair.revoke(number) is not none { expect_obeyed(edit pair, edit tagged) }
-    }
-  }
+  var tagged = Set<(Line, Int)>()
+  _ = play(steps, (edit pair, _) => expect_obeyed(edit pair, edit tagged))
 }
 
 fn expect_obeyed(edit pair: Pair, edit tagged: Set<(Line, Int)>) {
@@ -203,16 +207,11 @@ fn expect_obeyed(edit pair: Pair, edit tagged: Set<(Line, Int)>) {
 }
 
 fn expect_replay_rebuilds(steps: [Step]) {
-  var pair = Pair {}, replayed = Ledger.new()
-  for step in steps {
-    var batches: List<Batch?> = [pair.take_step(step)]
-    for order in step.orders { batches.push(pair.take_order(order)) }
-    for number in step.to_revoke { batches.push(pair.revoke(number)) }
-    for batch in batches {
-      saved = bytes.encode(Entry.batch(batch else continue))
-      replayed.apply(bytes.try_decode<Entry>(saved) else panic("an entry reads back"))
-    }
-  }
+  var replayed = Ledger.new()
+  pair = play(steps, (_, batch) => {
+    saved = bytes.encode(Entry.batch(batch else return))
+    replayed.apply(bytes.try_decode<Entry>(saved) else panic("an entry reads back"))
+  })
 
   expect replayed == pair.ledger
 }
@@ -230,56 +229,51 @@ test "replaying the saved entries rebuilds the ledger" (steps: List<Step>) {
   expect_replay_rebuilds(steps)
 }
 
-test "all of that is also true of a busy line with long trends" {
+fn expect_model_notices_and_replay_agree(steps: [Step]) {
+  expect_matches_model(steps)
+  expect_notices_can_be_obeyed(steps)
+  expect_replay_rebuilds(steps)
+}
+
+test "the model, the notices, a replay and the reverse order agree on a line with long trends" {
   steps = busy_steps(each(0..100))
-  expect_matches_model(steps)
+  expect_model_notices_and_replay_agree(steps)
   expect_order_is_ignored(steps)
-  expect_notices_can_be_obeyed(steps)
-  expect_replay_rebuilds(steps)
 }
 
-test "and of one whose parts are being accepted and scrapped" {
-  steps = busy_steps_with_orders(each(0..100))
-  expect_matches_model(steps)
-  expect_notices_can_be_obeyed(steps)
-  expect_replay_rebuilds(steps)
+test "the model, the notices and a replay agree as parts are accepted and scrapped" {
+  expect_model_notices_and_replay_agree(busy_steps_with_orders(each(0..100)))
 }
 
-test "that line has many notices of each kind" {
+test "the model, the notices and a replay agree as acceptances are revoked" {
+  expect_model_notices_and_replay_agree(busy_steps_with_revocations(each(0..100)))
+}
+
+// Returns a decision for each time that one was made or changed its status.
+fn decisions_announced(steps: [Step]) -> List<Decision> {
+  play(steps, (_, _) => {}).ledger.unpublished.filter_map(issued => {
+    if issued.notice is :decision(notice) { notice.decision } else { none }
+  })
+}
+
+test "the busy steps with orders often scrap, accept, suspend and restore" {
   var counts = Map<decisions.Status, Int>()
   for seed in 0..100 {
-    var pair = Pair {}
-    for step in busy_steps_with_orders(seed) {
-      _ = pair.take_step(step)
-      for order in step.orders { _ = pair.take_order(order) }
-    }
-
-    for issued in pair.ledger.unpublished {
-      if issued.notice is :decision(notice) { counts.increment(notice.decision.status) }
+    for decision in decisions_announced(busy_steps_with_orders(seed)) {
+      counts.increment(decision.status)
     }
   }
 
   expect counts.size == 4 and counts.all((_, count) => count >= 10)
 }
 
-test "the model, the notices and a replay also agree when acceptances are revoked" {
-  steps = busy_steps_with_revocations(each(0..100))
-  expect_matches_model(steps)
-  expect_notices_can_be_obeyed(steps)
-  expect_replay_rebuilds(steps)
-}
-
-test "those revocations take back acceptances in every state" {
-  var states = Set<decisions.Status?>()
+test "the busy steps with revocations take back acceptances in every state" {
+  var states = Set<decisions.Status>()
   for seed in 0..100 {
-    var pair = Pair {}
-    for step in busy_steps_with_revocations(seed) {
-      _ = pair.take_step(step)
-      for order in step.orders { _ = pair.take_order(order) }
-      for number in step.to_revoke {
-        was = pair.ledger.decisions.numbered(number)?.status
-        if pair.revoke(number) is not none { states.add(was) }
-      }
+    var latest = Map<Int, decisions.Status>()
+    for decision in decisions_announced(busy_steps_with_revocations(seed)) {
+      if decision.status is :revoked(_) { states.add(latest[decision.number]) }
+      latest[decision.number] = decision.status
     }
   }
 
