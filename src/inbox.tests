@@ -169,7 +169,7 @@ test "a file that's overwritten is read again, even with its old size and time" 
   expect inbox.swept() == "a"
 }
 
-test "only the names that NOTES.md lists are ignored" {
+test "only the names that README.md lists are ignored" {
   for name in ["a~", "b.part", "c.tmp/d", "e/.f", "g.tmp.json", "~h", "i.parts"] {
     put(name, bore_file(1, 15))
   }
