@@ -224,7 +224,7 @@ pub fn Decisions.is_accepted(self, subject: Subject, serial: Int) -> Bool {
   }
 }
 
-// Rule 16. Just the same parts are accepted and scrapped as if it had never been made.
+// Rule 14. Just the same parts are accepted and scrapped as if it had never been made.
 pub proof fn a_revoked_decision_counts_for_nothing(
   kept: Decisions,
   unmade: Decisions,

@@ -1,5 +1,6 @@
-// A slow model of which parts are held, from the words of SPEC.md and NOTES.md. It shares no code
-// with the program. Its world is small, so that parts are often remeasured and times often tie.
+// A slow model of which parts are held, from the words of SPEC.md, README.md and NOTES.md. It
+// shares no code with the program. Its world is small, so that parts are often remeasured and times
+// often tie.
 import random
 
 pub type Line = a | b

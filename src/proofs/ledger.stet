@@ -110,7 +110,7 @@ pub proof fn a_failure_holds_its_unmeasured_neighbors(
   prove known.holds.is_held_for(subject, part)
 }
 
-// Rule 12. Whatever has been decided, a part that's out of range isn't free, and only a free part
+// Rule 6. Whatever has been decided, a part that's out of range isn't free, and only a free part
 // is ever released or cleared.
 pub proof fn no_decision_frees_a_failed_part(
   known: Ledger,
